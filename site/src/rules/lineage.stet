@@ -1,0 +1,66 @@
+// The family tree of one ride's tunes.
+import ./passenger { Passenger }
+import ./tune { PaneNumber, Tune, differs_only_at, garble }
+
+// Which version this one was caught from, and which pane changed on the way.
+pub data Source { parent: Size, pane: PaneNumber }
+
+pub data Version { singer: Passenger, tune: Tune, source: Source? }
+
+// A version's number is its position in `versions`, which is the order that they were caught in.
+pub type Lineage { pub readonly versions: List<Version> }
+  claim @versions.size >= 1 and @versions[0].source is none
+  claim every number in 1..@versions.size { is_true_child(@versions, number) }
+
+// It comes from an earlier version, and differs from that by one pane of its singer's own color.
+spec fn is_true_child(versions: [Version], number: Int) -> Bool {
+  child = versions[number]
+  source = child.source else return false
+  stain = child.tune[source.pane].glass
+  source.parent < number
+    and differs_only_at(versions[source.parent].tune, child.tune, source.pane)
+    and (stain == child.singer.quirk.coat or stain == child.singer.quirk.scarf)
+}
+
+pub fn Lineage.new(singer: Passenger, tune: Tune) -> Lineage {
+  claim result.versions == [Version { singer, tune, source: none }]
+
+  Lineage { versions: [Version { singer, tune, source: none }] }
+}
+
+// Adds the version that `singer` catches from version `parent`, and returns its number.
+pub fn Lineage.pass_on(edit self, parent: Size, singer: Passenger) -> Size {
+  require parent < @versions.size
+  claim result == old @versions.size and @versions.size == result + 1
+  claim @versions[..result] == old @versions
+  claim @versions[result].singer == singer and @versions[result].source?.parent == parent
+
+  (tune, pane) = garble(@versions[parent].tune, singer.quirk)
+  @versions.push(Version { singer, tune, source: Source { parent, pane } })
+  @versions.size - 1
+}
+
+pub fn Lineage.newest(self) -> Size { @versions.size - 1 }
+
+pub fn Lineage.children(self, parent: Size) -> List<Size> {
+  var found = List<Size>()
+  for number, version in @versions {
+    if version.source?.parent == parent { found.push(number) }
+  }
+
+  found
+}
+
+// This version, its parent, and so on back to the original.
+pub fn Lineage.ancestry(self, number: Size) -> List<Size> {
+  var line: List<Size> = [number], oldest = number
+  while @versions[oldest].source is some(source) {
+    oldest = source.parent
+    line.push(oldest)
+  }
+
+  line
+}
+
+// How many hops this version is from the original.
+pub fn Lineage.hops(self, number: Size) -> Int { @ancestry(number).size - 1 }
