@@ -1,0 +1,47 @@
+import ./plan { seat_count }
+import ./sun { Bearing, Sun, arch_steps }
+
+test "a level sun throws the patch on the next face along, and on nobody else" {
+  light = Light { plan: :long, sun: Point(58.0, 268.0) }
+  expect light.patch(1).distance(Point(664.0, 268.0)) < 0.01
+  for seat in 0..seat_count { expect light.lands(1, seat) == (seat == 2) }
+}
+
+test "a sun overhead throws the patch on the coat below" {
+  light = Light { plan: :long, sun: Point(450.0, 58.0) }
+  expect light.patch(1).distance(Point(450.0, 622.0)) < 0.01
+  for seat in 0..seat_count { expect light.lands(1, seat) == (seat == 7) }
+}
+
+test "swinging the sun can carry the tune from any seat to all the others" {
+  plan = each(Plan.long, Plan.tall)
+  var reached: List<SeatNumber> = [each(0..seat_count)], done = 0
+  while done < reached.size {
+    for bearing in 0..=arch_steps by 100 {
+      light = Light { plan, sun: sun.place(plan, bearing) }
+      for seat in 0..seat_count {
+        if not reached.has(seat) and light.lands(reached[done], seat) { reached.push(seat) }
+      }
+    }
+
+    done += 1
+  }
+
+  expect reached.size == seat_count
+}
+
+test "the arch has no gaps, and pointing at it finds the same bearing" (
+  plan: Plan,
+  bearing: Bearing,
+) {
+  here = sun.place(plan, bearing)
+  expect here.distance(sun.place(plan, max(bearing - 1, 0))) < 0.5
+  expect (sun.bearing_nearest(plan, here) - bearing).abs() <= 5
+}
+
+test "the sun settles on its goal, and stays on the arch" (from: Bearing, steps: i16) {
+  var swung = Sun(from)
+  swung.swing_by(steps)
+  for _ in 0..150 { swung.glide(16) }
+  expect swung.bearing == (from + steps).clamp(0, 10_000)
+}
