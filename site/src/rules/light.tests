@@ -45,3 +45,13 @@ test "the sun settles on its goal, and stays on the arch" (from: Bearing, steps:
   for _ in 0..150 { swung.glide(16) }
   expect swung.bearing == (from + steps).clamp(0, 10_000)
 }
+
+test "no two patches ever rest on one passenger" {
+  plan = each(Plan.long, Plan.tall)
+  for bearing in 0..=arch_steps by 10 {
+    light = Light { plan, sun: sun.place(plan, bearing) }
+    for seat in 0..seat_count {
+      expect List.filled_by(seat_count, from => light.lands(from, seat)).count(it => it) <= 1
+    }
+  }
+}

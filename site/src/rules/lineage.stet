@@ -32,12 +32,18 @@ pub fn Lineage.new(singer: Passenger, tune: Tune) -> Lineage {
 pub fn Lineage.pass_on(edit self, parent: Size, singer: Passenger) -> Size {
   require parent < @versions.size
   claim result == old @versions.size and @versions.size == result + 1
-  claim @versions[..result] == old @versions
+  claim @extends(old self)
   claim @versions[result].singer == singer and @versions[result].source?.parent == parent
 
   (tune, pane) = garble(@versions[parent].tune, singer.quirk)
   @versions.push(Version { singer, tune, source: Source { parent, pane } })
   @versions.size - 1
+}
+
+// Every version of the earlier tree is still here, unchanged.
+pub spec fn Lineage.extends(self, earlier: Lineage) -> Bool {
+  earlier.versions.size <= @versions.size
+    and every number in 0..earlier.versions.size { @versions[number] == earlier.versions[number] }
 }
 
 pub fn Lineage.newest(self) -> Size { @versions.size - 1 }

@@ -33,5 +33,6 @@ pub fn Plan.face(self, seat: SeatNumber) -> Point {
 // Whether this spot is on the face or the coat of whoever sits here.
 pub fn Plan.is_on_passenger(self, seat: SeatNumber, spot: Point) -> Bool {
   offset = spot.minus(@face(seat))
-  offset.length() <= 28.0 or (offset.x.abs() <= 40.0 and 28.0 <= offset.y <= 140.0)
+  half_width = if offset.y < 50.0 { 26.0 } else { 46.0 }  // The collar is narrower than the coat.
+  offset.length() <= 32.0 or (offset.x.abs() <= half_width and 0.0 <= offset.y <= 144.0)
 }

@@ -1,0 +1,149 @@
+// Who is aboard, who is humming, and how the tune passes between them.
+import ./light { Light }
+import ./lineage { Lineage }
+import ./passenger { Passenger }
+import ./plan { SeatNumber, seat_count }
+import ./tune { Tune }
+
+// One patch has to rest on somebody for this long before they catch its tune.
+pub const catch_ms = 1800
+
+// However slow the screen is, a patch is drawn on someone for several frames before they catch it.
+pub const longest_frame_ms = 250
+
+const leavers_per_stop = 4
+
+pub type FrameMs = Int where 0 <= it <= longest_frame_ms
+pub type ListeningMs = Int where 0 <= it < catch_ms
+
+pub type Mood = quiet | listening(version: Size, ms: ListeningMs) | humming(version: Size)
+
+pub data Seat { passenger: Passenger, mood: Mood = :quiet }
+
+pub type Cabin { pub readonly seats: List<Seat>, pub readonly lineage: Lineage }
+  claim @seats.size == seat_count
+  // Whatever anybody hums is in the family tree, under their own name.
+  claim every seat in @seats {
+    if seat.mood is :humming(number) {
+      number < @lineage.versions.size and @lineage.versions[number].singer == seat.passenger
+    }
+  }
+  // The jingle never dies out, since whoever caught it last is still aboard.
+  claim any at in 0..seat_count { @seats[at].mood == :humming(@lineage.newest()) }
+
+pub fn Seat.version(self) -> Size? {
+  if @mood is :humming(number) { number } else { none }
+}
+
+pub fn Cabin.new(passengers: [Passenger], first_singer: SeatNumber, opening: Tune) -> Cabin {
+  require passengers.size == seat_count
+
+  var seats = passengers.map(passenger => Seat { passenger })
+  seats[first_singer].mood = :humming(0)
+  Cabin { seats, lineage: Lineage(passengers[first_singer], opening) }
+}
+
+// Lets one frame's light fall on everybody.
+pub fn Cabin.shine(edit self, light: Light, ms: FrameMs) {
+  claim every at in 0..seat_count { obeys_light(old @seats, @seats[at], @lineage, at, light, ms) }
+  claim @lineage.extends(old @lineage)
+
+  // Whoever catches the tune in this frame hasn't been seen to cast it yet.
+  before = copy @seats
+  for at in 0..seat_count {
+    if before[at].mood is not :humming(_) { @hear(at, version_resting_on(before, at, light), ms) }
+  }
+}
+
+// Says all that one frame may do to the passenger in seat `at`.
+spec fn obeys_light(
+  before: [Seat],
+  after: Seat,
+  lineage: Lineage,
+  at: SeatNumber,
+  light: Light,
+  ms: FrameMs,
+) -> Bool {
+  was = before[at].mood
+  if after.passenger != before[at].passenger { return false }
+  if was is :humming(_) { return after.mood == was }
+  match after.mood {
+    :quiet => is_in_shade(before, at, light)
+    :listening(version, total) =>
+      is_lit_by(before, at, light, version) and total == was.time_under(version) + ms
+    :humming(caught) => lineage.versions.get(caught)?.source is some(source)
+      and is_lit_by(before, at, light, source.parent)
+      and was.time_under(source.parent) + ms >= catch_ms
+  }
+}
+
+spec fn is_lit_by(seats: [Seat], at: SeatNumber, light: Light, version: Size) -> Bool {
+  any from in 0..seat_count {
+    seats[from].mood == :humming(version) and light.lands(from, at)
+  }
+}
+
+spec fn is_in_shade(seats: [Seat], at: SeatNumber, light: Light) -> Bool {
+  every from in 0..seat_count {
+    seats[from].mood is not :humming(_) or not light.lands(from, at)
+  }
+}
+
+// The sun's rays fan out, so two patches are never centered on the same passenger.
+fn version_resting_on(seats: [Seat], at: SeatNumber, light: Light) -> Size? {
+  require seats.size == seat_count
+  claim match result {
+    some(version) => is_lit_by(seats, at, light, version)
+    none => is_in_shade(seats, at, light)
+  }
+
+  for from in 0..seat_count {
+    if seats[from].mood is :humming(version) and light.lands(from, at) { return version }
+  }
+
+  none
+}
+
+fn Mood.time_under(self, version: Size) -> Int {
+  if self is :listening(heard, ms) and heard == version { ms } else { 0 }
+}
+
+fn Cabin.hear(edit self, at: SeatNumber, heard: Size?, ms: FrameMs) {
+  require @seats[at].mood is not :humming(_)
+
+  version = heard else {
+    @seats[at].mood = :quiet
+    return
+  }
+
+  total = @seats[at].mood.time_under(version) + ms
+  @seats[at].mood = if total < catch_ms {
+    :listening(version, total)
+  } else {
+    :humming(@lineage.pass_on(version, @seats[at].passenger))
+  }
+}
+
+// The seats that empty at the next stop. Those who have hummed the longest go first, and then those
+// who have sat the longest. Whoever caught the tune last always stays.
+pub fn Cabin.next_to_leave(self) -> List<SeatNumber> {
+  var leavers = List<SeatNumber>()
+  for at in 0..seat_count {
+    if @seats[at].version() != @lineage.newest() { leavers.push(at) }
+  }
+
+  leavers.sort_by(at => (@seats[at].version() else @lineage.newest(), @seats[at].passenger.ticket))
+  leavers.truncate(leavers_per_stop)
+  leavers
+}
+
+// Gives a seat to a newcomer. The version of whoever had it stays in the family tree.
+pub fn Cabin.reseat(edit self, at: SeatNumber, newcomer: Passenger) {
+  require @seats[at].version() != @lineage.newest()
+  claim identical(@lineage, old @lineage)
+  claim every other in 0..seat_count {
+    @seats[other] == if other == at { Seat { passenger: newcomer } } else { old @seats[other] }
+  }
+
+  @seats[at] = Seat { passenger: newcomer }
+}
