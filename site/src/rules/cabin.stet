@@ -6,7 +6,7 @@ import ./plan { SeatNumber, seat_count }
 import ./tune { Tune }
 
 // One patch has to rest on somebody for this long before they catch its tune.
-pub const catch_ms = 1800
+pub const catch_ms = 1400
 
 // However slow the screen is, a patch is drawn on someone for several frames before they catch it.
 pub const longest_frame_ms = 250
@@ -56,7 +56,7 @@ pub fn Cabin.shine(edit self, light: Light, ms: FrameMs) {
 }
 
 // Says all that one frame may do to the passenger in seat `at`.
-spec fn obeys_light(
+pub spec fn obeys_light(
   before: [Seat],
   after: Seat,
   lineage: Lineage,
@@ -89,7 +89,7 @@ spec fn is_in_shade(seats: [Seat], at: SeatNumber, light: Light) -> Bool {
   }
 }
 
-// The sun's rays fan out, so two patches are never centered on the same passenger.
+// The sun's rays fan out, so two patches never land on the same passenger.
 fn version_resting_on(seats: [Seat], at: SeatNumber, light: Light) -> Size? {
   require seats.size == seat_count
   claim match result {

@@ -6,7 +6,7 @@ import ./tune { advertisement }
 // nobody.
 const level = Light { plan: :long, sun: Point(58.0, 268.0) }
 const overhead = Light { plan: :long, sun: Point(450.0, 58.0) }
-const astray = Light { plan: :long, sun: Point(370.0, 58.0) }
+const astray = Light { plan: :long, sun: Point(385.0, 58.0) }
 
 fn busload() -> Cabin {
   Cabin(List.filled_by(seat_count, ticket => with_ticket(0, ticket)), 1, advertisement)
@@ -18,27 +18,27 @@ fn bask(edit cabin: Cabin, light: Light, ms: Int) {
 
 test "a patch that rests on someone passes the tune on, and they cast it in turn" {
   var cabin = busload()
-  bask(edit cabin, level, 1700)
-  expect cabin.seats[2].mood == :listening(0, 1700)
+  bask(edit cabin, level, 1300)
+  expect cabin.seats[2].mood == :listening(0, 1300)
   bask(edit cabin, level, 100)
   expect cabin.seats[2].mood == :humming(1) and cabin.seats[3].mood == :quiet
-  bask(edit cabin, level, 1800)
+  bask(edit cabin, level, 1400)
   expect cabin.seats[3].mood == :humming(2) and cabin.lineage.ancestry(2) == [2, 1, 0]
   expect cabin.seats.count(seat => seat.mood == :quiet) == 9
 }
 
 test "a patch that slides off is forgotten" {
   var cabin = busload()
-  bask(edit cabin, level, 1700)
+  bask(edit cabin, level, 1300)
   bask(edit cabin, astray, 100)
-  bask(edit cabin, level, 1700)
+  bask(edit cabin, level, 1300)
   expect cabin.lineage.versions.size == 1
 }
 
 test "the longest hummers leave first, and the newest stays" {
   var cabin = busload()
   expect cabin.next_to_leave() == [0, 2, 3, 4]
-  bask(edit cabin, overhead, 1800)
+  bask(edit cabin, overhead, 1400)
   expect cabin.seats[7].mood == :humming(1)
   expect cabin.next_to_leave() == [1, 0, 2, 3]
 }

@@ -3,6 +3,11 @@
 import ./plan { Plan, SeatNumber, bay_width, deck_height }
 import ./point { Point }
 
+pub const patch_radius = 56.0
+
+// A graze doesn't count. The heart of the patch has to touch a face or a coat.
+const heart_radius = 24.0
+
 // A patch falls about one seat along, or on a coat one deck below.
 const reach = Point(bay_width + 14.0, deck_height + 70.0)
 
@@ -20,5 +25,5 @@ pub fn Light.patch(self, from: SeatNumber) -> Point {
 }
 
 pub fn Light.lands(self, from: SeatNumber, on: SeatNumber) -> Bool {
-  @plan.is_on_passenger(on, @patch(from))
+  @plan.distance_from_passenger(on, @patch(from)) <= heart_radius
 }

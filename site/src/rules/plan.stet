@@ -4,6 +4,7 @@ import ./point { Point }
 pub const seat_count = 12
 pub const bay_width = 200.0
 pub const deck_height = 284.0
+pub const face_radius = 32.0
 
 // The sun travels in this much sky, above the bus and on each side of it.
 pub const margin = 124.0
@@ -30,9 +31,9 @@ pub fn Plan.face(self, seat: SeatNumber) -> Point {
   )
 }
 
-// Whether this spot is on the face or the coat of whoever sits here.
-pub fn Plan.is_on_passenger(self, seat: SeatNumber, spot: Point) -> Bool {
+// How far this spot is outside the figure of whoever sits here. A figure is taken to be as wide as
+// its face from head to lap, and every painted one covers at least that much.
+pub fn Plan.distance_from_passenger(self, seat: SeatNumber, spot: Point) -> F64 {
   offset = spot.minus(@face(seat))
-  half_width = if offset.y < 50.0 { 26.0 } else { 46.0 }  // The collar is narrower than the coat.
-  offset.length() <= 32.0 or (offset.x.abs() <= half_width and 0.0 <= offset.y <= 144.0)
+  offset.distance(Point(0.0, offset.y.clamp(0.0, 115.0))) - face_radius
 }

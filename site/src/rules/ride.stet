@@ -1,0 +1,135 @@
+// One ride, from the depot to the terminus.
+import ./cabin { Cabin, FrameMs, Seat, obeys_light }
+import ./light { Light }
+import ./passenger { with_ticket }
+import ./plan { Plan, SeatNumber, seat_count }
+import ./route
+import ./sun { Bearing, Sun }
+import ./tune { Tune }
+
+pub const first_singer = 1
+pub const stop_ms = 2200
+pub const arrival_ms = 1800
+
+// From here, the first patch falls on nobody, on either plan of bus.
+const opening_bearing = 2920
+
+// Stops are at least this far apart, which keeps a ride to 56 passengers and its rose readable.
+const stop_spacing_ms = 6000
+
+pub data Leaver { at: SeatNumber, seat: Seat }
+
+pub type Stage = depot | moving | stopped | arriving | terminus
+
+pub type Ride {
+  pub readonly seed: Int,
+  pub readonly cabin: Cabin,
+  pub readonly sun: Sun = Sun(opening_bearing),
+  pub readonly stage: Stage = :depot,
+  pub readonly stage_ms: Int = 0,
+  pub readonly road_ms: Int = 0,
+  pub readonly is_stop_requested: Bool = false,
+  // Who got off at the latest stop.
+  pub readonly leavers: List<Leaver> = [],
+  earliest_stop_ms: Int = 0,
+  next_ticket: Size = seat_count,
+}
+  claim if @stage == :depot { @cabin.lineage.versions.size == 1 }
+
+pub fn Ride.new(seed: Int, opening: Tune) -> Ride {
+  passengers = List.filled_by(seat_count, ticket => with_ticket(seed, ticket))
+  Ride { seed, cabin: Cabin(passengers, first_singer, opening) }
+}
+
+pub fn Ride.opening(self) -> Tune { @cabin.lineage.versions[0].tune }
+pub fn Ride.is_over(self) -> Bool { @stage is :arriving | :terminus }
+
+// No patches are thrown while people are changing seats, or once the ride is over.
+pub fn Ride.light(self, plan: Plan) -> Light? {
+  if @stage is not :depot | :moving { return none }
+  Light { plan, sun: sun.place(plan, @sun.bearing) }
+}
+
+// The opening can only change at the depot, before it has any descendants.
+pub fn Ride.set_opening(edit self, opening: Tune) {
+  claim if old @cabin.lineage.versions.size > 1 { identical(self, old self) }
+
+  if @stage != :depot { return }
+  @cabin = Cabin(@cabin.seats.map(seat => seat.passenger), first_singer, opening)
+}
+
+pub fn Ride.aim_sun(edit self, goal: Bearing) { @sun.goal = goal }
+
+pub fn Ride.depart(edit self) {
+  if @stage == :depot { @begin(:moving) }
+}
+
+pub fn Ride.ring_bell(edit self) {
+  @depart()
+  if @stage == :moving { @is_stop_requested = true }
+}
+
+pub fn Ride.finish(edit self) {
+  if @is_over() { return }
+  @is_stop_requested = false
+  @begin(:arriving)
+}
+
+// Moves on by one frame. The light shines last, so it's the same light that's then painted.
+pub fn Ride.advance(edit self, plan: Plan, ms: FrameMs, is_sun_held: Bool = false) {
+  claim @cabin.lineage.extends(old @cabin.lineage)
+  claim match @light(plan) {
+    some(light) => every at in 0..seat_count {
+      obeys_light(old @cabin.seats, @cabin.seats[at], @cabin.lineage, at, light, ms)
+    }
+    none => identical(@cabin.lineage, old @cabin.lineage)
+  }
+
+  @stage_ms += ms
+  match @stage {
+    :moving => @drive(ms, is_sun_held)
+    :stopped if @stage_ms >= stop_ms => @begin(:moving)
+    :arriving if @stage_ms >= arrival_ms => @begin(:terminus)
+    else => {}
+  }
+
+  @sun.glide(ms)
+  if @light(plan) is some(light) { @cabin.shine(light, ms) }
+
+  // The first catch sends the bus on its way.
+  if @stage == :depot and @cabin.lineage.versions.size > 1 {
+    @stage = :moving
+    @stage_ms = 0
+  }
+}
+
+fn Ride.begin(edit self, stage: Stage) {
+  require stage != :depot
+
+  @stage = stage
+  @stage_ms = 0
+}
+
+fn Ride.drive(edit self, ms: FrameMs, is_sun_held: Bool) {
+  turn = route.heading_at(@road_ms + ms) - route.heading_at(@road_ms)
+  if not is_sun_held { @sun.swing_by(turn) }
+  @road_ms = min(@road_ms + ms, route.length_ms)
+  if @road_ms == route.length_ms {
+    @finish()
+  } else if @is_stop_requested and @road_ms >= @earliest_stop_ms {
+    @change_passengers()
+  }
+}
+
+fn Ride.change_passengers(edit self) {
+  @leavers.clear()
+  for at in @cabin.next_to_leave() {
+    @leavers.push(Leaver { at, seat: @cabin.seats[at] })
+    @cabin.reseat(at, with_ticket(@seed, @next_ticket))
+    @next_ticket += 1
+  }
+
+  @is_stop_requested = false
+  @earliest_stop_ms = @road_ms + stop_spacing_ms
+  @begin(:stopped)
+}

@@ -1,0 +1,71 @@
+import ./tune { advertisement }
+
+fn run(edit ride: Ride, ms: Int, plan: Plan = :long) {
+  for _ in 0..ms / 100 { ride.advance(plan, 100) }
+}
+
+fn tickets(ride: Ride) -> List<Int> { ride.cabin.seats.map(seat => Int(seat.passenger.ticket)) }
+
+test "the bus waits at the depot until the sun is swung onto someone" {
+  var ride = Ride(0, advertisement)
+  plan = each(Plan.long, Plan.tall)
+  run(edit ride, 10_000, plan: plan)
+  expect ride.stage == :depot
+  ride.aim_sun(sun.bearing_nearest(plan, plan.face(0)))
+  run(edit ride, 3000, plan: plan)
+  expect ride.stage == :moving and ride.cabin.seats[2].mood == :humming(1)
+}
+
+test "the opening is fixed once the bus has left" {
+  var ride = Ride(0, advertisement)
+  ride.set_opening(tune.of([:gold; 8]))
+  ride.depart()
+  ride.set_opening(advertisement)
+  expect ride.opening() == tune.of([:gold; 8])
+}
+
+test "the corners alone spread the tune through most of the bus" {
+  var ride = Ride(0, advertisement)
+  ride.depart()
+  run(edit ride, 66_000, plan: each(Plan.long, Plan.tall))
+  expect ride.stage == :terminus and ride.cabin.lineage.versions.size >= 10
+}
+
+test "a sun that's held stays put round a corner" {
+  var ride = Ride(0, advertisement)
+  ride.depart()
+  for _ in 0..20 { ride.advance(:long, 100, is_sun_held: true) }
+  expect ride.sun == Sun(2920)
+}
+
+test "the bell changes four passengers, however often it's rung at one stop" {
+  var ride = Ride(0, advertisement)
+  for _ in 0..3 {
+    ride.ring_bell()
+    run(edit ride, 500)
+  }
+
+  run(edit ride, 10_000)
+  expect tickets(ride) == [12, 1, 13, 14, 15, 5, 6, 7, 8, 9, 10, 11]
+}
+
+test "a bell that's rung just after a stop is remembered for the next" {
+  var ride = Ride(0, advertisement)
+  ride.ring_bell()
+  run(edit ride, 2300)
+  ride.ring_bell()
+  run(edit ride, 5900)
+  expect ride.stage == :moving and ride.is_stop_requested
+  run(edit ride, 100)
+  expect ride.stage == :stopped and tickets(ride).max() == 19
+}
+
+test "leaning on the bell carries 56 passengers, and the ride still ends" {
+  var ride = Ride(0, advertisement)
+  for _ in 0..1000 {
+    ride.ring_bell()
+    run(edit ride, 100)
+  }
+
+  expect ride.stage == :terminus and ride.next_ticket == 56
+}
