@@ -6,5 +6,12 @@ import ./rules/tune { advertisement }
 
 pub var ride = Ride(Random.below(1_000_000), advertisement)
 
-pub fn advance(plan: Plan, ms: FrameMs) { @ride.advance(plan, ms) }
+// How long the page has been showing, which sets the pace of whatever moves by itself.
+pub var now_ms = 0
+
+pub fn advance(plan: Plan, ms: FrameMs) {
+  @now_ms += ms
+  @ride.advance(plan, ms)
+}
+
 pub fn depart() { @ride.depart() }

@@ -25,7 +25,7 @@ fn animate(canvas: HTMLCanvasElement) {
     journey.advance(plan, (now - last_frame).to_int_clamped(low: 0, high: longest_frame_ms))
     last_frame = now
     if bus?.viewport != viewport.of_bus(@pixels) { bus = BusScene(plan, viewport.of_bus(@pixels)) }
-    if edit bus is some(scene) { scene.paint(pen, journey.ride) }
+    if edit bus is some(scene) { scene.paint(pen, journey.ride, journey.now_ms) }
   }
 }
 

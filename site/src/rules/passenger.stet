@@ -64,6 +64,9 @@ pub fn with_ticket(seed: Int, ticket: Size) -> Passenger {
   }
 }
 
+// Commuters are named as saints are, as in "Maud of the Leek".
+pub fn Passenger.title(self) -> Text { "{@name} of the {tune.capitalized(@quirk.shopping.name)}" }
+
 table contrast(coat: Glass) -> Glass {
   :ruby or :sapphire or :violet => :gold
   :amber or :pink               => :turquoise

@@ -7,3 +7,9 @@ test "the first busload wears every color" (seed: u16) {
 }
 
 expect with_ticket(1, 0) != with_ticket(2, 0)
+
+test "a passenger is titled after their shopping" {
+  var maud = Passenger { ..with_ticket(0, 0), name: "Maud" }
+  maud.quirk.shopping = :leek
+  expect maud.title() == "Maud of the Leek"
+}

@@ -80,8 +80,10 @@ pub fn syllable(tune: Tune, at: PaneNumber) -> Text {
   word = tune[at].misheard?.name else syllables[at]
 
   // The first word and the shop's name keep their capitals, whatever they've turned into.
-  if at is 0 | 5 | 7 { word[..1].upper_ascii() + word[1..] } else { word }
+  if at is 0 | 5 | 7 { capitalized(word) } else { word }
 }
+
+pub fn capitalized(word: Str) -> Text { word[..1].upper_ascii() + word[1..] }
 
 pub fn lyric(tune: Tune) -> Text {
   opening = List.filled_by(6, at => syllable(tune, at)).join(" ")
