@@ -2,15 +2,48 @@
 import browser
 import ./journey
 import ./paint/bus_scene { BusScene }
+import ./paint/motion { Pulse }
 import ./rules/cabin { longest_frame_ms }
 import ./rules/point { Point }
+import ./rules/sun
 import ./viewport
 
 // The canvas's size in the screen's own pixels.
 var pixels = Point(1.0, 1.0)
 
+// The pointer that's dragging the sun.
+var holder: Int? = none
+
+live plan = viewport.plan_for(@pixels)
+live bus_view = viewport.of_bus(@pixels)
+
 pub view Picture() {
-  <canvas role="img" aria-label="A stained glass bus" on.mount={await animate(element)}></canvas>
+  <canvas
+    role="img"
+    aria-label="A stained glass bus"
+    class.holding={@holder is not none}
+    on.mount={await animate(element)}
+    on.pointerdown={press(event)}
+    on.pointermove={move(event)}
+    on.pointerup={release(event)}
+    on.pointercancel={release(event)}
+  ></canvas>
+}
+
+fn press(event: PointerEvent) {
+  if event.button != 0 { return }
+  @holder = event.id
+  move(event)
+}
+
+fn move(event: PointerEvent) {
+  if @holder == event.id {
+    journey.aim_sun(sun.bearing_nearest(@plan, @bus_view.spot(event)))
+  }
+}
+
+fn release(event: PointerEvent) {
+  if @holder == event.id { @holder = none }
 }
 
 // The ride only moves on when a frame is painted, so nothing is caught while the tab is hidden.
@@ -21,12 +54,19 @@ fn animate(canvas: HTMLCanvasElement) {
   loop {
     now = (await Window.next_frame()).round()
     resize(canvas)
-    plan = viewport.plan_for(@pixels)
-    journey.advance(plan, (now - last_frame).to_int_clamped(low: 0, high: longest_frame_ms))
+    journey.advance(
+      @plan,
+      (now - last_frame).to_int_clamped(low: 0, high: longest_frame_ms),
+      @holder is not none,
+    )
     last_frame = now
-    if bus?.viewport != viewport.of_bus(@pixels) { bus = BusScene(plan, viewport.of_bus(@pixels)) }
-    if edit bus is some(scene) { scene.paint(pen, journey.ride, journey.now_ms) }
+    if bus?.viewport != @bus_view { bus = BusScene(@plan, @bus_view) }
+    if edit bus is some(scene) { scene.paint(pen, journey.ride, pulse()) }
   }
+}
+
+fn pulse() -> Pulse {
+  Pulse { now_ms: journey.now_ms, pane: journey.note?.0, loudness: journey.note?.1 else 0.0 }
 }
 
 fn resize(canvas: HTMLCanvasElement) {

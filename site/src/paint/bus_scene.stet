@@ -1,15 +1,17 @@
 // Paints one frame of the ride, from the sky forward.
 import browser
-import ../rules/cabin { Seat }
-import ../rules/passenger { Passenger }
-import ../rules/plan { Plan, seat_count }
+import ../rules/plan { Plan }
 import ../rules/ride { Ride }
+import ../rules/sun
 import ../viewport { Viewport }
 import ./city
 import ./coachwork
-import ./figure
-import ./head { Expression }
+import ./congregation { Congregation }
+import ./glazier { glow }
 import ./layer { Layer, Pen, placed }
+import ./motion { Pulse }
+import ./sunlight
+import ./tint
 
 const units_per_ms = 0.13
 
@@ -20,7 +22,8 @@ pub type BusScene {
   street: Layer,
   body: Layer,
   wheel: Layer,
-  figures: Map<Passenger, Layer> = Map(),
+  sun: Layer,
+  congregation: Congregation,
 }
 
 pub fn BusScene.new(plan: Plan, viewport: Viewport) -> BusScene {
@@ -31,16 +34,19 @@ pub fn BusScene.new(plan: Plan, viewport: Viewport) -> BusScene {
     street: city.street(plan, viewport.scale),
     body: coachwork.body(plan, viewport.scale),
     wheel: coachwork.wheel(viewport.scale),
+    sun: sunlight.face(viewport.scale),
+    congregation: Congregation(plan, viewport.scale),
   }
 }
 
-pub fn BusScene.paint(edit self, pen: Pen, ride: Ride, now_ms: Int) {
+pub fn BusScene.paint(edit self, pen: Pen, ride: Ride, pulse: Pulse) {
   layer.look_through(pen, @viewport)
+  sun_spot = sun.place(@plan, ride.sun.bearing)
   @paint_bus(pen, F64(ride.road_ms) * units_per_ms)
-  @forget_absent(ride)
-  for at in 0..seat_count {
-    placed(pen, @plan.face(at), () => @paint_passenger(pen, ride.cabin.seats[at], now_ms))
-  }
+  glow(pen, sun_spot, 330.0, tint.gilt, 0.7)
+  @congregation.follow(ride, pulse.now_ms)
+  @congregation.paint(pen, ride, pulse)
+  placed(pen, sun_spot, () => @sun.draw(pen))
 }
 
 fn BusScene.paint_bus(self, pen: Pen, distance: F64) {
@@ -52,30 +58,5 @@ fn BusScene.paint_bus(self, pen: Pen, distance: F64) {
       pen.rotate(distance / coachwork.wheel_radius)
       @wheel.draw(pen)
     })
-  }
-}
-
-fn BusScene.forget_absent(edit self, ride: Ride) {
-  if @figures.size <= seat_count or ride.stage == :stopped { return }
-  @figures.retain((passenger, _) => ride.cabin.seats.any(seat => seat.passenger == passenger))
-}
-
-fn BusScene.paint_passenger(edit self, pen: Pen, seat: Seat, now_ms: Int) {
-  if not @figures.has(seat.passenger) {
-    @figures[seat.passenger] = figure.of(seat.passenger, @viewport.scale)
-  }
-
-  @figures[seat.passenger].draw(pen)
-  head.express(pen, expression(seat, now_ms))
-}
-
-fn expression(seat: Seat, now_ms: Int) -> Expression {
-  // Everyone fidgets to a clock of their own.
-  own_ms = now_ms + seat.passenger.ticket * 1730
-  match seat.mood {
-    :quiet if own_ms % 4700 < 140 => :blinking
-    :quiet => :bored((3.0 * (F64(own_ms) / 1500.0).sin()).clamp(-1.0, 1.0))
-    :listening(_, _) => :startled
-    :humming(_) => :singing(1.0)
   }
 }

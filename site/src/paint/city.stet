@@ -4,9 +4,10 @@ import random
 import ../rules/plan { Plan }
 import ../rules/point { Point }
 import ../viewport { Area, Viewport }
-import ./glazier { mosaic, piece, stroke, weather }
+import ./glazier { mosaic, piece, weather }
 import ./layer { Layer, Pen, placed }
 import ./shapes { box, polygon }
+import ./sunlight
 import ./tint { Tint }
 
 const house_width = 96.0
@@ -19,7 +20,7 @@ pub fn sky(plan: Plan, viewport: Viewport) -> Layer {
   Layer(area, viewport.scale, pen => {
     mosaic(pen, area, 62.0, spot => {
       depth = (spot.y / plan.ground()).clamp(0.0, 1.0)
-      Tint(224.0 - 50.0 * depth, 82.0, 37.0 + 26.0 * depth)
+      Tint(224.0 - 50.0 * depth, 82.0, 29.0 + 22.0 * depth)
     })
 
     road = Area { ..area, top: plan.ground() - 12.0, height: area.bottom() - plan.ground() + 12.0 }
@@ -27,6 +28,7 @@ pub fn sky(plan: Plan, viewport: Viewport) -> Layer {
       mosaic(pen, road, 50.0, _ => tint.slate.darker(10.0))
     })
 
+    sunlight.arch(pen, plan)
     weather(pen, area)
   })
 }
@@ -60,7 +62,7 @@ fn house(pen: Pen, number: Int) {
   var rng = random.stream(3, number)
   floors = 2 + (number * 3) % 5
   eaves = -62.0 * F64(floors)
-  wall = Tint([270.0, 165.0, 28.0, 310.0, 140.0][rng.below(5)], 42.0, 36.0)
+  wall = Tint([270.0, 165.0, 28.0, 310.0, 140.0][rng.below(5)], 42.0, 27.0)
   match number % 3 {
     0 => piece(
       pen,

@@ -11,7 +11,7 @@ import ./tint { Tint, gilt, ivory }
 
 pub const wheel_radius = 58.0
 
-const livery = Tint(354.0, 84.0, 41.0)
+const livery = Tint(352.0, 86.0, 32.0)
 
 // These are measured from the middle of a passenger's face.
 const arch = "M-88 176 V-10 C-88 -54 -46 -72 0 -86 C46 -72 88 -54 88 -10 V176 Z"
@@ -92,7 +92,7 @@ fn throne(pen: Pen) {
     piece(pen, "M{x} 50 q-15 -8 0 -26 q15 18 0 26 Z", gilt, lead: 2.2)
   }
 
-  piece(pen, "M-70 116 H70 a9 10 0 0 1 0 20 H-70 a9 10 0 0 1 0 -20 Z", livery.darker(8.0))
+  piece(pen, "M-70 116 H70 a9 10 0 0 1 0 20 H-70 a9 10 0 0 1 0 -20 Z", livery)
 }
 
 fn doors(pen: Pen) {

@@ -31,6 +31,16 @@ pub fn of(passenger: Passenger, scale: F64) -> Layer {
   })
 }
 
+// The same figure before the tune has lit it up.
+pub fn in_shade(lit: Layer, scale: F64) -> Layer {
+  Layer(area, scale, pen => {
+    lit.draw(pen)
+    pen.global_composite_operation = :source_atop
+    pen.fill_style = "#0c08384d"
+    pen.fill_rect(area.left, area.top, area.width, area.height)
+  })
+}
+
 fn on_both_sides(pen: Pen, paint: fn()) {
   for _ in 0..2 {
     paint()

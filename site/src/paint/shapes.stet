@@ -18,12 +18,15 @@ pub fn box(left: F64, top: F64, width: F64, height: F64) -> Text {
 pub fn line(points: [Point]) -> Text { "M{points.map(xy).join(" L")}" }
 pub fn polygon(corners: [Point]) -> Text { "{line(corners)} Z" }
 
-// Part `number` of a ring round the origin that's cut into `count`, clockwise from the top.
-pub fn wedge(inner: F64, outer: F64, number: Int, count: Int) -> Text {
-  from = tau * F64(number) / F64(count)
-  to = from + tau / F64(count)
+// The part of a ring round the origin that's between two angles.
+pub fn sector(inner: F64, outer: F64, from: F64, to: F64) -> Text {
   "M{xy(polar(outer, from))} A{outer} {outer} 0 0 1 {xy(polar(outer, to))} "
     + "L{xy(polar(inner, to))} A{inner} {inner} 0 0 0 {xy(polar(inner, from))} Z"
+}
+
+// Part `number` of a ring that's cut into `count`, clockwise from the top.
+pub fn wedge(inner: F64, outer: F64, number: Int, count: Int) -> Text {
+  sector(inner, outer, tau * F64(number) / F64(count), tau * F64(number + 1) / F64(count))
 }
 
 pub fn quatrefoil(center: Point, radius: F64, tilt: F64 = 0.0) -> Text {

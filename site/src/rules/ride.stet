@@ -12,7 +12,7 @@ pub const stop_ms = 2200
 pub const arrival_ms = 1800
 
 // From here, the first patch falls on nobody, on either plan of bus.
-const opening_bearing = 2920
+const opening_bearing = 3000
 
 // Stops are at least this far apart, which keeps a ride to 56 passengers and its rose readable.
 const stop_spacing_ms = 6000

@@ -35,7 +35,7 @@ test "a sun that's held stays put round a corner" {
   var ride = Ride(0, advertisement)
   ride.depart()
   for _ in 0..20 { ride.advance(:long, 100, is_sun_held: true) }
-  expect ride.sun == Sun(2920)
+  expect ride.sun == Sun(3000)
 }
 
 test "the bell changes four passengers, however often it's rung at one stop" {

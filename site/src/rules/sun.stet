@@ -9,6 +9,10 @@ const inset = 58.0
 const corner_radius = 176.0
 const glide_ms = 220
 
+// The arch turns its first corner between these bearings, on either plan of bus.
+const corner_start = 2250
+const corner_end = 3000
+
 pub type Bearing = Int where 0 <= it <= arch_steps
 
 // The sun glides toward its goal, so that its patches slide and never jump.
@@ -35,13 +39,21 @@ pub fn place(plan: Plan, bearing: Bearing) -> Point {
 
 fn place_on_left(plan: Plan, bearing: Bearing) -> Point {
   pivot = Point(inset + corner_radius, inset + corner_radius)
-  upright = plan.bus_floor() - pivot.y
-  corner = corner_radius * pi / 2.0
-  lintel = plan.size().x / 2.0 - pivot.x
-  along = (upright + corner + lintel) * F64(bearing) / F64(arch_steps / 2)
-  if along < upright { return Point(inset, plan.bus_floor() - along) }
-  if along > upright + corner { return Point(pivot.x + along - upright - corner, inset) }
-  pivot.plus(polar(corner_radius, (along - upright) / corner_radius - pi / 2.0))
+  if bearing < corner_start {
+    foot = Point(inset, plan.bus_floor())
+    return foot.toward(Point(inset, pivot.y), share(bearing, 0, corner_start))
+  }
+
+  if bearing > corner_end {
+    crown = Point(plan.size().x / 2.0, inset)
+    return Point(pivot.x, inset).toward(crown, share(bearing, corner_end, arch_steps / 2))
+  }
+
+  pivot.plus(polar(corner_radius, (share(bearing, corner_start, corner_end) - 1.0) * pi / 2.0))
+}
+
+fn share(bearing: Bearing, from: Bearing, to: Bearing) -> F64 {
+  F64(bearing - from) / F64(to - from)
 }
 
 pub fn bearing_nearest(plan: Plan, spot: Point) -> Bearing {

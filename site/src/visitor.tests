@@ -1,0 +1,51 @@
+// What a visitor does and sees, for the page tests.
+import test_tabs { BrowserTab, TestColor, css, open_tab, wait }
+import ./rules/point { Point }
+import ./rules/tune { Glass }
+
+// Opens the page at four frames a second, the fewest at which the ride keeps its full speed.
+pub fn board() -> BrowserTab {
+  tab = open_tab("/")
+  tab.set_frame_rate(4)
+  wait(500ms)
+  tab
+}
+
+// Where a spot of the double-decker's picture, which is 1604 by 878, is on the canvas.
+pub fn bus_pixel(tab: BrowserTab, x: F64, y: F64) -> Point {
+  box = tab.bounding_box(css("canvas"))
+  scale = min(box.width / 1604.0, box.height / 878.0)
+  Point(box.width / 2.0 + (x - 802.0) * scale, box.height / 2.0 + (y - 439.0) * scale)
+}
+
+pub fn on_bus(tab: BrowserTab, x: F64, y: F64) -> TestColor {
+  pixel = bus_pixel(tab, x, y)
+  tab.color_at(css("canvas"), pixel.x, pixel.y)
+}
+
+pub fn point_at_bus(tab: BrowserTab, x: F64, y: F64) {
+  pixel = bus_pixel(tab, x, y)
+  tab.point_at(css("canvas"), pixel.x, pixel.y)
+}
+
+pub fn drag_sun_to(tab: BrowserTab, x: F64, y: F64) {
+  point_at_bus(tab, 234.0, 58.0)
+  tab.pointer_down()
+  point_at_bus(tab, x, y)
+  tab.pointer_up()
+}
+
+pub fn brightness(color: TestColor) -> Int { max(color.r, max(color.g, color.b)) }
+
+// The glass whose hue is nearest to this color's.
+pub fn glass_of(color: TestColor) -> Glass {
+  hue = (1.732 * F64(color.g - color.b)).atan2(F64(2 * color.r - color.g - color.b)).to_degrees()
+  hues = [354, 25, 54, 135, 180, 220, 272, 320]
+  Glass.all.min_by(
+    glass => ((hue.to_int_clamped() - hues[Int(glass)] + 180).floor_mod(360) - 180).abs()
+  ) else panic("there is always some glass")
+}
+
+pub fn is_glass(color: TestColor, glass: Glass) -> Bool {
+  brightness(color) > 150 and glass_of(color) == glass
+}
