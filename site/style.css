@@ -14,8 +14,93 @@
 
 body { margin: 0; background: var(--lead); color: var(--ivory) }
 
-main { display: grid; grid-template: minmax(12rem, 1fr) auto / minmax(0, 1fr); height: 100dvh }
+main {
+  display: grid;
+  grid-template: minmax(12rem, 1fr) auto / minmax(0, 1fr);
+  height: 100dvh;
+  background: var(--lead);
+  color: var(--ivory);
+}
 
-canvas { display: block; width: 100%; height: 100%; touch-action: none }
+p { margin: 0 }
 
-.sill { height: 7.5rem }
+canvas { display: block; width: 100%; height: 100%; touch-action: none; cursor: grab }
+canvas.holding { cursor: grabbing }
+
+/* The sill's height is fixed, so that the picture never jumps when the words change. */
+.sill {
+  display: grid;
+  grid-template-columns: minmax(0, 25rem) minmax(0, 28rem) minmax(18rem, 20rem);
+  gap: 0 clamp(1rem, 3vw, 3rem);
+  justify-content: center;
+  align-items: center;
+  height: 7rem;
+  padding: 0 1.25rem;
+  border-top: 4px double var(--stone);
+  outline: none;
+}
+
+.story { font-size: 1.12rem; font-weight: bold; line-height: 1.2 }
+.hint { margin-top: 0.25rem; color: #cdbb95; font-style: italic; line-height: 1.2 }
+
+.controls { display: grid; gap: 0.5rem }
+.buttons { display: flex; gap: 0.5rem; align-items: center }
+.buttons button { white-space: nowrap }
+.buttons button:not(.primary) { border-color: var(--stone); background: #241c2e; color: var(--ivory) }
+.buttons button:not(.primary):enabled:hover { border-color: var(--gilt) }
+.buttons .primary { flex: 1; font-weight: bold }
+.sun { display: flex; flex: 1; gap: 0.5rem; align-items: center; color: var(--gilt) }
+.sun input { flex: 1; min-width: 0 }
+
+.panes { display: grid; grid-template-columns: repeat(8, minmax(0, 1fr)) }
+
+.pane {
+  display: grid;
+  gap: 0.15rem;
+  justify-content: center;
+  justify-items: center;
+  padding: 0;
+  background: none;
+  color: var(--ivory);
+  opacity: 1;
+}
+
+.pane:enabled { cursor: pointer }
+.pane:disabled { cursor: default }
+
+.glass {
+  display: grid;
+  place-items: end center;
+  width: 2.6rem;
+  height: 3.7rem;
+  padding-bottom: 0.2rem;
+  border: 2px solid var(--lead);
+  border-radius: 50% 50% 3px 3px / 55% 55% 3px 3px;
+  background-image:
+    linear-gradient(160deg, transparent 47%, #140f1a99 48% 50%, #ffffff22 51%),
+    radial-gradient(circle at 50% 38%, #ffffff70, transparent 60%);
+  box-shadow: 0 0 0 2px var(--stone), inset 0 0 8px #0006;
+  color: var(--lead);
+  font-weight: bold;
+  transition: filter 0.2s;
+}
+
+.pane:enabled .glass { box-shadow: 0 0 0 2px var(--gilt), inset 0 0 8px #0006 }
+.pane.sung .glass, .pane:enabled:hover .glass { filter: brightness(1.2) drop-shadow(0 0 7px #ffe9b0) }
+.word { line-height: 1.3; white-space: nowrap }
+.misheard .word { color: var(--gilt); font-style: italic; font-weight: bold }
+
+@media (max-width: 1100px) {
+  .story { font-size: 0.95rem }
+  .hint, .word { font-size: 0.85rem }
+  .glass { width: 2.1rem; height: 2.8rem; padding: 0; font-size: 0.85rem }
+}
+
+@media (max-width: 950px) {
+  .sill { grid-template: 3.4rem auto / minmax(0, 28rem) 18rem; height: 9.2rem; padding: 0 0.75rem }
+  .sill .narration { grid-column: 1 / -1; text-align: center }
+}
+
+@media (max-width: 640px) {
+  .sill { grid-template: 5.2rem auto auto / minmax(0, 28rem); height: 16rem }
+}

@@ -1,12 +1,10 @@
-import ./journey
 import ./picture { Picture }
+import ./sill { Sill }
 
 view Page() {
   <main class="dark">
     <h1 class="sr-only">"The Jingle Takes the Bus"</h1>
     <Picture/>
-    <section class="sill" aria-label="Controls">
-      <button class="primary" on.click={journey.depart()}>"Start the ride"</button>
-    </section>
+    <Sill/>
   </main>
 }

@@ -1,5 +1,7 @@
 import test_tabs { css, open_tab, wait }
-import ./visitor { board, brightness, drag_sun_to, is_glass, on_bus }
+import ./visitor {
+  board, brightness, drag_sun_to, halo_of, is_glass, notes, on_bus, point_at_bus, story, words,
+}
 
 with test_tabs
 
@@ -24,4 +26,59 @@ test "dragging the sun lays the patch on the next passenger, who then grows a ha
   drag_sun_to(tab, 234.0, 58.0)
   wait(3s)
   expect brightness(on_bus(tab, 660.0, 212.0)) > 200
+}
+
+test "the opening panes are set by button, by key or on the halo itself" {
+  tab = board()
+  expect notes(tab) == "do′ sol la mi fa sol re do"
+  tab.click("Pane 1, Sleep: pink")
+  tab.press_in("Pane 4, saint: gold", "down")
+  point_at_bus(tab, 506.0, 282.0)
+  tab.pointer_down()
+  tab.pointer_up()
+  wait(1s)
+  expect notes(tab) == "do sol la re fa sol re re"
+  expect halo_of(tab, 1)
+    == [:ruby, :turquoise, :sapphire, :amber, :emerald, :turquoise, :amber, :amber]
+  expect tab.value("Swing the sun") == "30"
+  tab.click("Shuffle")
+  expect notes(tab) != "do sol la re fa sol re re"
+}
+
+test "the first catch is told, stains one pane the color of the coat, and fixes the opening" {
+  tab = board()
+  expect story(tab) == "Nadia of the Milk is humming a mattress ad."
+  tab.type("Swing the sun", "22")
+  wait(1250ms)
+  expect tab.name_of(css("canvas")) == "A stained glass bus. Humming: Nadia."
+  wait(500ms)
+  expect tab.name_of(css("canvas")) == "A stained glass bus. Humming: Nadia, Pavel."
+  expect story(tab) == "Pavel caught it from Nadia: “a” became “cheese”, in turquoise."
+  expect words(tab) == "Sleep like cheese saint at Mat tress Dave’s"
+  expect tab.is_disabled("Pane 1, Sleep: pink")
+  wait(5s)
+  expect halo_of(tab, 2)
+    == [:pink, :turquoise, :turquoise, :gold, :emerald, :turquoise, :amber, :ruby]
+}
+
+test "a held sun ignores the corner, and an interrupted touch lets it go" {
+  tab = board()
+  tab.click("Start the ride")
+  tab.finger_down(css("canvas"), 640.0, 40.0)
+  wait(1s)
+  expect tab.value("Swing the sun") == "50"
+  tab.cancel_touch()
+  wait(1s)
+  expect tab.value("Swing the sun") == "58"
+}
+
+test "nobody catches the tune while the tab is hidden" {
+  tab = board()
+  tab.type("Swing the sun", "22")
+  wait(500ms)
+  tab.hide()
+  wait(1m)
+  tab.show()
+  wait(250ms)
+  expect story(tab) == "Nadia of the Milk is humming a mattress ad."
 }

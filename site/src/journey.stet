@@ -1,17 +1,28 @@
 // The page's state: the ride that's under way, and what the visitor is doing with it.
+import ./narration
 import ./rules/cabin { FrameMs }
 import ./rules/plan { Plan }
 import ./rules/rhythm
 import ./rules/ride { Ride }
 import ./rules/sun { Bearing }
-import ./rules/tune { advertisement }
+import ./rules/tune { Glass, PaneNumber, advertisement }
 
 pub var ride = Ride(Random.below(1_000_000), advertisement)
 
 // How long the page has been showing, which sets the pace of whatever moves by itself.
 pub var now_ms = 0
 
-pub live note = rhythm.note_at(@now_ms)
+var song_start_ms = 0
+
+pub live stage = @ride.stage
+pub live lineage = @ride.cabin.lineage
+
+// The version that's spelled out and sung.
+pub live featured = @lineage.newest()
+pub live featured_tune = @lineage.versions[@featured].tune
+pub live story = narration.story(@lineage, @featured)
+pub live note = rhythm.note_at(@now_ms - @song_start_ms)
+pub live sung_pane = @note?.0
 
 pub fn advance(plan: Plan, ms: FrameMs, is_sun_held: Bool) {
   @now_ms += ms
@@ -20,3 +31,18 @@ pub fn advance(plan: Plan, ms: FrameMs, is_sun_held: Bool) {
 
 pub fn depart() { @ride.depart() }
 pub fn aim_sun(goal: Bearing) { @ride.aim_sun(goal) }
+
+// The singing skips to the changed pane, so that its new note is heard at once.
+pub fn raise_pane(at: PaneNumber, notes: Int) {
+  var opening = @ride.opening()
+  opening[at].glass = opening[at].glass.raised(notes)
+  @ride.set_opening(opening)
+  @song_start_ms = @now_ms - rhythm.note_ms[..at].sum()
+}
+
+pub fn shuffle_panes() {
+  var opening = @ride.opening()
+  for edit pane in opening { pane.glass = Glass.all[Random.below(Glass.all.size)] }
+  @ride.set_opening(opening)
+  @song_start_ms = @now_ms
+}

@@ -1,10 +1,13 @@
 // The canvas, and the loop that moves the ride on and paints it.
 import browser
 import ./journey
+import ./narration
 import ./paint/bus_scene { BusScene }
+import ./paint/halo
 import ./paint/motion { Pulse }
 import ./rules/cabin { longest_frame_ms }
 import ./rules/point { Point }
+import ./rules/ride { first_singer }
 import ./rules/sun
 import ./viewport
 
@@ -16,11 +19,12 @@ var holder: Int? = none
 
 live plan = viewport.plan_for(@pixels)
 live bus_view = viewport.of_bus(@pixels)
+live description = narration.picture(journey.ride)
 
 pub view Picture() {
   <canvas
     role="img"
-    aria-label="A stained glass bus"
+    aria-label={@description}
     class.holding={@holder is not none}
     on.mount={await animate(element)}
     on.pointerdown={press(event)}
@@ -32,8 +36,13 @@ pub view Picture() {
 
 fn press(event: PointerEvent) {
   if event.button != 0 { return }
-  @holder = event.id
-  move(event)
+  spot = @bus_view.spot(event)
+  if journey.stage == :depot and halo.pane_at(spot.minus(@plan.face(first_singer))) is some(at) {
+    journey.raise_pane(at, 1)
+  } else {
+    @holder = event.id
+    move(event)
+  }
 }
 
 fn move(event: PointerEvent) {

@@ -49,3 +49,16 @@ pub fn glass_of(color: TestColor) -> Glass {
 pub fn is_glass(color: TestColor, glass: Glass) -> Bool {
   brightness(color) > 150 and glass_of(color) == glass
 }
+
+pub fn notes(tab: BrowserTab) -> Text { tab.texts(css(".glass")).join(" ") }
+pub fn words(tab: BrowserTab) -> Text { tab.texts(css(".word")).join(" ") }
+pub fn story(tab: BrowserTab) -> Text { tab.texts(css(".story")).join(" ") }
+
+// The colors that are painted in the halo of this seat, from left to right.
+pub fn halo_of(tab: BrowserTab, seat: Int) -> List<Glass> {
+  List.filled_by(8, at => {
+    spot = Point(250.0 + 200.0 * F64(seat % 6), 268.0 + 284.0 * F64(seat / 6))
+      .plus(point.polar(60.0, 0.52 * (F64(at) - 3.5)))
+    glass_of(on_bus(tab, spot.x, spot.y))
+  })
+}

@@ -2,6 +2,7 @@
 import browser
 import math { pi, tau }
 import ../rules/light { patch_radius }
+import ../rules/plan { face_radius }
 import ../rules/point { Point, origin, polar }
 import ../rules/tune { PaneNumber, Tune, pane_count }
 import ../viewport { Area }
@@ -20,6 +21,11 @@ fn angle(panes: F64) -> F64 { spread * (panes / F64(pane_count) - 0.5) }
 fn pane_outline(at: PaneNumber) -> Text { sector(20.0, radius, angle(F64(at)), angle(F64(at + 1))) }
 
 pub fn pane_middle(at: PaneNumber) -> Point { polar(56.0, angle(F64(at) + 0.5)) }
+
+pub fn pane_at(spot: Point) -> PaneNumber? {
+  if not (face_radius <= spot.length() <= radius + 6.0) { return none }
+  PaneNumber.of(try ((spot.angle() / spread + 0.5) * F64(pane_count)).floor().to_int())
+}
 
 // The same pane where there are no shoulders, and the tune makes a whole wheel.
 pub fn wheel_outline(at: PaneNumber, inner: F64, outer: F64) -> Text {

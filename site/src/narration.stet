@@ -1,0 +1,35 @@
+// The words that say what's happening, and what to do next.
+import ./rules/lineage { Lineage }
+import ./rules/ride { Ride }
+import ./rules/tune { syllable }
+
+// Says where a version came from.
+pub fn story(lineage: Lineage, number: Size) -> Text {
+  version = lineage.versions[number]
+  source = version.source else return "{version.singer.title()} is humming a mattress ad."
+  parent = lineage.versions[source.parent]
+  was = syllable(parent.tune, source.pane)
+  now = syllable(version.tune, source.pane)
+  color = version.tune[source.pane].glass.name
+  change = if was == now { "“{was}” turned {color}" } else { "“{was}” became “{now}”, in {color}" }
+  "{version.singer.name} caught it from {parent.singer.name}: {change}."
+}
+
+pub fn hint(ride: Ride) -> Text {
+  match ride.stage {
+    :depot =>
+      "Press the panes to set the tune. Then drag the sun until the colors rest on somebody."
+    :stopped => "Four get off, and four fresh pairs of ears get on."
+    :arriving | :terminus => "Terminus. All change, please."
+    :moving if ride.cabin.seats.all(seat => seat.version() is not none) =>
+      "The whole bus is humming. Ring the bell for fresh ears."
+    :moving =>
+      "Corners swing the sun. Drag it, or hold it still, to aim the light at someone in the shade."
+  }
+}
+
+// Describes the picture for somebody who can't see it.
+pub fn picture(ride: Ride) -> Text {
+  hummers = ride.cabin.seats.filter(seat => seat.version() is not none)
+  "A stained glass bus. Humming: {hummers.map(seat => seat.passenger.name).join(", ")}."
+}

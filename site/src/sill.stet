@@ -1,0 +1,47 @@
+// The controls under the bus.
+import icons { Icon }
+import ./journey
+import ./narration
+import ./panes { Panes }
+import ./rules/sun { arch_steps }
+
+const steps_per_notch = arch_steps / 100
+
+pub view Sill() {
+  live hint = narration.hint(journey.ride)
+
+  <section class="sill" aria-label="Controls" tabindex="-1">
+    <div class="narration">
+      <p class="story" role="status">{journey.story}</p>
+      <p class="hint">{@hint}</p>
+    </div>
+    <Panes/>
+    <div class="controls">
+      <div class="buttons"><SunSlider/></div>
+      <div class="buttons">
+        if journey.stage == :depot {
+          <button class="primary" on.click={journey.depart()}>
+            <Icon name={icons.bus}/>"Start the ride"
+          </button>
+          <button on.click={journey.shuffle_panes()}><Icon name={icons.shuffle}/>"Shuffle"</button>
+        }
+      </div>
+    </div>
+  </section>
+}
+
+view SunSlider() {
+  live notch = journey.ride.sun.goal / steps_per_notch
+
+  <label class="sun">
+    <Icon name={icons.sun}/>
+    <input
+      type="range"
+      aria-label="Swing the sun"
+      min="0"
+      max="100"
+      value={@notch}
+      on.input={journey.aim_sun(value * steps_per_notch)}
+    />
+  </label>
+}
