@@ -50,9 +50,9 @@ test "the first catch is told, stains one pane the color of the coat, and fixes 
   expect story(tab) == "Nadia of the Milk is humming a mattress ad."
   tab.type("Swing the sun", "22")
   wait(1250ms)
-  expect tab.name_of(css("canvas")) == "A stained glass bus. Humming: Nadia."
+  expect tab.name_of(css("canvas")) == "A stained glass bus at The Depot. Humming: Nadia."
   wait(500ms)
-  expect tab.name_of(css("canvas")) == "A stained glass bus. Humming: Nadia, Pavel."
+  expect tab.name_of(css("canvas")) == "A stained glass bus at Bolster Lane. Humming: Nadia, Pavel."
   expect story(tab) == "Pavel caught it from Nadia: “a” became “cheese”, in turquoise."
   expect words(tab) == "Sleep like cheese saint at Mat tress Dave’s"
   expect tab.is_disabled("Pane 1, Sleep: pink")
@@ -81,4 +81,31 @@ test "nobody catches the tune while the tab is hidden" {
   tab.show()
   wait(250ms)
   expect story(tab) == "Nadia of the Milk is humming a mattress ad."
+}
+
+test "the bell takes the first singer off, and leaves the tune with the latest" {
+  tab = board()
+  tab.type("Swing the sun", "22")
+  wait(2s)
+  tab.click("Ring the bell")
+  wait(500ms)
+  expect tab.is_visible("Bus stopping")
+  expect tab.is_visible("Four get off, and four fresh pairs of ears get on.")
+  wait(2250ms)
+  expect tab.name_of(css("canvas")) == "A stained glass bus at Bolster Lane. Humming: Pavel."
+  expect brightness(on_bus(tab, 400.0, 236.0)) < 190 and tab.is_visible("Ring the bell")
+}
+
+test "the painted bell rings too, and pulling it again during the stop does nothing" {
+  tab = board()
+  point_at_bus(tab, 1408.0, 280.0)
+  for _ in 0..2 {
+    tab.pointer_down()
+    tab.pointer_up()
+    wait(1s)
+    expect tab.is_visible("Bus stopping")
+  }
+
+  wait(1s)
+  expect tab.is_visible("Ring the bell")
 }

@@ -13,8 +13,10 @@ pub var ride = Ride(Random.below(1_000_000), advertisement)
 pub var now_ms = 0
 
 var song_start_ms = 0
+pub var bell_rung_ms: Int? = none
 
 pub live stage = @ride.stage
+pub live can_ring = @stage is :depot | :moving and not @ride.is_stop_requested
 pub live lineage = @ride.cabin.lineage
 
 // The version that's spelled out and sung.
@@ -31,6 +33,12 @@ pub fn advance(plan: Plan, ms: FrameMs, is_sun_held: Bool) {
 
 pub fn depart() { @ride.depart() }
 pub fn aim_sun(goal: Bearing) { @ride.aim_sun(goal) }
+
+pub fn ring_bell() {
+  if not @can_ring { return }
+  @ride.ring_bell()
+  @bell_rung_ms = @now_ms
+}
 
 // The singing skips to the changed pane, so that its new note is heard at once.
 pub fn raise_pane(at: PaneNumber, notes: Int) {

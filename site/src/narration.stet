@@ -1,6 +1,7 @@
 // The words that say what's happening, and what to do next.
 import ./rules/lineage { Lineage }
 import ./rules/ride { Ride }
+import ./rules/route
 import ./rules/tune { syllable }
 
 // Says where a version came from.
@@ -28,8 +29,13 @@ pub fn hint(ride: Ride) -> Text {
   }
 }
 
+pub fn whereabouts(ride: Ride) -> Text {
+  if ride.stage == :depot { return "The Depot" }
+  if ride.is_over() { "The Terminus" } else { route.street_at(ride.road_ms).title }
+}
+
 // Describes the picture for somebody who can't see it.
 pub fn picture(ride: Ride) -> Text {
   hummers = ride.cabin.seats.filter(seat => seat.version() is not none)
-  "A stained glass bus. Humming: {hummers.map(seat => seat.passenger.name).join(", ")}."
+  "A stained glass bus at {whereabouts(ride)}. Humming: {hummers.map(seat => seat.passenger.name).join(", ")}."
 }

@@ -3,6 +3,7 @@ import browser
 import ./journey
 import ./narration
 import ./paint/bus_scene { BusScene }
+import ./paint/fittings
 import ./paint/halo
 import ./paint/motion { Pulse }
 import ./rules/cabin { longest_frame_ms }
@@ -39,6 +40,8 @@ fn press(event: PointerEvent) {
   spot = @bus_view.spot(event)
   if journey.stage == :depot and halo.pane_at(spot.minus(@plan.face(first_singer))) is some(at) {
     journey.raise_pane(at, 1)
+  } else if fittings.is_on_bell(@plan, spot) {
+    journey.ring_bell()
   } else {
     @holder = event.id
     move(event)
@@ -75,7 +78,12 @@ fn animate(canvas: HTMLCanvasElement) {
 }
 
 fn pulse() -> Pulse {
-  Pulse { now_ms: journey.now_ms, pane: journey.note?.0, loudness: journey.note?.1 else 0.0 }
+  Pulse {
+    now_ms: journey.now_ms,
+    pane: journey.note?.0,
+    loudness: journey.note?.1 else 0.0,
+    bell_rung_ms: journey.bell_rung_ms,
+  }
 }
 
 fn resize(canvas: HTMLCanvasElement) {

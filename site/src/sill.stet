@@ -24,6 +24,15 @@ pub view Sill() {
             <Icon name={icons.bus}/>"Start the ride"
           </button>
           <button on.click={journey.shuffle_panes()}><Icon name={icons.shuffle}/>"Shuffle"</button>
+        } else {
+          <button
+            class="primary"
+            aria-disabled={not journey.can_ring}
+            on.click={journey.ring_bell()}
+          >
+            <Icon name={icons.bell}/>
+            if journey.can_ring { "Ring the bell" } else { "Bus stopping" }
+          </button>
         }
       </div>
     </div>

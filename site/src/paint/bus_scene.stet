@@ -7,9 +7,10 @@ import ../viewport { Viewport }
 import ./city
 import ./coachwork
 import ./congregation { Congregation }
+import ./fittings
 import ./glazier { glow }
 import ./layer { Layer, Pen, placed }
-import ./motion { Pulse }
+import ./motion { Pulse, long_ago_ms }
 import ./sunlight
 import ./tint
 
@@ -22,6 +23,7 @@ pub type BusScene {
   street: Layer,
   body: Layer,
   wheel: Layer,
+  bell: Layer,
   sun: Layer,
   congregation: Congregation,
 }
@@ -34,6 +36,7 @@ pub fn BusScene.new(plan: Plan, viewport: Viewport) -> BusScene {
     street: city.street(plan, viewport.scale),
     body: coachwork.body(plan, viewport.scale),
     wheel: coachwork.wheel(viewport.scale),
+    bell: fittings.bell(viewport.scale),
     sun: sunlight.face(viewport.scale),
     congregation: Congregation(plan, viewport.scale),
   }
@@ -43,6 +46,8 @@ pub fn BusScene.paint(edit self, pen: Pen, ride: Ride, pulse: Pulse) {
   layer.look_through(pen, @viewport)
   sun_spot = sun.place(@plan, ride.sun.bearing)
   @paint_bus(pen, F64(ride.road_ms) * units_per_ms)
+  fittings.paint_bell(pen, @plan, @bell, pulse.now_ms - (pulse.bell_rung_ms else long_ago_ms))
+  fittings.paint_blind(pen, @plan, ride)
   glow(pen, sun_spot, 330.0, tint.gilt, 0.7)
   @congregation.follow(ride, pulse.now_ms)
   @congregation.paint(pen, ride, pulse)

@@ -36,11 +36,7 @@ pub fn body(plan: Plan, scale: F64) -> Layer {
     stroke(pen, shell, 8.0)
     for seat in 0..seat_count { placed(pen, plan.face(seat), () => bay(pen, seat)) }
     for deck in 0..plan.decks {
-      placed(pen, vestibule(plan, deck), () => if deck == 0 {
-        niche(pen, narrow_arch, 250.0)
-      } else {
-        doors(pen)
-      })
+      placed(pen, vestibule(plan, deck), () => front_bay(pen, plan, deck))
     }
 
     banner(pen, plan)
@@ -95,8 +91,28 @@ fn throne(pen: Pen) {
   piece(pen, "M-70 116 H70 a9 10 0 0 1 0 20 H-70 a9 10 0 0 1 0 -20 Z", livery)
 }
 
+fn front_bay(pen: Pen, plan: Plan, deck: Int) {
+  niche(pen, narrow_arch, 240.0)
+  if deck == plan.decks - 1 { doors(pen) } else if deck > 0 { holy_mattress(pen) }
+}
+
+fn holy_mattress(pen: Pen) {
+  piece(pen, circle(Point(0.0, 0.0), 32.0), gilt)
+  letter(pen, "Zzz", Point(0.0, -10.0), 24.0, 44.0)
+  piece(
+    pen,
+    "M-24 8 H24 q10 0 10 10 V156 q0 10 -10 10 H-24 q-10 0 -10 -10 V18 q0 -10 10 -10 Z",
+    ivory,
+  )
+  for x in [-15.0, 15.0] {
+    stroke(pen, "M{x} 14 V160", 8.0, color: tint.of(:sapphire).css(opacity: 0.6))
+    for row in 0..5 {
+      piece(pen, circle(Point(x, 31.0 + 28.0 * F64(row)), 4.0), gilt, lead: 1.6)
+    }
+  }
+}
+
 fn doors(pen: Pen) {
-  niche(pen, narrow_arch, 200.0)
   piece(pen, quatrefoil(Point(0.0, -22.0), 25.0), ivory)
   letter(pen, "8", Point(0.0, -22.0), 32.0, 40.0)
   for row in 0..3 {

@@ -1,17 +1,15 @@
 // Everybody aboard, and the light that they throw on each other.
 import browser
-import ../rules/cabin { Cabin }
+import ../rules/cabin { Cabin, Seat }
 import ../rules/light { Light }
 import ../rules/passenger { Passenger }
-import ../rules/plan { Plan, seat_count }
+import ../rules/plan { Plan, SeatNumber, seat_count }
 import ../rules/point { Point }
-import ../rules/ride { Ride }
+import ../rules/ride { Ride, stop_ms }
 import ./layer { Pen, placed }
-import ./motion { Pulse }
+import ./motion { Pulse, ease, long_ago_ms, progress }
 import ./sitter { Sitter }
 import ./sunlight
-
-const long_ago_ms = -60_000
 
 pub type Congregation { plan: Plan, scale: F64, sitters: Map<Passenger, Sitter> = Map() }
 
@@ -35,14 +33,28 @@ pub fn Congregation.follow(edit self, ride: Ride, now_ms: Int) {
 }
 
 pub fn Congregation.paint(self, pen: Pen, ride: Ride, pulse: Pulse) {
-  for at, seat in ride.cabin.seats {
-    placed(pen, @plan.face(at), () => @sitters[seat.passenger].paint(pen, seat.mood, pulse))
-  }
-
+  @at_each_seat(pen, ride, seat => @sitters[seat.passenger].paint(pen, seat.mood, pulse))
   if ride.light(@plan) is some(light) { @paint_light(pen, ride.cabin, light) }
-  for at, seat in ride.cabin.seats {
-    placed(pen, @plan.face(at), () => @sitters[seat.passenger].paint_halo(pen, pulse))
+  @at_each_seat(pen, ride, seat => @sitters[seat.passenger].paint_halo(pen, pulse))
+}
+
+fn Congregation.at_each_seat(self, pen: Pen, ride: Ride, paint: fn(Seat)) {
+  for at in 0..seat_count {
+    (seat, presence) = occupant(ride, at)
+    placed(pen, @plan.face(at).plus(Point(0.0, -70.0 * (1.0 - presence))), () => {
+      pen.global_alpha = presence
+      paint(seat)
+    })
   }
+}
+
+// Who is seen in a seat, and how solidly. At a stop, leavers ascend, and then newcomers descend.
+fn occupant(ride: Ride, at: SeatNumber) -> (Seat, F64) {
+  seat = ride.cabin.seats[at]
+  if ride.stage != :stopped { return (seat, 1.0) }
+  leaver = ride.leavers.first_where(it => it.at == at) else return (seat, 1.0)
+  change = 2.0 * progress(ride.stage_ms, stop_ms) - 1.0
+  (if change < 0.0 { leaver.seat } else { seat }, ease(change.abs()))
 }
 
 fn Congregation.paint_light(self, pen: Pen, cabin: Cabin, light: Light) {

@@ -1,8 +1,9 @@
 import ../rules/tune { PaneNumber }
 
-// The moment that's being painted: the time, the pane that's being sung, and how loud that still
-// is.
-pub data Pulse { now_ms: Int, pane: PaneNumber?, loudness: F64 }
+// The moment that's being painted. `pane` is being sung, and its `loudness` fades from 1 to 0.
+pub data Pulse { now_ms: Int, pane: PaneNumber?, loudness: F64, bell_rung_ms: Int? }
+
+pub const long_ago_ms = -60_000
 
 // How far through something that lasts `length_ms` this is, from 0 to 1.
 pub fn progress(elapsed_ms: Int, length_ms: Int) -> F64 {
