@@ -1,0 +1,130 @@
+// Lays a family tree out as a rose window, round the origin.
+//
+// The original is in the middle, and every other version has a slice of the circle to itself, with
+// its descendants' slices on either side. A lead runs round from the parent and then straight out
+// to the child, so it only passes inside versions that are further out.
+import math { tau }
+import ./lineage { Lineage, Version }
+import ./point { Point, origin, polar }
+
+pub const heart_radius = 84.0
+
+const innermost = 156.0
+const outermost = 432.0
+const widest_roundel = 54.0
+const lead_clearance = 8.0
+
+// How far out a version is, and which way.
+pub data Setting { reach: F64 = 0.0, angle: F64 = 0.0 }
+
+// `lead` runs from the parent's center to this one's. The original has none.
+pub data Roundel { version: Version, setting: Setting, radius: F64, lead: List<Point> }
+
+pub fn Setting.point(self) -> Point { polar(@reach, @angle) }
+pub fn Roundel.center(self) -> Point { @setting.point() }
+
+// Returns a roundel for each version, in the same order.
+pub fn assemble(lineage: Lineage) -> List<Roundel> {
+  claim result.size == lineage.versions.size
+  claim every number in 0..result.size { result[number].version == lineage.versions[number] }
+  claim every number in 1..result.size {
+    lineage.versions[number].source is some(source)
+      and joins(result[number].lead, result[source.parent].center(), result[number].center())
+  }
+
+  settings = arrange(lineage)
+  leads = List.filled_by(settings.size, number => {
+    source = lineage.versions[number].source else return List<Point>()
+    lead_between(settings[source.parent], settings[number])
+  })
+
+  List.filled_by(settings.size, number => Roundel {
+    version: lineage.versions[number],
+    setting: settings[number],
+    radius: room_for(number, lineage, settings, leads),
+    lead: leads[number],
+  })
+}
+
+spec fn joins(lead: [Point], from: Point, to: Point) -> Bool {
+  lead.size >= 2 and identical(lead[0], from) and identical(lead[lead.size - 1], to)
+}
+
+fn arrange(lineage: Lineage) -> List<Setting> {
+  var settings = List.filled(lineage.versions.size, Setting {})
+  slices = clockwise(lineage, 0).filter(number => number != 0)
+  for at, number in slices { settings[number].angle = tau * F64(at) / F64(slices.size) }
+
+  // Each line of descent spaces itself evenly over what's left of the way to the rim.
+  for number, version in lineage.versions {
+    from = settings[version.source?.parent else continue].reach
+    stride = (outermost - from) / F64(generations(lineage, number))
+    settings[number].reach = max(from + stride, innermost)
+  }
+
+  settings
+}
+
+// A version and its descendants, with half of its children on each side of it.
+fn clockwise(lineage: Lineage, number: Size) -> List<Size> {
+  children = lineage.children(number)
+  var family = children[..children.size / 2].flat_map(child => clockwise(lineage, child))
+  family.push(number)
+  family + children[children.size / 2..].flat_map(child => clockwise(lineage, child))
+}
+
+// The length of the longest line of descent that begins with this version.
+fn generations(lineage: Lineage, number: Size) -> Int {
+  1 + (lineage.children(number).map(child => generations(lineage, child)).max() else 0)
+}
+
+fn lead_between(parent: Setting, child: Setting) -> List<Point> {
+  var lead: List<Point> = [parent.point()]
+  lead.append(course(parent, child).map(setting => setting.point()))
+  lead.push(child.point())
+  lead
+}
+
+// Closely spaced steps round the parent's ring, through a bend, and out to the child.
+fn course(parent: Setting, child: Setting) -> List<Setting> {
+  turn = child.angle - parent.angle
+  (around, outward) = (turn.abs() * parent.reach, child.reach - parent.reach)
+  bend = min(min(around, outward), 90.0) * 0.9
+  steps = ((around + outward) / 5.0).ceil().to_int_clamped(low: 1)
+  List.filled_by(steps, step => {
+    past_corner = (around + outward) * F64(step) / F64(steps) - around
+    short_by = if around > 0.0 { eased_ramp(-past_corner, bend) / around } else { 0.0 }
+    Setting {
+      reach: parent.reach + eased_ramp(past_corner, bend),
+      angle: child.angle - turn * short_by,
+    }
+  })
+}
+
+// This is `max(x, 0)`, with its corner rounded off within `bend` of zero.
+fn eased_ramp(x: F64, bend: F64) -> F64 {
+  if x.abs() >= bend { max(x, 0.0) } else { (x + bend).powi(2) / (4.0 * bend) }
+}
+
+// The largest roundel that touches no other, and no lead but its own and its children's.
+fn room_for(number: Size, lineage: Lineage, settings: [Setting], leads: [List<Point>]) -> F64 {
+  if number == 0 { return heart_radius }
+  center = settings[number].point()
+  var room = widest_roundel
+  for other in 1..settings.size {
+    if other == number { continue }
+    room = min(room, 0.44 * center.distance(settings[other].point()))
+    if lineage.versions[other].source?.parent == number { continue }
+    gap = leads[other].map(spot => spot.distance(center)).min() else continue
+    room = min(room, max(gap - lead_clearance, gap / 2.0))
+  }
+
+  room
+}
+
+// The version whose roundel is at this spot, or nearly so.
+pub fn version_at(roundels: [Roundel], spot: Point) -> Size? {
+  gaps = roundels.map(roundel => roundel.center().distance(spot) - roundel.radius)
+  least = try gaps.min()
+  if least <= 16.0 { gaps.find(least) } else { none }
+}
