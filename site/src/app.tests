@@ -49,7 +49,7 @@ test "the first catch is told, stains one pane the color of the coat, and fixes 
   tab = board()
   expect story(tab) == "Nadia of the Milk is humming a mattress ad."
   tab.type("Swing the sun", "22")
-  wait(1250ms)
+  wait(750ms)
   expect tab.name_of(css("canvas")) == "A stained glass bus at The Depot. Humming: Nadia."
   wait(500ms)
   expect tab.name_of(css("canvas")) == "A stained glass bus at Bolster Lane. Humming: Nadia, Pavel."
@@ -69,31 +69,38 @@ test "a held sun ignores the corner, and an interrupted touch lets it go" {
   expect tab.value("Swing the sun") == "50"
   tab.cancel_touch()
   wait(1s)
-  expect tab.value("Swing the sun") == "58"
+  expect tab.value("Swing the sun") == "44"
 }
 
 test "nobody catches the tune while the tab is hidden" {
   tab = board()
   tab.type("Swing the sun", "22")
-  wait(500ms)
+  wait(250ms)
   tab.hide()
   wait(1m)
   tab.show()
   wait(250ms)
   expect story(tab) == "Nadia of the Milk is humming a mattress ad."
+  wait(500ms)
+  expect story(tab).starts_with("Pavel caught it")
 }
 
-test "the bell takes the first singer off, and leaves the tune with the latest" {
+test "the bell takes off those who have hummed the longest, and their halos with them" {
   tab = board()
-  tab.type("Swing the sun", "22")
-  wait(2s)
+  point_at_bus(tab, 58.0, 268.0)
+  tab.pointer_down()
+  wait(5s)
+  expect tab.name_of(css("canvas")).ends_with("Humming: Nadia, Pavel, Omar, Aidan, Bridget.")
+  expect brightness(on_bus(tab, 460.0, 212.0)) > 200
+  tab.pointer_up()
   tab.click("Ring the bell")
-  wait(500ms)
+  wait(2s)
   expect tab.is_visible("Bus stopping")
   expect tab.is_visible("Four get off, and four fresh pairs of ears get on.")
-  wait(2250ms)
-  expect tab.name_of(css("canvas")) == "A stained glass bus at Bolster Lane. Humming: Pavel."
-  expect brightness(on_bus(tab, 400.0, 236.0)) < 190 and tab.is_visible("Ring the bell")
+  expect tab.name_of(css("canvas")).ends_with("Humming: Pavel, Omar, Aidan, Bridget.")
+  expect brightness(on_bus(tab, 460.0, 212.0)) < 120
+  wait(750ms)
+  expect tab.is_visible("Ring the bell")
 }
 
 test "the painted bell rings too, and pulling it again during the stop does nothing" {

@@ -6,12 +6,15 @@ import ./plan { SeatNumber, seat_count }
 import ./tune { Tune }
 
 // One patch has to rest on somebody for this long before they catch its tune.
-pub const catch_ms = 1400
+pub const catch_ms = 1000
 
 // However slow the screen is, a patch is drawn on someone for several frames before they catch it.
 pub const longest_frame_ms = 250
 
 const leavers_per_stop = 4
+
+// The singers of this many of the newest versions stay aboard, so that the tune keeps spreading.
+const stayers_per_stop = 4
 
 pub type FrameMs = Int where 0 <= it <= longest_frame_ms
 pub type ListeningMs = Int where 0 <= it < catch_ms
@@ -125,11 +128,13 @@ fn Cabin.hear(edit self, at: SeatNumber, heard: Size?, ms: FrameMs) {
 }
 
 // The seats that empty at the next stop. Those who have hummed the longest go first, and then those
-// who have sat the longest. Whoever caught the tune last always stays.
+// who have sat the longest.
 pub fn Cabin.next_to_leave(self) -> List<SeatNumber> {
   var leavers = List<SeatNumber>()
   for at in 0..seat_count {
-    if @seats[at].version() != @lineage.newest() { leavers.push(at) }
+    is_fresh =
+      @seats[at].version() is some(number) and number + stayers_per_stop > @lineage.newest()
+    if not is_fresh { leavers.push(at) }
   }
 
   leavers.sort_by(at => (@seats[at].version() else @lineage.newest(), @seats[at].passenger.ticket))

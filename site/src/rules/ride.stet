@@ -14,7 +14,7 @@ pub const arrival_ms = 1800
 // From here, the first patch falls on nobody, on either plan of bus.
 const opening_bearing = 3000
 
-// Stops are at least this far apart, which keeps a ride to 56 passengers and its rose readable.
+// Stops are at least this far apart, which keeps a ride to 60 passengers and its rose readable.
 const stop_spacing_ms = 6000
 
 pub data Leaver { at: SeatNumber, seat: Seat }

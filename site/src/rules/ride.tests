@@ -27,8 +27,21 @@ test "the opening is fixed once the bus has left" {
 test "the corners alone spread the tune through most of the bus" {
   var ride = Ride(0, advertisement)
   ride.depart()
-  run(edit ride, 66_000, plan: each(Plan.long, Plan.tall))
+  run(edit ride, 74_000, plan: each(Plan.long, Plan.tall))
   expect ride.stage == :terminus and ride.cabin.lineage.versions.size >= 10
+}
+
+test "ringing the bell now and then makes a far bigger family" {
+  var ride = Ride(0, advertisement)
+  plan = each(Plan.long, Plan.tall)
+  between_ms = each(9000, 13_000, 19_000)
+  ride.depart()
+  while not ride.is_over() {
+    run(edit ride, between_ms, plan: plan)
+    ride.ring_bell()
+  }
+
+  expect ride.cabin.lineage.versions.size >= 20
 }
 
 test "a sun that's held stays put round a corner" {
@@ -60,12 +73,12 @@ test "a bell that's rung just after a stop is remembered for the next" {
   expect ride.stage == :stopped and tickets(ride).max() == 19
 }
 
-test "leaning on the bell carries 56 passengers, and the ride still ends" {
+test "leaning on the bell carries 60 passengers, and the ride still ends" {
   var ride = Ride(0, advertisement)
-  for _ in 0..1000 {
+  for _ in 0..1100 {
     ride.ring_bell()
     run(edit ride, 100)
   }
 
-  expect ride.stage == :terminus and ride.next_ticket == 56
+  expect ride.stage == :terminus and ride.next_ticket == 60
 }

@@ -7,7 +7,7 @@ import ./tune { advertisement }
 fn family(steps: [u8]) -> Lineage {
   singer = with_ticket(0, 0)
   var lineage = Lineage(singer, advertisement)
-  for step in steps[..min(steps.size, 55)] {
+  for step in steps[..min(steps.size, 59)] {
     _ = lineage.pass_on(lineage.newest() - Int(step) % lineage.versions.size, singer)
   }
 
@@ -36,9 +36,9 @@ test "descendants branch outward, and no roundel touches another or a stranger's
 }
 
 test "so do the longest chain, the widest fan and the forks between" {
-  expect_legible(assemble(family(List.filled(55, u8(each(0, 1, 2, 5))))))
-  expect_legible(assemble(family(List.filled_by(55, at => u8(at)))))
-  expect_legible(assemble(family(List.filled_by(55, at => u8(at % 2)))))
+  expect_legible(assemble(family(List.filled(59, u8(each(0, 1, 2, 5))))))
+  expect_legible(assemble(family(List.filled_by(59, at => u8(at)))))
+  expect_legible(assemble(family(List.filled_by(59, at => u8(at % 2)))))
 }
 
 test "a ride with the bell rung at every chance still has roundels that can be seen" {
