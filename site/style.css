@@ -90,6 +90,27 @@ canvas.holding { cursor: grabbing }
 .word { line-height: 1.3; white-space: nowrap }
 .misheard .word { color: var(--gilt); font-style: italic; font-weight: bold }
 
+main.arrived { grid-template: minmax(0, 1fr) / minmax(0, 1fr) clamp(22rem, 32vw, 28rem) }
+.arrived canvas { cursor: pointer }
+
+.terminus {
+  display: flex;
+  flex-direction: column;
+  gap: 0.9rem;
+  padding: 1.25rem 1rem;
+  border-left: 4px double var(--stone);
+  overflow-y: auto;
+}
+
+.terminus h2 { margin: 0; color: var(--gilt); font-size: 2rem; font-variant: small-caps; letter-spacing: 0.06em }
+.terminus .story { flex: none; min-height: 2.4em }
+
+@media (max-aspect-ratio: 1/1) {
+  main.arrived { grid-template: min(100vw, 58dvh) minmax(0, 1fr) / minmax(0, 1fr) }
+  .terminus { gap: 0.5rem; padding: 0.6rem 0.75rem; border-top: 4px double var(--stone); border-left: 0 }
+  .terminus h2 { font-size: 1.3rem }
+}
+
 @media (max-width: 1100px) {
   .story { font-size: 0.95rem }
   .hint, .word { font-size: 0.85rem }

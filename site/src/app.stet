@@ -1,10 +1,14 @@
+import ./journey
 import ./picture { Picture }
 import ./sill { Sill }
+import ./terminus { Terminus }
 
 view Page() {
-  <main class="dark">
+  live is_at_terminus = journey.stage == :terminus
+
+  <main class="dark" class.arrived={@is_at_terminus}>
     <h1 class="sr-only">"The Jingle Takes the Bus"</h1>
     <Picture/>
-    <Sill/>
+    if @is_at_terminus { <Terminus/> } else { <Sill/> }
   </main>
 }

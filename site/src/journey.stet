@@ -7,7 +7,9 @@ import ./rules/ride { Ride }
 import ./rules/sun { Bearing }
 import ./rules/tune { Glass, PaneNumber, advertisement }
 
-pub var ride = Ride(Random.below(1_000_000), advertisement)
+const seed_count = 1_000_000
+
+pub var ride = Ride(Random.below(seed_count), advertisement)
 
 // How long the page has been showing, which sets the pace of whatever moves by itself.
 pub var now_ms = 0
@@ -32,6 +34,7 @@ pub fn advance(plan: Plan, ms: FrameMs, is_sun_held: Bool) {
 }
 
 pub fn depart() { @ride.depart() }
+pub fn finish() { @ride.finish() }
 pub fn aim_sun(goal: Bearing) { @ride.aim_sun(goal) }
 
 pub fn ring_bell() {
@@ -52,5 +55,11 @@ pub fn shuffle_panes() {
   var opening = @ride.opening()
   for edit pane in opening { pane.glass = Glass.all[Random.below(Glass.all.size)] }
   @ride.set_opening(opening)
+  @song_start_ms = @now_ms
+}
+
+// The next ride has new passengers, and starts from the panes that the visitor chose last time.
+pub fn ride_again() {
+  @ride = Ride(Random.below(seed_count), @ride.opening())
   @song_start_ms = @now_ms
 }

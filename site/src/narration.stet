@@ -34,8 +34,22 @@ pub fn whereabouts(ride: Ride) -> Text {
   if ride.is_over() { "The Terminus" } else { route.street_at(ride.road_ms).title }
 }
 
+pub fn tally(lineage: Lineage) -> Text {
+  count = lineage.versions.size
+  if count == 1 {
+    return "Nobody caught the jingle. Dave will be disappointed."
+  }
+
+  hops = List.filled_by(count, number => lineage.hops(number)).max() else 0
+  "One jingle got on, and {count} got off. The furthest is {hops.with_noun("hop", "hops")} from the original."
+}
+
 // Describes the picture for somebody who can't see it.
 pub fn picture(ride: Ride) -> Text {
+  if ride.stage == :terminus {
+    return "A rose window of {ride.cabin.lineage.versions.size.with_noun("version", "versions")} of the jingle."
+  }
+
   hummers = ride.cabin.seats.filter(seat => seat.version() is not none)
   "A stained glass bus at {whereabouts(ride)}. Humming: {hummers.map(seat => seat.passenger.name).join(", ")}."
 }

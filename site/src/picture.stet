@@ -5,10 +5,13 @@ import ./narration
 import ./paint/bus_scene { BusScene }
 import ./paint/fittings
 import ./paint/halo
+import ./paint/layer { Pen, look_through }
 import ./paint/motion { Pulse }
+import ./paint/rose_scene { RoseScene }
 import ./rules/cabin { longest_frame_ms }
 import ./rules/point { Point }
 import ./rules/ride { first_singer }
+import ./rules/rose
 import ./rules/sun
 import ./viewport
 
@@ -20,6 +23,8 @@ var holder: Int? = none
 
 live plan = viewport.plan_for(@pixels)
 live bus_view = viewport.of_bus(@pixels)
+live rose_view = viewport.of_rose(@pixels)
+live roundels = rose.assemble(journey.lineage)
 live description = narration.picture(journey.ride)
 
 pub view Picture() {
@@ -61,7 +66,7 @@ fn release(event: PointerEvent) {
 // The ride only moves on when a frame is painted, so nothing is caught while the tab is hidden.
 fn animate(canvas: HTMLCanvasElement) {
   pen = canvas.get_context("2d", alpha: false) else return
-  var bus: BusScene? = none
+  var bus: BusScene? = none, flower: RoseScene? = none
   var last_frame = (await Window.next_frame()).round()
   loop {
     now = (await Window.next_frame()).round()
@@ -72,9 +77,26 @@ fn animate(canvas: HTMLCanvasElement) {
       @holder is not none,
     )
     last_frame = now
-    if bus?.viewport != @bus_view { bus = BusScene(@plan, @bus_view) }
-    if edit bus is some(scene) { scene.paint(pen, journey.ride, pulse()) }
+    if journey.stage == :terminus {
+      paint_rose(pen, edit flower)
+    } else {
+      flower = none
+      paint_bus(pen, edit bus)
+    }
   }
+}
+
+fn paint_bus(pen: Pen, edit glazed: BusScene?) {
+  if glazed?.viewport != @bus_view { glazed = BusScene(@plan, @bus_view) }
+  look_through(pen, @bus_view)
+  if edit glazed is some(scene) { scene.paint(pen, journey.ride, pulse()) }
+}
+
+fn paint_rose(pen: Pen, edit glazed: RoseScene?) {
+  if glazed?.viewport != @rose_view { glazed = RoseScene(@roundels, @rose_view) }
+  look_through(pen, @rose_view)
+  ancestry = journey.lineage.ancestry(journey.featured)
+  if glazed is some(scene) { scene.paint(pen, journey.ride.stage_ms, ancestry, pulse()) }
 }
 
 fn pulse() -> Pulse {

@@ -33,6 +33,9 @@ pub view Sill() {
             <Icon name={icons.bell}/>
             if journey.can_ring { "Ring the bell" } else { "Bus stopping" }
           </button>
+          <button aria-label="Skip to the terminus" on.click={journey.finish()}>
+            <Icon name={icons.skip_forward}/>"Skip"
+          </button>
         }
       </div>
     </div>

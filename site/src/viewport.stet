@@ -35,6 +35,8 @@ pub fn of_bus(pixels: Point) -> Viewport {
   fit(Area(0.0, 0.0, size.x, size.y), pixels)
 }
 
+pub fn of_rose(pixels: Point) -> Viewport { fit(Area.around(570.0), pixels) }
+
 // Where on the picture the pointer is.
 pub fn Viewport.spot(self, event: PointerEvent) -> Point {
   Point(

@@ -1,16 +1,17 @@
 // Paints one frame of the ride, from the sky forward.
 import browser
 import ../rules/plan { Plan }
-import ../rules/ride { Ride }
+import ../rules/ride { Ride, arrival_ms }
 import ../rules/sun
 import ../viewport { Viewport }
 import ./city
 import ./coachwork
 import ./congregation { Congregation }
 import ./fittings
-import ./glazier { glow }
+import ./glazier { fill, glow }
 import ./layer { Layer, Pen, placed }
-import ./motion { Pulse, long_ago_ms }
+import ./motion { Pulse, ease, long_ago_ms, progress }
+import ./shapes
 import ./sunlight
 import ./tint
 
@@ -43,7 +44,6 @@ pub fn BusScene.new(plan: Plan, viewport: Viewport) -> BusScene {
 }
 
 pub fn BusScene.paint(edit self, pen: Pen, ride: Ride, pulse: Pulse) {
-  layer.look_through(pen, @viewport)
   sun_spot = sun.place(@plan, ride.sun.bearing)
   @paint_bus(pen, F64(ride.road_ms) * units_per_ms)
   fittings.paint_bell(pen, @plan, @bell, pulse.now_ms - (pulse.bell_rung_ms else long_ago_ms))
@@ -52,6 +52,17 @@ pub fn BusScene.paint(edit self, pen: Pen, ride: Ride, pulse: Pulse) {
   @congregation.follow(ride, pulse.now_ms)
   @congregation.paint(pen, ride, pulse)
   placed(pen, sun_spot, () => @sun.draw(pen))
+  if ride.stage == :arriving { @paint_arrival(pen, ride) }
+}
+
+// The bus fades into the dark, and leaves its tunes to gather where the rose will open.
+fn BusScene.paint_arrival(self, pen: Pen, ride: Ride) {
+  share = progress(ride.stage_ms, arrival_ms)
+  area = @viewport.area
+  pen.global_alpha = ease(share)
+  fill(pen, shapes.box(area.left, area.top, area.width, area.height), tint.lead)
+  pen.global_alpha = 1
+  @congregation.paint_gathering(pen, ride.cabin, share)
 }
 
 fn BusScene.paint_bus(self, pen: Pen, distance: F64) {

@@ -89,3 +89,15 @@ fn Congregation.strength_at(self, cabin: Cabin, patch: Point) -> F64 {
 
   max(strength, 0.42)
 }
+
+pub fn Congregation.paint_gathering(self, pen: Pen, cabin: Cabin, share: F64) {
+  for at, seat in cabin.seats {
+    song = @sitters[seat.passenger].song else continue
+    placed(pen, @plan.face(at).toward(@plan.size().times(0.5), share.powi(3)), () => {
+      pen.global_alpha = ease(share)
+      pen.global_composite_operation = :lighter
+      pen.rotate(6.0 * share * share)
+      song.patch.draw(pen)
+    })
+  }
+}

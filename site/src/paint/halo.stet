@@ -29,9 +29,10 @@ pub fn pane_at(spot: Point) -> PaneNumber? {
 
 // The same pane where there are no shoulders, and the tune makes a whole wheel.
 pub fn wheel_outline(at: PaneNumber, inner: F64, outer: F64) -> Text {
-  step = tau / F64(pane_count)
-  sector(inner, outer, pi + step * F64(at), pi + step * F64(at + 1))
+  sector(inner, outer, wheel_angle(F64(at)), wheel_angle(F64(at + 1)))
 }
+
+pub fn wheel_angle(panes: F64) -> F64 { pi + tau * panes / F64(pane_count) }
 
 // The glow that a halo spills on the arch behind it.
 pub fn aura(tune: Tune, scale: F64) -> Layer {

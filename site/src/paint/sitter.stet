@@ -95,8 +95,8 @@ fn Song.paint_fanfare(self, pen: Pen, now_ms: Int) {
   if age >= 1.0 { return }
   color = tint.of(@version.tune[at].glass)
   glow(pen, halo.pane_middle(at), 90.0, color.lighter(10.0), 1.0 - age)
-  placed(pen, halo.pane_middle(at).times(1.35).plus(Point(0.0, -14.0 - 24.0 * ease(age))), () => {
-    pen.global_alpha = min(4.0 * (1.0 - age), 1.0)
+  placed(pen, Point(halo.pane_middle(at).x, -78.0 - 20.0 * ease(age)), () => {
+    pen.global_alpha *= min(4.0 * (1.0 - age), 1.0)
     piece(pen, "M-46 -17 H46 L58 0 L46 17 H-46 L-58 0 Z", color.lighter(18.0), lead: 3.5)
     letter(pen, "♪ {tune.syllable(@version.tune, at)}", origin, 24.0, 92.0)
   })

@@ -106,14 +106,15 @@ fn eased_ramp(x: F64, bend: F64) -> F64 {
   if x.abs() >= bend { max(x, 0.0) } else { (x + bend).powi(2) / (4.0 * bend) }
 }
 
-// The largest roundel that touches no other, and no lead but its own and its children's.
+// The largest roundel that leaves a gap to every other, and touches no lead but its own and its
+// children's.
 fn room_for(number: Size, lineage: Lineage, settings: [Setting], leads: [List<Point>]) -> F64 {
   if number == 0 { return heart_radius }
   center = settings[number].point()
   var room = widest_roundel
   for other in 1..settings.size {
     if other == number { continue }
-    room = min(room, 0.44 * center.distance(settings[other].point()))
+    room = min(room, 0.37 * center.distance(settings[other].point()))
     if lineage.versions[other].source?.parent == number { continue }
     gap = leads[other].map(spot => spot.distance(center)).min() else continue
     room = min(room, max(gap - lead_clearance, gap / 2.0))

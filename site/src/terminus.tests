@@ -1,0 +1,96 @@
+import test_tabs { BrowserTab, TestColor, becomes_true, css, wait }
+import ./rules/point { Point, origin, polar }
+import ./rules/tune { Glass }
+import ./visitor { board, glass_of, halo_of, notes, point_at_bus, story }
+
+with test_tabs
+
+// Where the rose of `short_ride` should put each descendant.
+const pavel = Point(0.0, -216.0)
+const omar = Point(374.1, 216.0)
+const pearl = Point(-374.1, 216.0)
+
+// Passes the tune from Nadia to Pavel to Omar, and then from Nadia to Pearl.
+fn short_ride() -> BrowserTab {
+  tab = board()
+  point_at_bus(tab, 58.0, 268.0)
+  tab.pointer_down()
+  wait(2250ms)
+  point_at_bus(tab, 1546.0, 268.0)
+  wait(4s)
+  tab.pointer_up()
+  tab
+}
+
+fn skip_to_rose(tab: BrowserTab) {
+  tab.click("Skip to the terminus")
+  wait(7s)
+}
+
+fn rose_pixel(tab: BrowserTab, spot: Point) -> Point {
+  box = tab.bounding_box(css("canvas"))
+  Point(box.width, box.height).times(0.5).plus(spot.times(min(box.width, box.height) / 1140.0))
+}
+
+fn on_rose(tab: BrowserTab, spot: Point) -> TestColor {
+  pixel = rose_pixel(tab, spot)
+  tab.color_at(css("canvas"), pixel.x, pixel.y)
+}
+
+fn wheel_at(tab: BrowserTab, center: Point, reach: F64) -> List<Glass> {
+  List.filled_by(
+    8,
+    at => glass_of(on_rose(tab, center.plus(polar(reach, (202.5 + 45.0 * F64(at)).to_radians())))),
+  )
+}
+
+// Leads are pale, and the glass behind them is deeply colored.
+fn is_lead(tab: BrowserTab, reach: F64, degrees: F64) -> Bool {
+  color = on_rose(tab, polar(reach, degrees.to_radians()))
+  min(color.r, min(color.g, color.b)) > 160
+}
+
+test "the rose holds each halo of the ride, leaded to the one that it was caught from" {
+  set_time_limit(2m)
+  tab = short_ride()
+  halos = List.filled_by(4, seat => halo_of(tab, seat))
+  expect Set.of(halos).size == 4
+  skip_to_rose(tab)
+  expect tab.is_visible(
+    "One jingle got on, and 4 got off. The furthest is 2 hops from the original."
+  )
+  expect wheel_at(tab, origin, 60.0) == halos[1]
+  expect wheel_at(tab, pavel, 37.0) == halos[2]
+  expect wheel_at(tab, omar, 37.0) == halos[3]
+  expect wheel_at(tab, pearl, 37.0) == halos[0]
+  expect is_lead(tab, 130.0, 0.0) and is_lead(tab, 130.0, 240.0) and is_lead(tab, 340.0, 240.0)
+
+  // Omar's lead comes round from Pavel, and not out from the middle.
+  expect is_lead(tab, 216.0, 60.0) and is_lead(tab, 340.0, 120.0)
+  expect not is_lead(tab, 130.0, 120.0) and not is_lead(tab, 216.0, 300.0)
+}
+
+test "a ride in which nobody catches the tune still has a rose, and the next keeps its panes" {
+  set_time_limit(2m)
+  tab = board()
+  tab.click("Pane 1, Sleep: pink")
+  tab.click("Start the ride")
+  skip_to_rose(tab)
+  expect tab.is_visible("Nobody caught the jingle. Dave will be disappointed.")
+  expect wheel_at(tab, origin, 60.0)[0] == :ruby
+  tab.click("Ride again")
+  wait(500ms)
+  expect notes(tab) == "do sol la mi fa sol re do" and halo_of(tab, 1)[0] == :ruby
+  expect story(tab).ends_with("is humming a mattress ad.") and not story(tab).starts_with("Nadia")
+  expect tab.is_enabled("Pane 1, Sleep: ruby")
+}
+
+test "left to itself, the bus reaches the terminus with everybody's version" {
+  set_time_limit(3m)
+  tab = board()
+  tab.click("Start the ride")
+  wait(73s)
+  expect tab.name_of(css("canvas")).starts_with("A stained glass bus at The Terminus.")
+  wait(1500ms)
+  expect tab.name_of(css("canvas")) == "A rose window of 12 versions of the jingle."
+}
