@@ -40,7 +40,7 @@ canvas.holding { cursor: grabbing }
   outline: none;
 }
 
-.story { font-size: 1.12rem; font-weight: bold; line-height: 1.2 }
+.story { font-size: 1.05rem; font-weight: bold; line-height: 1.2 }
 .hint { margin-top: 0.25rem; color: #cdbb95; font-style: italic; line-height: 1.2 }
 
 .controls { display: grid; gap: 0.5rem }
@@ -100,15 +100,18 @@ main.arrived { grid-template: minmax(0, 1fr) / minmax(0, 1fr) clamp(22rem, 32vw,
   padding: 1.25rem 1rem;
   border-left: 4px double var(--stone);
   overflow-y: auto;
+  outline: none;
 }
 
 .terminus h2 { margin: 0; color: var(--gilt); font-size: 2rem; font-variant: small-caps; letter-spacing: 0.06em }
 .terminus .story { flex: none; min-height: 2.4em }
+.family { display: grid; flex: 1 0 9rem; grid-template: minmax(0, 1fr) / minmax(0, 1fr); min-height: 0 }
 
 @media (max-aspect-ratio: 1/1) {
   main.arrived { grid-template: min(100vw, 58dvh) minmax(0, 1fr) / minmax(0, 1fr) }
   .terminus { gap: 0.5rem; padding: 0.6rem 0.75rem; border-top: 4px double var(--stone); border-left: 0 }
   .terminus h2 { font-size: 1.3rem }
+  .family { order: 1 }
 }
 
 @media (max-width: 1100px) {

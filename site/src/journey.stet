@@ -8,6 +8,7 @@ import ./rules/sun { Bearing }
 import ./rules/tune { Glass, PaneNumber, advertisement }
 
 const seed_count = 1_000_000
+const layover_ms = 30_000
 
 pub var ride = Ride(Random.below(seed_count), advertisement)
 
@@ -17,20 +18,31 @@ pub var now_ms = 0
 var song_start_ms = 0
 pub var bell_rung_ms: Int? = none
 
+// The version that the visitor has picked from the rose.
+var chosen: Size? = none
+var is_lingering = false
+
 pub live stage = @ride.stage
 pub live can_ring = @stage is :depot | :moving and not @ride.is_stop_requested
 pub live lineage = @ride.cabin.lineage
 
 // The version that's spelled out and sung.
-pub live featured = @lineage.newest()
+pub live featured = @chosen else @lineage.newest()
 pub live featured_tune = @lineage.versions[@featured].tune
 pub live story = narration.story(@lineage, @featured)
 pub live note = rhythm.note_at(@now_ms - @song_start_ms)
 pub live sung_pane = @note?.0
 
+pub live seconds_to_next_ride: Int? = if @stage != :terminus or @is_lingering {
+  none
+} else {
+  (layover_ms - @ride.stage_ms).ceil_div(1000)
+}
+
 pub fn advance(plan: Plan, ms: FrameMs, is_sun_held: Bool) {
   @now_ms += ms
   @ride.advance(plan, ms, is_sun_held: is_sun_held)
+  if @seconds_to_next_ride is some(seconds) and seconds <= 0 { ride_again() }
 }
 
 pub fn depart() { @ride.depart() }
@@ -58,8 +70,19 @@ pub fn shuffle_panes() {
   @song_start_ms = @now_ms
 }
 
+// Keeps the next ride from beginning by itself.
+pub fn linger() { @is_lingering = true }
+
+pub fn choose(number: Size) {
+  @chosen = number
+  @song_start_ms = @now_ms
+  linger()
+}
+
 // The next ride has new passengers, and starts from the panes that the visitor chose last time.
 pub fn ride_again() {
+  @chosen = none
+  @is_lingering = false
   @ride = Ride(Random.below(seed_count), @ride.opening())
   @song_start_ms = @now_ms
 }

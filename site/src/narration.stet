@@ -16,6 +16,14 @@ pub fn story(lineage: Lineage, number: Size) -> Text {
   "{version.singer.name} caught it from {parent.singer.name}: {change}."
 }
 
+// The same change in a couple of words.
+pub fn slip(lineage: Lineage, number: Size) -> Text {
+  version = lineage.versions[number]
+  source = version.source else return "the original"
+  was = syllable(lineage.versions[source.parent].tune, source.pane)
+  "{was} → {syllable(version.tune, source.pane)}"
+}
+
 pub fn hint(ride: Ride) -> Text {
   match ride.stage {
     :depot =>

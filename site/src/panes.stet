@@ -1,10 +1,10 @@
 // The featured tune, laid out in a row with its words. At the depot, this is where it's set.
 import ./journey
 import ./paint/tint
-import ./rules/tune { PaneNumber, pane_count, syllable }
+import ./rules/tune { PaneNumber, lyric, pane_count, syllable }
 
 pub view Panes() {
-  <div class="panes" role="group" aria-label="The tune">
+  <div class="panes" role="group" aria-label="The tune: {lyric(journey.featured_tune)}">
     for at in 0..pane_count { <PaneButton at={at}/> }
   </div>
 }

@@ -29,6 +29,7 @@ live description = narration.picture(journey.ride)
 
 pub view Picture() {
   <canvas
+    id="picture"
     role="img"
     aria-label={@description}
     class.holding={@holder is not none}
@@ -42,6 +43,14 @@ pub view Picture() {
 
 fn press(event: PointerEvent) {
   if event.button != 0 { return }
+  if journey.stage != :terminus {
+    press_bus(event)
+  } else if rose.version_at(@roundels, @rose_view.spot(event)) is some(number) {
+    journey.choose(number)
+  }
+}
+
+fn press_bus(event: PointerEvent) {
   spot = @bus_view.spot(event)
   if journey.stage == :depot and halo.pane_at(spot.minus(@plan.face(first_singer))) is some(at) {
     journey.raise_pane(at, 1)

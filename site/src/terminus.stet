@@ -1,21 +1,75 @@
 // The panel beside the rose.
+import browser
 import icons { Icon }
+import extra/tree_view
 import ./journey
 import ./narration
 import ./panes { Panes }
+import ./rules/lineage { Lineage }
 
 pub view Terminus() {
-  <section class="terminus" aria-label="The terminus">
+  <section class="terminus" aria-label="The terminus" tabindex="-1" autofocus>
     <header>
       <h2>"All change"</h2>
       <p class="hint">{narration.tally(journey.lineage)}</p>
     </header>
     <Panes/>
     <p class="story" role="status">{journey.story}</p>
+    <FamilyTree/>
+    <Countdown/>
     <div class="buttons">
       <button class="primary" on.click={journey.ride_again()}>
         <Icon name={icons.bus}/>"Ride again"
       </button>
+      <button on.click={await save_picture()}><Icon name={icons.download}/>"Save the rose"</button>
     </div>
   </section>
+}
+
+view FamilyTree() {
+  live items = [branch(journey.lineage, 0)]
+
+  <div
+    class="family"
+    on.pointerdown={journey.linger()}
+    on.wheel={journey.linger()}
+    on.keydown={journey.linger()}
+  >
+    <tree_view.Tree
+      items={@items}
+      label="Who caught it from whom"
+      selected="{journey.featured}"
+      selects_branches={true}
+      on.select={if Size.of(value.to_int() else return) is some(number) { journey.choose(number) }}
+    />
+  </div>
+}
+
+fn branch(lineage: Lineage, number: Size) -> tree_view.Item {
+  tree_view.Item {
+    id: "{number}",
+    label: lineage.versions[number].singer.name,
+    detail: narration.slip(lineage, number),
+    children: lineage.children(number).map(child => branch(lineage, child)),
+    starts_open: true,
+  }
+}
+
+view Countdown() {
+  <p class="hint countdown">
+    "Press a face to hear its version. "
+    if journey.seconds_to_next_ride is some(seconds) {
+      <span role="timer">"Next ride in {seconds} s."</span>
+      " "
+      <button class="link" on.click={journey.linger()}>"Stay"</button>
+    } else {
+      "The bus will wait."
+    }
+  </p>
+}
+
+fn save_picture() {
+  journey.linger()
+  picture = await document.element("canvas#picture").blob("image/png") else return
+  Files.download(File([picture], "jingle-rose.png"))
 }

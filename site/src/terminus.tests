@@ -94,3 +94,51 @@ test "left to itself, the bus reaches the terminus with everybody's version" {
   wait(1500ms)
   expect tab.name_of(css("canvas")) == "A rose window of 12 versions of the jingle."
 }
+
+test "a version can be picked from the rose or from the family tree" {
+  set_time_limit(2m)
+  tab = short_ride()
+  skip_to_rose(tab)
+  expect tab.texts(css("[aria-level='1']")) == ["Nadia the original"]
+  expect tab.texts(css("[aria-level='2']")) == ["Pavel a → cheese", "Pearl at → duck"]
+  expect tab.texts(css("[aria-level='3']")) == ["Omar at → leek"]
+  pixel = rose_pixel(tab, omar)
+  tab.point_at(css("canvas"), pixel.x, pixel.y)
+  tab.pointer_down()
+  tab.pointer_up()
+  expect story(tab) == "Omar caught it from Pavel: “at” became “leek”, in pink."
+  expect notes(tab) == "do′ sol sol mi do′ sol re do"
+  tab.click(css("[aria-level='2']", showing: "Pearl"))
+  expect story(tab) == "Pearl caught it from Nadia: “at” became “duck”, in ruby."
+
+  // The bus waits for somebody who's looking, and their choice doesn't follow them onto the next.
+  wait(25s)
+  tab.click("Ride again")
+  expect notes(tab) == "do′ sol la mi fa sol re do"
+}
+
+test "another ride begins after half a minute, unless the visitor stays" {
+  set_time_limit(3m)
+  tab = board()
+  tab.click("Start the ride")
+  skip_to_rose(tab)
+  tab.click("Stay")
+  wait(26s)
+  tab.click("Ride again")
+  tab.click("Start the ride")
+  skip_to_rose(tab)
+  expect tab.is_visible("Next ride in 25 s.")
+  wait(25s)
+  expect tab.is_visible("Start the ride")
+}
+
+test "the rose can be saved as a picture" {
+  set_time_limit(2m)
+  tab = board()
+  tab.click("Start the ride")
+  skip_to_rose(tab)
+  tab.click("Save the rose")
+  expect becomes_true(10s, () => tab.downloads().size == 1)
+  expect tab.downloads()[0].name == "jingle-rose.png"
+    and tab.downloads()[0].body[1..].starts_with("PNG")
+}
