@@ -116,3 +116,20 @@ test "the painted bell rings too, and pulling it again during the stop does noth
   wait(1s)
   expect tab.is_visible("Ring the bell")
 }
+
+test "the keys swing the sun, ring the bell and turn off the sound" {
+  tab = board()
+  tab.key_down("right")
+  tab.key_repeat("right")
+  tab.key_up("right")
+  expect tab.value("Swing the sun") == "32"
+  tab.press_in("Swing the sun", "left")
+  expect tab.value("Swing the sun") == "31"
+  tab.press("b")
+  wait(500ms)
+  expect tab.is_visible("Bus stopping")
+  tab.press("m")
+  expect tab.attribute("Sound", "aria-pressed") == "false"
+  tab.click("Sound")
+  expect tab.attribute("Sound", "aria-pressed") == "true"
+}

@@ -4,6 +4,7 @@ import ./journey
 import ./narration
 import ./panes { Panes }
 import ./rules/sun { arch_steps }
+import ./sound { SoundButton }
 
 const steps_per_notch = arch_steps / 100
 
@@ -17,7 +18,7 @@ pub view Sill() {
     </div>
     <Panes/>
     <div class="controls">
-      <div class="buttons"><SunSlider/></div>
+      <div class="buttons"><SunSlider/><SoundButton/></div>
       <div class="buttons">
         if journey.stage == :depot {
           <button class="primary" on.click={journey.depart()}>
@@ -27,6 +28,7 @@ pub view Sill() {
         } else {
           <button
             class="primary"
+            title="Ring the bell (B)"
             aria-disabled={not journey.can_ring}
             on.click={journey.ring_bell()}
           >

@@ -6,6 +6,7 @@ import ./journey
 import ./narration
 import ./panes { Panes }
 import ./rules/lineage { Lineage }
+import ./sound { SoundButton }
 
 pub view Terminus() {
   <section class="terminus" aria-label="The terminus" tabindex="-1" autofocus>
@@ -22,6 +23,7 @@ pub view Terminus() {
         <Icon name={icons.bus}/>"Ride again"
       </button>
       <button on.click={await save_picture()}><Icon name={icons.download}/>"Save the rose"</button>
+      <SoundButton/>
     </div>
   </section>
 }

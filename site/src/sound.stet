@@ -1,0 +1,89 @@
+// The humming, the chime of a catch, the bell, and the organ at the terminus.
+import browser
+import icons { Icon }
+import ./journey
+
+const middle_c = 261.63
+
+pub var is_on = true
+var audio: AudioContext? = none
+
+live sung_glass = journey.sung_pane.map(at => journey.featured_tune[at].glass)
+live newest = journey.lineage.newest()
+
+// A browser allows sound only after a click or a key press, so each of those calls this.
+pub fn wake() {
+  if @audio is none and window.supports("AudioContext") { @audio = AudioContext() }
+}
+
+pub fn toggle() { @is_on = not @is_on }
+
+pub view SoundButton() {
+  <button
+    class="icon"
+    aria-label="Sound"
+    title="Sound (M)"
+    aria-pressed={@is_on}
+    on.click={toggle()}
+  >
+    <Icon name={if @is_on { icons.volume_2 } else { icons.volume_x }}/>
+  </button>
+}
+
+task hum {
+  restart on journey.sung_pane, @sung_glass
+
+  glass = @sung_glass else return
+  play(glass.semitones, :triangle, 0.11, swell: 0.03, seconds: 0.9)
+  play(glass.semitones - 12, :sine, 0.07, swell: 0.05, seconds: 1.2)
+}
+
+task chime {
+  restart on @newest
+
+  version = journey.lineage.versions[@newest]
+  at = version.source?.pane else return
+  for octaves in 1..=2 {
+    play(version.tune[at].glass.semitones + 12 * octaves, :sine, 0.06)
+  }
+}
+
+task ding_ding {
+  restart on journey.bell_rung_ms
+
+  if journey.bell_rung_ms is none { return }
+  for _ in 0..2 {
+    for semitones in [19, 31, 36] { play(semitones, :sine, 0.06) }
+    await sleep(240ms)
+  }
+}
+
+task organ {
+  run while journey.stage == :terminus
+
+  for semitones in [-24, -12, -5, 0, 4, 7, 12, 16] {
+    play(semitones, :triangle, 0.06, swell: 0.8, seconds: 7.0)
+    await sleep(400ms)
+  }
+}
+
+fn play(
+  semitones: Int,
+  wave: OscillatorType,
+  loudness: F64,
+  swell: F64 = 0.005,
+  seconds: F64 = 1.8,
+) {
+  if not @is_on { return }
+  context = @audio else return
+  now = context.current_time
+  tone = OscillatorNode(context, frequency: middle_c * (F64(semitones) / 12.0).exp2(), type: wave)
+  volume = GainNode(context)
+  volume.gain.set_value_at_time(0.0, now)
+  volume.gain.linear_ramp_to_value_at_time(loudness, now + swell)
+  volume.gain.exponential_ramp_to_value_at_time(0.0005, now + seconds)
+  tone.connect(volume)
+  volume.connect(context.destination)
+  tone.start(now)
+  tone.stop(now + seconds)
+}
