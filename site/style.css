@@ -107,6 +107,9 @@ main.arrived { grid-template: minmax(0, 1fr) / minmax(0, 1fr) clamp(22rem, 32vw,
 .terminus .story { flex: none; min-height: 2.4em }
 .family { display: grid; flex: 1 0 9rem; grid-template: minmax(0, 1fr) / minmax(0, 1fr); min-height: 0 }
 
+/* A long line of descent is indented less, so that its last names still fit. */
+.family .tree-row { padding-inline-start: calc(var(--depth) * min(1rem, 8.5rem / var(--generations))) }
+
 @media (max-aspect-ratio: 1/1) {
   main.arrived { grid-template: min(100vw, 58dvh) minmax(0, 1fr) / minmax(0, 1fr) }
   .terminus { gap: 0.5rem; padding: 0.6rem 0.75rem; border-top: 4px double var(--stone); border-left: 0 }
@@ -127,4 +130,13 @@ main.arrived { grid-template: minmax(0, 1fr) / minmax(0, 1fr) clamp(22rem, 32vw,
 
 @media (max-width: 640px) {
   .sill { grid-template: 5.2rem auto auto / minmax(0, 28rem); height: 16rem }
+}
+
+/* A phone on its side has little height to spare. */
+@media (max-height: 480px) and (min-width: 641px) {
+  .sill { grid-template: auto / minmax(0, 1fr) 18rem 15rem; gap: 0.6rem; height: 5.8rem }
+  .sill .narration { grid-column: auto; text-align: start }
+  .sill .story, .sill .hint, .sill .word { font-size: 0.75rem }
+  .glass { width: 1.9rem }
+  .family { order: 1 }
 }

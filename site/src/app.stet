@@ -6,17 +6,15 @@ import ./sound
 import ./terminus { Terminus }
 
 view Page() {
-  live is_at_terminus = journey.stage == :terminus
-
   <main
     class="dark"
-    class.arrived={@is_at_terminus}
+    class.arrived={journey.is_at_terminus}
     on.pointerup={sound.wake()}
     on.keyup={sound.wake()}
     on.keydown={keys.press(event)}
   >
     <h1 class="sr-only">"The Jingle Takes the Bus"</h1>
     <Picture/>
-    if @is_at_terminus { <Terminus/> } else { <Sill/> }
+    if journey.is_at_terminus { <Terminus/> } else { <Sill/> }
   </main>
 }

@@ -6,6 +6,7 @@ import ./visitor {
 with test_tabs
 
 test "a red bus stands under a blue sky" {
+  set_time_limit(2m)
   tab = open_tab("/")
   wait(100ms)
   sky = tab.color_at(css("canvas"), 900.0, 15.0)
@@ -14,6 +15,7 @@ test "a red bus stands under a blue sky" {
 }
 
 test "dragging the sun lays the patch on the next passenger, who then grows a halo" {
+  set_time_limit(2m)
   tab = board()
   expect brightness(on_bus(tab, 660.0, 212.0)) < 120
   drag_sun_to(tab, 58.0, 268.0)
@@ -29,6 +31,7 @@ test "dragging the sun lays the patch on the next passenger, who then grows a ha
 }
 
 test "the opening panes are set by button, by key or on the halo itself" {
+  set_time_limit(2m)
   tab = board()
   expect notes(tab) == "do′ sol la mi fa sol re do"
   tab.click("Pane 1, Sleep: pink")
@@ -46,6 +49,7 @@ test "the opening panes are set by button, by key or on the halo itself" {
 }
 
 test "the first catch is told, stains one pane the color of the coat, and fixes the opening" {
+  set_time_limit(2m)
   tab = board()
   expect story(tab) == "Nadia of the Milk is humming a mattress ad."
   tab.type("Swing the sun", "22")
@@ -62,6 +66,7 @@ test "the first catch is told, stains one pane the color of the coat, and fixes 
 }
 
 test "a held sun ignores the corner, and an interrupted touch lets it go" {
+  set_time_limit(2m)
   tab = board()
   tab.click("Start the ride")
   tab.finger_down(css("canvas"), 640.0, 40.0)
@@ -73,6 +78,7 @@ test "a held sun ignores the corner, and an interrupted touch lets it go" {
 }
 
 test "nobody catches the tune while the tab is hidden" {
+  set_time_limit(2m)
   tab = board()
   tab.type("Swing the sun", "22")
   wait(250ms)
@@ -86,6 +92,7 @@ test "nobody catches the tune while the tab is hidden" {
 }
 
 test "the bell takes off those who have hummed the longest, and their halos with them" {
+  set_time_limit(2m)
   tab = board()
   point_at_bus(tab, 58.0, 268.0)
   tab.pointer_down()
@@ -104,6 +111,7 @@ test "the bell takes off those who have hummed the longest, and their halos with
 }
 
 test "the painted bell rings too, and pulling it again during the stop does nothing" {
+  set_time_limit(2m)
   tab = board()
   point_at_bus(tab, 1408.0, 280.0)
   for _ in 0..2 {
@@ -118,6 +126,7 @@ test "the painted bell rings too, and pulling it again during the stop does noth
 }
 
 test "the keys swing the sun, ring the bell and turn off the sound" {
+  set_time_limit(2m)
   tab = board()
   tab.key_down("right")
   tab.key_repeat("right")
@@ -132,4 +141,22 @@ test "the keys swing the sun, ring the bell and turn off the sound" {
   expect tab.attribute("Sound", "aria-pressed") == "false"
   tab.click("Sound")
   expect tab.attribute("Sound", "aria-pressed") == "true"
+}
+
+test "turning to a phone's shape keeps the ride, and the light follows the four-decker's seats" {
+  set_time_limit(2m)
+  tab = board()
+  tab.click("Pane 1, Sleep: pink")
+  tab.resize(390, 800)
+  tab.type("Swing the sun", "46")
+  wait(1500ms)
+
+  // Aidan is three seats along on the double-decker, and here he's straight below.
+  expect story(tab).starts_with("Aidan caught it from Nadia") and notes(tab).starts_with("do ")
+  expect not tab.overflows_horizontally(css("html"))
+}
+
+test "nothing breaks under random use" {
+  set_time_limit(3m)
+  board().run_random_steps(40)
 }

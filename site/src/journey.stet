@@ -23,6 +23,7 @@ var chosen: Size? = none
 var is_lingering = false
 
 pub live stage = @ride.stage
+pub live is_at_terminus = @stage == :terminus
 pub live can_ring = @stage is :depot | :moving and not @ride.is_stop_requested
 pub live lineage = @ride.cabin.lineage
 
@@ -33,7 +34,7 @@ pub live story = narration.story(@lineage, @featured)
 pub live note = rhythm.note_at(@now_ms - @song_start_ms)
 pub live sung_pane = @note?.0
 
-pub live seconds_to_next_ride: Int? = if @stage != :terminus or @is_lingering {
+pub live seconds_to_next_ride: Int? = if not @is_at_terminus or @is_lingering {
   none
 } else {
   (layover_ms - @ride.stage_ms).ceil_div(1000)

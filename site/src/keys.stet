@@ -20,7 +20,7 @@ const aboard: List<Command<Shortcut>> = [
 
 var listener = Listener()
 
-live commands = if journey.stage == :terminus { always } else { aboard + always }
+live commands = if journey.is_at_terminus { always } else { aboard + always }
 
 pub fn press(event: KeyEvent) {
   shortcut = @listener.press(event, @commands) else return

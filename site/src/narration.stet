@@ -1,5 +1,6 @@
 // The words that say what's happening, and what to do next.
 import ./rules/lineage { Lineage }
+import ./rules/plan { seat_count }
 import ./rules/ride { Ride }
 import ./rules/route
 import ./rules/tune { syllable }
@@ -21,7 +22,8 @@ pub fn slip(lineage: Lineage, number: Size) -> Text {
   version = lineage.versions[number]
   source = version.source else return "the original"
   was = syllable(lineage.versions[source.parent].tune, source.pane)
-  "{was} → {syllable(version.tune, source.pane)}"
+  now = syllable(version.tune, source.pane)
+  if was == now { "{was}, in {version.tune[source.pane].glass.name}" } else { "{was} → {now}" }
 }
 
 pub fn hint(ride: Ride) -> Text {
@@ -32,6 +34,8 @@ pub fn hint(ride: Ride) -> Text {
     :arriving | :terminus => "Terminus. All change, please."
     :moving if ride.cabin.seats.all(seat => seat.version() is not none) =>
       "The whole bus is humming. Ring the bell for fresh ears."
+    :moving if ride.cabin.seats[..seat_count / 2].all(seat => seat.mood == :quiet) =>
+      "Nobody upstairs has it. Drag the sun down to the road, at the end nearest a singer."
     :moving =>
       "Corners swing the sun. Drag it, or hold it still, to aim the light at someone in the shade."
   }
@@ -48,7 +52,7 @@ pub fn tally(lineage: Lineage) -> Text {
     return "Nobody caught the jingle. Dave will be disappointed."
   }
 
-  hops = List.filled_by(count, number => lineage.hops(number)).max() else 0
+  hops = lineage.most_hops()
   "One jingle got on, and {count} got off. The furthest is {hops.with_noun("hop", "hops")} from the original."
 }
 

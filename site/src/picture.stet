@@ -17,6 +17,10 @@ import ./viewport
 
 // The canvas's size in the screen's own pixels.
 var pixels = Point(1.0, 1.0)
+var resized_ms = 0
+
+// Glazing is slow, so the old glass is stretched for as long as the window is being resized.
+live has_settled = journey.now_ms - @resized_ms > 200
 
 // The pointer that's dragging the sun.
 var holder: Int? = none
@@ -43,7 +47,7 @@ pub view Picture() {
 
 fn press(event: PointerEvent) {
   if event.button != 0 { return }
-  if journey.stage != :terminus {
+  if not journey.is_at_terminus {
     press_bus(event)
   } else if rose.version_at(@roundels, @rose_view.spot(event)) is some(number) {
     journey.choose(number)
@@ -80,13 +84,17 @@ fn animate(canvas: HTMLCanvasElement) {
   loop {
     now = (await Window.next_frame()).round()
     resize(canvas)
+    was_at_terminus = journey.is_at_terminus
     journey.advance(
       @plan,
       (now - last_frame).to_int_clamped(low: 0, high: longest_frame_ms),
       @holder is not none,
     )
     last_frame = now
-    if journey.stage == :terminus {
+
+    // The page is about to change its layout, and the canvas its size.
+    if journey.is_at_terminus != was_at_terminus { continue }
+    if journey.is_at_terminus {
       paint_rose(pen, edit flower)
     } else {
       flower = none
@@ -96,13 +104,19 @@ fn animate(canvas: HTMLCanvasElement) {
 }
 
 fn paint_bus(pen: Pen, edit glazed: BusScene?) {
-  if glazed?.viewport != @bus_view { glazed = BusScene(@plan, @bus_view) }
+  if glazed?.plan != @plan or (glazed?.viewport != @bus_view and @has_settled) {
+    glazed = BusScene(@plan, @bus_view)
+  }
+
   look_through(pen, @bus_view)
   if edit glazed is some(scene) { scene.paint(pen, journey.ride, pulse()) }
 }
 
 fn paint_rose(pen: Pen, edit glazed: RoseScene?) {
-  if glazed?.viewport != @rose_view { glazed = RoseScene(@roundels, @rose_view) }
+  if glazed is none or (glazed?.viewport != @rose_view and @has_settled) {
+    glazed = RoseScene(@roundels, @rose_view)
+  }
+
   look_through(pen, @rose_view)
   ancestry = journey.lineage.ancestry(journey.featured)
   if glazed is some(scene) { scene.paint(pen, journey.ride.stage_ms, ancestry, pulse()) }
@@ -123,6 +137,7 @@ fn resize(canvas: HTMLCanvasElement) {
   height = max((F64(canvas.client_height) * density).round(), 1.0)
   if @pixels == Point(width, height) { return }
   @pixels = Point(width, height)
+  @resized_ms = journey.now_ms
   canvas.width = width
   canvas.height = height
 }

@@ -4,6 +4,7 @@ import icons { Icon }
 import extra/tree_view
 import ./journey
 import ./narration
+import ./paint/rose_scene
 import ./panes { Panes }
 import ./rules/lineage { Lineage }
 import ./sound { SoundButton }
@@ -33,6 +34,7 @@ view FamilyTree() {
 
   <div
     class="family"
+    style.--generations="{journey.lineage.most_hops() + 1}"
     on.pointerdown={journey.linger()}
     on.wheel={journey.linger()}
     on.keydown={journey.linger()}
@@ -72,6 +74,7 @@ view Countdown() {
 
 fn save_picture() {
   journey.linger()
+  await until journey.ride.stage_ms >= rose_scene.finished_ms
   picture = await document.element("canvas#picture").blob("image/png") else return
   Files.download(File([picture], "jingle-rose.png"))
 }

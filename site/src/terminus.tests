@@ -132,12 +132,15 @@ test "another ride begins after half a minute, unless the visitor stays" {
   expect tab.is_visible("Start the ride")
 }
 
-test "the rose can be saved as a picture" {
+test "the rose can be saved as a picture, once it has finished assembling" {
   set_time_limit(2m)
   tab = board()
   tab.click("Start the ride")
-  skip_to_rose(tab)
+  tab.click("Skip to the terminus")
+  wait(2500ms)
   tab.click("Save the rose")
+  wait(1s)
+  expect tab.downloads().is_empty()
   expect becomes_true(10s, () => tab.downloads().size == 1)
   expect tab.downloads()[0].name == "jingle-rose.png"
     and tab.downloads()[0].body[1..].starts_with("PNG")

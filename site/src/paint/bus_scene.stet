@@ -18,7 +18,7 @@ import ./tint
 const units_per_ms = 0.13
 
 pub type BusScene {
-  plan: Plan,
+  pub readonly plan: Plan,
   pub readonly viewport: Viewport,
   sky: Layer,
   street: Layer,

@@ -14,6 +14,7 @@ import ./tracery { Petal }
 
 const assembly_ms = 3600
 const travel_ms = 1000
+pub const finished_ms = assembly_ms + travel_ms
 
 pub type RoseScene {
   pub readonly viewport: Viewport,
@@ -75,7 +76,7 @@ fn RoseScene.paint_wall(self, pen: Pen, age_ms: Int) {
 }
 
 fn RoseScene.paint_petals(self, pen: Pen, age_ms: Int) {
-  if age_ms >= assembly_ms + travel_ms {
+  if age_ms >= finished_ms {
     @corolla.draw(pen)
   } else {
     unfurled = @petals.map(

@@ -70,3 +70,7 @@ pub fn Lineage.ancestry(self, number: Size) -> List<Size> {
 
 // How many hops this version is from the original.
 pub fn Lineage.hops(self, number: Size) -> Int { @ancestry(number).size - 1 }
+
+pub fn Lineage.most_hops(self) -> Int {
+  List.filled_by(@versions.size, number => @hops(number)).max() else 0
+}
