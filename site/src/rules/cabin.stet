@@ -50,11 +50,19 @@ pub fn Cabin.new(passengers: [Passenger], first_singer: SeatNumber, opening: Tun
 pub fn Cabin.shine(edit self, light: Light, ms: FrameMs) {
   claim every at in 0..seat_count { obeys_light(old @seats, @seats[at], @lineage, at, light, ms) }
   claim @lineage.extends(old @lineage)
+  claim @hums_all_from(old @lineage.versions.size)
 
   // Whoever catches the tune in this frame hasn't been seen to cast it yet.
   before = copy @seats
   for at in 0..seat_count {
     if before[at].mood is not :humming(_) { @hear(at, version_resting_on(before, at, light), ms) }
+  }
+}
+
+// Somebody aboard is humming each version from this one on, so none of them came from nowhere.
+pub spec fn Cabin.hums_all_from(self, first: Size) -> Bool {
+  every number in first..@lineage.versions.size {
+    any at in 0..seat_count { @seats[at].mood == :humming(number) }
   }
 }
 

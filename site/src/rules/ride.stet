@@ -46,6 +46,8 @@ pub fn Ride.is_over(self) -> Bool { @stage is :arriving | :terminus }
 
 // No patches are thrown while people are changing seats, or once the ride is over.
 pub fn Ride.light(self, plan: Plan) -> Light? {
+  claim (result is none) == (@stage == :stopped or @is_over())
+
   if @stage is not :depot | :moving { return none }
   Light { plan, sun: sun.place(plan, @sun.bearing) }
 }
@@ -78,6 +80,7 @@ pub fn Ride.finish(edit self) {
 // Moves on by one frame. The light shines last, so it's the same light that's then painted.
 pub fn Ride.advance(edit self, plan: Plan, ms: FrameMs, is_sun_held: Bool = false) {
   claim @cabin.lineage.extends(old @cabin.lineage)
+  claim @cabin.hums_all_from(old @cabin.lineage.versions.size)
   claim match @light(plan) {
     some(light) => every at in 0..seat_count {
       obeys_light(old @cabin.seats, @cabin.seats[at], @cabin.lineage, at, light, ms)
