@@ -109,6 +109,7 @@ main.arrived { grid-template: minmax(0, 1fr) / minmax(0, 1fr) clamp(22rem, 32vw,
 
 /* A long line of descent is indented less, so that its last names still fit. */
 .family .tree-row { padding-inline-start: calc(var(--depth) * min(1rem, 8.5rem / var(--generations))) }
+.family .tree-row > *, .family .tree-row::before { --depth: 0 }
 
 @media (max-aspect-ratio: 1/1) {
   main.arrived { grid-template: min(100vw, 58dvh) minmax(0, 1fr) / minmax(0, 1fr) }
