@@ -15,6 +15,9 @@ import ./rules/rose
 import ./rules/sun
 import ./viewport
 
+// A sliver of a canvas would show an endless sky, which would take as long to glaze.
+const fewest_pixels = 160.0
+
 // The canvas's size in the screen's own pixels.
 var pixels = Point(1.0, 1.0)
 var resized_ms = 0
@@ -85,11 +88,8 @@ fn animate(canvas: HTMLCanvasElement) {
     now = (await Window.next_frame()).round()
     resize(canvas)
     was_at_terminus = journey.is_at_terminus
-    journey.advance(
-      @plan,
-      (now - last_frame).to_int_clamped(low: 0, high: longest_frame_ms),
-      @holder is not none,
-    )
+    frame_ms = (now - last_frame).to_int_clamped(low: 0, high: longest_frame_ms)
+    journey.advance(@plan, frame_ms, @holder is not none)
     last_frame = now
 
     // The page is about to change its layout, and the canvas its size.
@@ -133,8 +133,8 @@ fn pulse() -> Pulse {
 
 fn resize(canvas: HTMLCanvasElement) {
   density = min(window.device_pixel_ratio, 2.0)
-  width = max((F64(canvas.client_width) * density).round(), 1.0)
-  height = max((F64(canvas.client_height) * density).round(), 1.0)
+  width = max((F64(canvas.client_width) * density).round(), fewest_pixels)
+  height = max((F64(canvas.client_height) * density).round(), fewest_pixels)
   if @pixels == Point(width, height) { return }
   @pixels = Point(width, height)
   @resized_ms = journey.now_ms

@@ -74,7 +74,8 @@ view Countdown() {
 
 fn save_picture() {
   journey.linger()
-  await until journey.ride.stage_ms >= rose_scene.finished_ms
+  await until journey.ride.stage_ms >= rose_scene.finished_ms or not journey.is_at_terminus
+  if not journey.is_at_terminus { return }
   picture = await document.element("canvas#picture").blob("image/png") else return
   Files.download(File([picture], "jingle-rose.png"))
 }

@@ -145,3 +145,16 @@ test "the rose can be saved as a picture, once it has finished assembling" {
   expect tab.downloads()[0].name == "jingle-rose.png"
     and tab.downloads()[0].body[1..].starts_with("PNG")
 }
+
+test "leaving in a hurry drops an unfinished save, and a double click doesn't skip the depot" {
+  set_time_limit(2m)
+  tab = board()
+  tab.click("Start the ride")
+  tab.click("Skip to the terminus")
+  wait(2500ms)
+  tab.click("Save the rose")
+  tab.double_click("Ride again")
+  wait(6s)
+  expect tab.downloads().is_empty()
+  expect tab.is_visible("Start the ride")
+}
