@@ -1,3 +1,4 @@
+import widgets/tooltips { Tooltips }
 import ./journey
 import ./keys
 import ./picture { Picture }
@@ -16,5 +17,6 @@ view Page() {
     <h1 class="sr-only">"The Jingle Takes the Bus"</h1>
     <Picture/>
     if journey.is_at_terminus { <Terminus/> } else { <Sill/> }
+    <Tooltips/>
   </main>
 }

@@ -28,7 +28,8 @@ pub view Sill() {
         } else {
           <button
             class="primary"
-            title="Ring the bell (B)"
+            data-tip="Change four passengers"
+            data-tip-keys="B"
             aria-disabled={not journey.can_ring}
             on.click={journey.ring_bell()}
           >

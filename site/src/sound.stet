@@ -22,7 +22,8 @@ pub view SoundButton() {
   <button
     class="icon"
     aria-label="Sound"
-    title="Sound (M)"
+    data-tip="Sound"
+    data-tip-keys="M"
     aria-pressed={@is_on}
     on.click={toggle()}
   >
