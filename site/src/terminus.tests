@@ -50,6 +50,11 @@ fn is_lead(tab: BrowserTab, reach: F64, degrees: F64) -> Bool {
   min(color.r, min(color.g, color.b)) > 160
 }
 
+fn is_gilded(tab: BrowserTab, reach: F64, degrees: F64) -> Bool {
+  color = on_rose(tab, polar(reach, degrees.to_radians()))
+  is_lead(tab, reach, degrees) and color.r > color.b + 35
+}
+
 test "the rose holds each halo of the ride, leaded to the one that it was caught from" {
   set_time_limit(2m)
   tab = short_ride()
@@ -68,6 +73,11 @@ test "the rose holds each halo of the ride, leaded to the one that it was caught
   // Omar's lead comes round from Pavel, and not out from the middle.
   expect is_lead(tab, 216.0, 60.0) and is_lead(tab, 340.0, 120.0)
   expect not is_lead(tab, 130.0, 120.0) and not is_lead(tab, 216.0, 300.0)
+
+  // Pearl's petals spell her tune, and the fifth pane, which she stained ruby, has the white bead.
+  reaches = [130.0, 172.0, 216.0, 262.0, 310.0, 360.0, 410.0, 462.0]
+  expect reaches.map(reach => glass_of(on_rose(tab, polar(reach, 4.787)))) == halos[0]
+  expect on_rose(tab, pearl.plus(polar(47.0, 0.393))).b > 160
 }
 
 test "a ride in which nobody catches the tune still has a rose, and the next keeps its panes" {
@@ -102,12 +112,15 @@ test "a version can be picked from the rose or from the family tree" {
   expect tab.texts(css("[aria-level='1']")) == ["Nadia the original"]
   expect tab.texts(css("[aria-level='2']")) == ["Pavel a → cheese", "Pearl at → duck"]
   expect tab.texts(css("[aria-level='3']")) == ["Omar at → leek"]
+  expect is_gilded(tab, 130.0, 240.0) and not is_gilded(tab, 130.0, 0.0)
   pixel = rose_pixel(tab, omar)
   tab.point_at(css("canvas"), pixel.x, pixel.y)
   tab.pointer_down()
   tab.pointer_up()
   expect story(tab) == "Omar caught it from Pavel: “at” became “leek”, in pink."
   expect notes(tab) == "do′ sol sol mi do′ sol re do"
+  wait(250ms)
+  expect is_gilded(tab, 130.0, 0.0) and not is_gilded(tab, 130.0, 240.0)
   tab.click(css("[aria-level='2']", showing: "Pearl"))
   expect story(tab) == "Pearl caught it from Nadia: “at” became “duck”, in ruby."
 
@@ -115,6 +128,12 @@ test "a version can be picked from the rose or from the family tree" {
   wait(25s)
   tab.click("Ride again")
   expect notes(tab) == "do′ sol la mi fa sol re do"
+
+  // Nor does the old rose.
+  wait(1s)
+  tab.click("Start the ride")
+  skip_to_rose(tab)
+  expect not is_lead(tab, 130.0, 0.0) and not is_lead(tab, 130.0, 240.0)
 }
 
 test "another ride begins after half a minute, unless the visitor stays" {
