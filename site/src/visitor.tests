@@ -11,11 +11,13 @@ pub fn board() -> BrowserTab {
   tab
 }
 
-// Where a spot of the double-decker's picture, which is 1604 by 878, is on the canvas.
+// Where a spot of the bus's picture is on the canvas. The double-decker's is 1604 by 878, and the
+// four-decker's is 1004 by 1446.
 pub fn bus_pixel(tab: BrowserTab, x: F64, y: F64) -> Point {
   box = tab.bounding_box(css("canvas"))
-  scale = min(box.width / 1604.0, box.height / 878.0)
-  Point(box.width / 2.0 + (x - 802.0) * scale, box.height / 2.0 + (y - 439.0) * scale)
+  size = if box.width > box.height { Point(1604.0, 878.0) } else { Point(1004.0, 1446.0) }
+  scale = min(box.width / size.x, box.height / size.y)
+  Point(box.width, box.height).times(0.5).plus(Point(x, y).minus(size.times(0.5)).times(scale))
 }
 
 pub fn on_bus(tab: BrowserTab, x: F64, y: F64) -> TestColor {

@@ -82,3 +82,13 @@ test "leaning on the bell carries 60 passengers, and the ride still ends" {
 
   expect ride.stage == :terminus and ride.next_ticket == 60
 }
+
+test "a listener who gets off is seen to leave quietly" {
+  var ride = Ride(0, advertisement)
+  ride.aim_sun(2200)
+  run(edit ride, 900)
+  expect ride.cabin.seats[2].mood is :listening(0, _)
+  ride.ring_bell()
+  run(edit ride, 100)
+  expect ride.leavers[1].at == 2 and ride.leavers[1].seat.mood == :quiet
+}
