@@ -35,6 +35,11 @@ pub type Ride {
   next_ticket: Size = seat_count,
 }
   claim if @stage == :depot { @cabin.lineage.versions.size == 1 }
+  // Nobody listens in the dark, so no part of a second is kept for when the light comes back.
+  claim if @stage is not :depot | :moving {
+    every seat in @cabin.seats { seat.mood is not :listening(_, _) }
+  }
+  claim every leaver in @leavers { leaver.seat.mood is not :listening(_, _) }
 
 pub fn Ride.new(seed: Int, opening: Tune) -> Ride {
   passengers = List.filled_by(seat_count, ticket => with_ticket(seed, ticket))
@@ -55,6 +60,11 @@ pub fn Ride.light(self, plan: Plan) -> Light? {
 // The opening can only change at the depot, before it has any descendants.
 pub fn Ride.set_opening(edit self, opening: Tune) {
   claim if old @cabin.lineage.versions.size > 1 { identical(self, old self) }
+
+  // It's a new tune, so whoever was listening starts afresh.
+  claim if @stage == :depot {
+    every seat in @cabin.seats { seat.mood is not :listening(_, _) }
+  }
 
   if @stage != :depot { return }
   @cabin = Cabin(@cabin.seats.map(seat => seat.passenger), first_singer, opening)
