@@ -13,36 +13,40 @@ table Aim | width: Int | height: Int | sun_x: F64 | face_x: F64 | listener: Str 
   aslant  | 390        | 800         | 320.0      | 650.0       | "Bridget"
 }
 
-// The colors where a listener's arc is drawn, and where their eyes open wide.
-data Look { arc: TestColor, eyelid: TestColor }
+data Look { has_arc: Bool, is_wide_eyed: Bool }
 
+const quiet = Look { has_arc: false, is_wide_eyed: false }
+
+// The arc is pale gold on a dark blue arch, and a wide eye is white where its lid would be.
 fn look(tab: BrowserTab, aim: Aim) -> Look {
-  Look { arc: on_bus(tab, aim.face_x, 482.0), eyelid: on_bus(tab, aim.face_x + 13.0, 546.5) }
+  arc = on_bus(tab, aim.face_x, 482.0)
+  eyelid = on_bus(tab, aim.face_x + 13.0, 546.5)
+  Look { has_arc: min(arc.r, arc.g) > 190, is_wide_eyed: min(eyelid.g, eyelid.b) > 190 }
 }
 
 fn has_caught(tab: BrowserTab, aim: Aim) -> Bool {
   tab.name_of(css("canvas")).contains(aim.listener)
 }
 
-// Holds the patch on the listener for 0.7 seconds. Also returns how they looked before it came.
-fn start_listening(aim: Aim) -> (BrowserTab, Look) {
+// Holds the patch on the listener for 0.7 seconds.
+fn start_listening(aim: Aim) -> BrowserTab {
   tab = board()
   tab.resize(aim.width, aim.height, pixel_ratio: if aim == :aslant { 2.0 } else { 1.0 })
   wait(500ms)
   tab.set_frame_rate(20)
   wait(250ms)
-  quiet = look(tab, aim)
+  expect look(tab, aim) == quiet
   point_at_bus(tab, aim.sun_x, 58.0)
   tab.pointer_down()
-  while look(tab, aim).arc.r < 240 { wait(frame) }
+  while not look(tab, aim).has_arc { wait(frame) }
   wait(700ms)
-  expect look(tab, aim).arc != quiet.arc and look(tab, aim).eyelid != quiet.eyelid
+  expect look(tab, aim) == Look { has_arc: true, is_wide_eyed: true }
   expect not has_caught(tab, aim)
-  (tab, quiet)
+  tab
 }
 
 // Rings the bell, and returns in the frame in which the light comes back.
-fn sit_through_stop(tab: BrowserTab, aim: Aim, quiet: Look) {
+fn sit_through_stop(tab: BrowserTab, aim: Aim) {
   tab.press("b")
   wait(frame)
   expect tab.is_visible(stop_hint)
@@ -61,8 +65,8 @@ fn expect_only_the_original_in_rose(tab: BrowserTab) {
 test "a listener looks quiet through a stop, and takes a fresh second after it" {
   set_time_limit(2m)
   aim = each(Aim.below, Aim.aslant)
-  (tab, quiet) = start_listening(aim)
-  sit_through_stop(tab, aim, quiet)
+  tab = start_listening(aim)
+  sit_through_stop(tab, aim)
   wait(800ms)
   expect not has_caught(tab, aim)
   wait(400ms)
@@ -71,8 +75,8 @@ test "a listener looks quiet through a stop, and takes a fresh second after it" 
 
 test "half a second of light after a stop passes nothing on" {
   set_time_limit(2m)
-  (tab, quiet) = start_listening(:below)
-  sit_through_stop(tab, :below, quiet)
+  tab = start_listening(:below)
+  sit_through_stop(tab, :below)
   wait(500ms)
   point_at_bus(tab, 234.0, 58.0)
   wait(1s)
@@ -83,15 +87,12 @@ test "half a second of light after a stop passes nothing on" {
 
 test "a listener looks quiet as the bus fades, and isn't in the rose" {
   set_time_limit(2m)
-  (tab, quiet) = start_listening(:below)
+  tab = start_listening(:below)
   tab.press_in("Start the ride", "enter")
   tab.press_in("Skip to the terminus", "enter")
   for _ in 0..4 {
     wait(frame)
-
-    // The fade only darkens him, where an arc or the white of an eye would be brighter.
-    fading = look(tab, :below)
-    expect fading.arc.g <= max(quiet.arc.g, 15) and fading.eyelid.g <= quiet.eyelid.g
+    expect look(tab, :below) == quiet
   }
 
   expect_only_the_original_in_rose(tab)
@@ -99,7 +100,7 @@ test "a listener looks quiet as the bus fades, and isn't in the rose" {
 
 test "changing the opening starts a listener's second afresh" {
   set_time_limit(2m)
-  (tab, _) = start_listening(:below)
+  tab = start_listening(:below)
   tab.pointer_up()
   tab.click("Pane 1, Sleep: pink")
   wait(800ms)

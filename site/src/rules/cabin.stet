@@ -38,6 +38,10 @@ pub fn Seat.version(self) -> Size? {
   if @mood is :humming(number) { number } else { none }
 }
 
+pub fn Seat.interrupted(self) -> Seat {
+  if @mood is :humming(_) { self } else { Seat { passenger: @passenger } }
+}
+
 pub fn Cabin.new(passengers: [Passenger], first_singer: SeatNumber, opening: Tune) -> Cabin {
   require passengers.size == seat_count
 
@@ -57,6 +61,18 @@ pub fn Cabin.shine(edit self, light: Light, ms: FrameMs) {
   for at in 0..seat_count {
     if before[at].mood is not :humming(_) { @hear(at, version_resting_on(before, at, light), ms) }
   }
+}
+
+// Whoever was listening goes quiet, and whoever is humming keeps their version.
+pub fn Cabin.interrupt(edit self) {
+  claim identical(@lineage, old @lineage)
+  claim every at in 0..seat_count {
+    @seats[at].mood is not :listening(_, _)
+      and @seats[at].passenger == old @seats[at].passenger
+      and @seats[at].version() == old @seats[at].version()
+  }
+
+  @seats = @seats.map(seat => seat.interrupted())
 }
 
 // Somebody aboard is humming each version from this one on, so none of them came from nowhere.

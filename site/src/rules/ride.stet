@@ -119,6 +119,7 @@ pub fn Ride.advance(edit self, plan: Plan, ms: FrameMs, is_sun_held: Bool = fals
 fn Ride.begin(edit self, stage: Stage) {
   require stage != :depot
 
+  if stage != :moving { @cabin.interrupt() }
   @stage = stage
   @stage_ms = 0
 }
@@ -137,7 +138,7 @@ fn Ride.drive(edit self, ms: FrameMs, is_sun_held: Bool) {
 fn Ride.change_passengers(edit self) {
   @leavers.clear()
   for at in @cabin.next_to_leave() {
-    @leavers.push(Leaver { at, seat: @cabin.seats[at] })
+    @leavers.push(Leaver { at, seat: @cabin.seats[at].interrupted() })
     @cabin.reseat(at, with_ticket(@seed, @next_ticket))
     @next_ticket += 1
   }
