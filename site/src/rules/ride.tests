@@ -92,3 +92,15 @@ test "a listener who gets off is seen to leave quietly" {
   run(edit ride, 100)
   expect ride.leavers[1].at == 2 and ride.leavers[1].seat.mood == :quiet
 }
+
+test "on a slow screen, the time before a patch is first painted doesn't count" {
+  var ride = Ride(0, advertisement)
+  ride.ring_bell()
+  ride.advance(:long, 250, is_sun_held: true)
+  ride.aim_sun(sun.bearing_nearest(:long, Plan.long.face(1)))
+  while ride.light(:long) is none { ride.advance(:long, 250, is_sun_held: true) }
+  for _ in 0..3 { ride.advance(:long, 250, is_sun_held: true) }
+  expect ride.cabin.seats[7].mood == :listening(0, 750)
+  ride.advance(:long, 250, is_sun_held: true)
+  expect ride.cabin.seats[7].mood == :humming(1)
+}
