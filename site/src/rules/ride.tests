@@ -104,3 +104,60 @@ test "on a slow screen, the time before a patch is first painted doesn't count" 
   ride.advance(:long, 250, is_sun_held: true)
   expect ride.cabin.seats[7].mood == :humming(1)
 }
+
+type Deed =
+  | aim(Bearing)
+  | ring
+  | turn_screen
+  | change_opening
+  | skip
+  | watch(frames: u8, ms: FrameMs)
+
+// The version whose patch is painted on this seat.
+fn patch_on(ride: Ride, plan: Plan, at: SeatNumber) -> Size? {
+  light = try ride.light(plan)
+  for from, seat in ride.cabin.seats {
+    if seat.version() is some(version) and light.lands(from, at) { return version }
+  }
+
+  none
+}
+
+// Knows only what has been painted: each seat's patch, and when that was first seen there.
+data Onlooker { now_ms: Int = 0, sightings: Map<Int, (Size, Int)> = Map() }
+
+fn Onlooker.watch(edit self, edit ride: Ride, plan: Plan, ms: FrameMs) {
+  newest = ride.cabin.lineage.newest()
+  ride.advance(plan, ms)
+  @now_ms += ms
+  for at, seat in ride.cabin.seats {
+    has_just_caught = seat.version() is some(number) and number > newest
+    patch = patch_on(ride, plan, at) else {
+      expect seat.mood is not :listening(_, _) and not has_just_caught
+      _ = @sightings.swap_remove(at)
+      continue
+    }
+
+    if @sightings.get(at)?.0 != patch { @sightings[at] = (patch, @now_ms) }
+    if has_just_caught { expect @now_ms - @sightings[at].1 >= 1000 }
+  }
+}
+
+test "whatever the visitor does, an onlooker sees a whole second of light before each catch" (
+  deeds: List<Deed>,
+) {
+  var ride = Ride(0, advertisement), plan = Plan.long, onlooker = Onlooker {}
+  for deed in deeds {
+    match deed {
+      :aim(bearing) => ride.aim_sun(bearing)
+      :ring => ride.ring_bell()
+      :turn_screen => plan = if plan == :long { :tall } else { :long }
+      :change_opening => {
+        ride.set_opening(tune.of([:gold; 8]))
+        if ride.stage == :depot { onlooker.sightings.clear() }
+      }
+      :skip => ride.finish()
+      :watch(frames, ms) => for _ in 0..frames { onlooker.watch(edit ride, plan, ms) }
+    }
+  }
+}
