@@ -15,7 +15,7 @@ fn short_ride() -> BrowserTab {
   tab = board()
   point_at_bus(tab, 58.0, 268.0)
   tab.pointer_down()
-  wait(2250ms)
+  wait(2750ms)
   point_at_bus(tab, 1546.0, 268.0)
   wait(4s)
   tab.pointer_up()

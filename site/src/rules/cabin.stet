@@ -97,10 +97,10 @@ pub spec fn obeys_light(
   match after.mood {
     :quiet => is_in_shade(before, at, light)
     :listening(version, total) =>
-      is_lit_by(before, at, light, version) and total == was.time_under(version) + ms
+      is_lit_by(before, at, light, version) and total == was.time_under(version, ms)
     :humming(caught) => lineage.versions.get(caught)?.source is some(source)
       and is_lit_by(before, at, light, source.parent)
-      and was.time_under(source.parent) + ms >= catch_ms
+      and was.time_under(source.parent, ms) >= catch_ms
   }
 }
 
@@ -131,8 +131,10 @@ fn version_resting_on(seats: [Seat], at: SeatNumber, light: Light) -> Size? {
   none
 }
 
-fn Mood.time_under(self, version: Size) -> Int {
-  if self is :listening(heard, ms) and heard == version { ms } else { 0 }
+// How long this version's patch has been seen on somebody, if it's on them after a frame of `ms`.
+// One that has only just landed is about to be painted there for the first time.
+fn Mood.time_under(self, version: Size, ms: FrameMs) -> Int {
+  if self is :listening(heard, so_far) and heard == version { so_far + ms } else { 0 }
 }
 
 fn Cabin.hear(edit self, at: SeatNumber, heard: Size?, ms: FrameMs) {
@@ -143,7 +145,7 @@ fn Cabin.hear(edit self, at: SeatNumber, heard: Size?, ms: FrameMs) {
     return
   }
 
-  total = @seats[at].mood.time_under(version) + ms
+  total = @seats[at].mood.time_under(version, ms)
   @seats[at].mood = if total < catch_ms {
     :listening(version, total)
   } else {
