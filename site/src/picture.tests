@@ -109,3 +109,15 @@ test "changing the opening starts a listener's second afresh" {
   expect has_caught(tab, :below)
   expect notes(tab) == "do sol la mi fa sol re re"
 }
+
+test "a listener takes a fresh second when a hidden tab is shown again" {
+  set_time_limit(2m)
+  tab = start_listening(:below)
+  tab.hide()
+  wait(1m)
+  tab.show()
+  wait(800ms)
+  expect not has_caught(tab, :below)
+  wait(400ms)
+  expect has_caught(tab, :below)
+}
