@@ -85,9 +85,9 @@ test "nobody catches the tune while the tab is hidden" {
   tab.hide()
   wait(1m)
   tab.show()
-  wait(250ms)
+  wait(999ms)
   expect story(tab) == "Nadia of the Milk is humming a mattress ad."
-  wait(500ms)
+  wait(250ms)
   expect story(tab).starts_with("Pavel caught it")
 }
 

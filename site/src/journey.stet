@@ -1,4 +1,5 @@
 // The page's state: the ride that's under way, and what the visitor is doing with it.
+import tab
 import ./narration
 import ./rules/cabin { FrameMs }
 import ./rules/plan { Plan }
@@ -38,6 +39,12 @@ pub live seconds_to_next_ride: Int? = if not @is_at_terminus or @is_lingering {
   none
 } else {
   (layover_ms - @ride.stage_ms).ceil_div(1000)
+}
+
+task look_away {
+  run while not tab.visible
+
+  @ride.look_away()
 }
 
 pub fn advance(plan: Plan, ms: FrameMs, is_sun_held: Bool) {

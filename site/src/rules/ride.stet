@@ -72,6 +72,13 @@ pub fn Ride.set_opening(edit self, opening: Tune) {
 
 pub fn Ride.aim_sun(edit self, goal: Bearing) { @sun.goal = goal }
 
+// Light that the visitor can't see breaks a listener's second, as the dark does.
+pub fn Ride.look_away(edit self) {
+  claim every seat in @cabin.seats { seat.mood is not :listening(_, _) }
+
+  @cabin.interrupt()
+}
+
 pub fn Ride.depart(edit self) {
   if @stage == :depot { @begin(:moving) }
 }
