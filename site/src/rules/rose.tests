@@ -1,3 +1,4 @@
+import ./cabin { FrameMs }
 import ./passenger { with_ticket }
 import ./plan { Plan }
 import ./ride { Ride }
@@ -41,17 +42,43 @@ test "so do the longest chain, the widest fan and the forks between" {
   expect_legible(assemble(family(List.filled_by(59, at => u8(at % 2)))))
 }
 
-test "a ride with the bell rung at every chance still has roundels that can be seen" {
+// In a window of 1280 by 800.
+const pixels_per_unit = 800.0 / 1140.0
+
+// Leaves the sun alone, and rings the bell at every chance from this far along the road.
+fn well_played(plan: Plan, frame_ms: FrameMs, from_ms: Int) -> List<Roundel> {
   var ride = Ride(0, advertisement)
-  plan = each(Plan.long, Plan.tall)
+  ride.depart()
   while not ride.is_over() {
-    ride.ring_bell()
-    ride.advance(plan, 100)
+    if ride.road_ms >= from_ms { ride.ring_bell() }
+    ride.advance(plan, frame_ms)
   }
 
-  roundels = assemble(ride.cabin.lineage)
+  assemble(ride.cabin.lineage)
+}
+
+fn expect_roomy(roundels: [Roundel]) {
   expect_legible(roundels)
-  expect roundels.all(roundel => roundel.radius >= 12.0)
+  for roundel in roundels {
+    expect 2.0 * roundel.radius * pixels_per_unit >= 36.0
+    parent = roundels[roundel.version.source?.parent else continue]
+
+    // Each roundel has a dark rim, and one of the two may have the featured version's gilt ring.
+    hidden = 1.08 * (roundel.radius + parent.radius) + 8.5
+    expect (roundel.center().distance(parent.center()) - hidden) * pixels_per_unit >= 10.0
+  }
+}
+
+test "ringing at every chance gives roundels of 36 pixels, with 10 of lead between them" {
+  expect_roomy(well_played(each(Plan.long, Plan.tall), each(8, 16, 17, 33, 100, 250), 0))
+}
+
+test "so does a family of 31 that's 13 hops deep" {
+  parents = [
+    0, 1, 2, 3, 1, 2, 5, 6, 7, 8, 8, 7, 11, 12, 13, 14, 15, 16, 11, 19, 19, 18, 22, 23, 24, 25, 23,
+    27, 25, 29,
+  ]
+  expect_roomy(assemble(family(List.filled_by(30, at => u8(at - parents[at])))))
 }
 
 test "a small family is set where it would be by hand" {
