@@ -15,6 +15,28 @@ fn family(steps: [u8]) -> Lineage {
   lineage
 }
 
+// Leads that only meet end to end don't cross.
+fn do_cross(one: [Point], other: [Point]) -> Bool {
+  for i in 1..one.size {
+    for j in 1..other.size {
+      if straddles(one[i - 1], one[i], other[j - 1], other[j])
+          and straddles(other[j - 1], other[j], one[i - 1], one[i]) {
+        return true
+      }
+    }
+  }
+
+  false
+}
+
+// Whether `a` and `b` are on opposite sides of the line through `from` and `to`.
+fn straddles(a: Point, b: Point, from: Point, to: Point) -> Bool {
+  (way, u, v) = (to.minus(from), a.minus(from), b.minus(from))
+  (way.x * u.y - way.y * u.x) * (way.x * v.y - way.y * v.x) < -0.000001
+}
+
+// Descendants are further out than their parents, none is dwarfed by another, and nothing touches
+// or crosses what it isn't joined to.
 fn expect_legible(roundels: [Roundel]) {
   expect roundels[0].center().distance(origin) == 0.0 and roundels[0].lead.is_empty()
   for number, roundel in roundels {
@@ -26,6 +48,9 @@ fn expect_legible(roundels: [Roundel]) {
       center = other.center()
       expect roundel.center().distance(center) > roundel.radius + other.radius
       expect at == parent or roundel.lead.all(spot => spot.distance(center) > other.radius)
+      others_parent = other.version.source?.parent else continue
+      expect other.radius < 1.3 * roundel.radius
+      expect others_parent == parent or not do_cross(roundel.lead, other.lead)
     }
   }
 }
@@ -71,6 +96,10 @@ fn expect_roomy(roundels: [Roundel]) {
 
 test "ringing at every chance gives roundels of 36 pixels, with 10 of lead between them" {
   expect_roomy(well_played(each(Plan.long, Plan.tall), each(8, 16, 17, 33, 100, 250), 0))
+}
+
+test "so does beginning to ring at any other time" {
+  expect_roomy(well_played(each(Plan.long, Plan.tall), 17, 700 * each(1..15)))
 }
 
 test "so does a family of 31 that's 13 hops deep" {
