@@ -1,7 +1,8 @@
 import test_tabs { BrowserTab, TestColor, becomes_true, css, wait }
 import ./rules/point { Point, origin, polar }
+import ./rules/rose
 import ./rules/tune { Glass }
-import ./visitor { board, glass_of, halo_of, notes, point_at_bus, story }
+import ./visitor { board, brightness, glass_of, halo_of, notes, point_at_bus, story }
 
 with test_tabs
 
@@ -103,6 +104,29 @@ test "left to itself, the bus reaches the terminus with everybody's version" {
   expect tab.name_of(css("canvas")).starts_with("A stained glass bus at The Terminus.")
   wait(1500ms)
   expect tab.name_of(css("canvas")) == "A rose window of 12 versions of the jingle."
+}
+
+test "a well played ride's roundels and leads are painted where its layout has them" {
+  set_time_limit(5m)
+  tab = board()
+  for _ in 0..106 {
+    tab.press("b")
+    wait(1s)
+  }
+
+  expect tab.name_of(css("canvas")) == "A rose window of 31 versions of the jingle."
+  roundels = rose.well_played(:long, 250, 0)
+  for roundel in roundels {
+    ivory_rim = roundel.center().plus(polar(0.97 * roundel.radius, 0.0))
+    expect brightness(on_rose(tab, ivory_rim)) > 160
+    parent = roundels[roundel.version.source?.parent else continue]
+    showing = roundel.lead.filter(spot => {
+      [parent, roundel].all(end => spot.distance(end.center()) > end.radius)
+    })
+
+    halfway = showing[showing.size / 2]
+    expect is_lead(tab, halfway.length(), halfway.angle().to_degrees())
+  }
 }
 
 test "a version can be picked from the rose or from the family tree" {

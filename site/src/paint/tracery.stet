@@ -23,17 +23,34 @@ const pane_edges = [80.0, 130.0, 172.0, 216.0, 262.0, 310.0, 360.0, 410.0, 462.0
 // A version's slice of the rose is filled with petals, which spell its tune from the heart outward.
 pub data Petal { number: Size, from: F64, to: F64 }
 
+// A slice reaches halfway to the next version on each side. A wide one has more petals, so that
+// they're all much the same size.
 pub fn petals(roundels: [Roundel]) -> List<Petal> {
   // If nobody caught the tune, the original has the whole rose.
   first = min(roundels.size - 1, 1)
   slices = roundels.size - first
-  per_slice = fewest_petals.ceil_div(slices)
-  width = tau / F64(slices * per_slice)
-  List.filled_by(slices * per_slice, at => {
-    number = first + at / per_slice
-    from = roundels[number].setting.angle + width * (F64(at % per_slice) - F64(per_slice) / 2.0)
-    Petal { number, from, to: from + width }
-  })
+  spokes = List
+    .filled_by(slices, at => {
+      angle = roundels[first + at].setting.angle
+      (angle - tau * (angle / tau).floor(), first + at)
+    })
+    .sorted_by(spoke => spoke.0)
+
+  usual_width = tau / F64(slices * fewest_petals.ceil_div(slices))
+  var found = List<Petal>()
+  for at, (angle, number) in spokes {
+    before = if at == 0 { spokes[slices - 1].0 - tau } else { spokes[at - 1].0 }
+    after = if at == slices - 1 { spokes[0].0 + tau } else { spokes[at + 1].0 }
+    (start, span) = ((before + angle) / 2.0, (after - before) / 2.0)
+    count = (span / usual_width).round().to_int_clamped(low: 1)
+    width = span / F64(count)
+    for part in 0..count {
+      from = start + width * F64(part)
+      found.push(Petal { number, from, to: from + width })
+    }
+  }
+
+  found
 }
 
 pub fn corolla(roundels: [Roundel], scale: F64) -> Layer {

@@ -1,18 +1,25 @@
 // Lays a family tree out as a rose window, round the origin.
 //
-// The original is in the middle, and every other version has a slice of the circle to itself, with
-// its descendants' slices on either side. A lead runs round from the parent and then straight out
-// to the child, so it only passes inside versions that are further out.
+// The original is in the middle, and every other version starts with a slice of the circle to
+// itself, followed by its descendants' slices. A lead runs round from the parent and then straight
+// out to the child, so it only passes inside versions that are further out. The versions then
+// jostle for room, which keeps that so.
 import math { tau }
+import ./jostle
 import ./lineage { Lineage, Version }
 import ./point { Point, origin, polar }
 
 pub const heart_radius = 84.0
+pub const innermost = 176.0
+pub const outermost = 432.0
 
-const innermost = 156.0
-const outermost = 432.0
 const widest_roundel = 54.0
-const lead_clearance = 8.0
+
+// This allows for half of a lead's width, a roundel's dark rim, and the featured one's gilt ring.
+const lead_clearance = 23.0
+
+// A dead end with room to spare is kept to this many times the size of the smallest roundel.
+const widest_contrast = 1.25
 
 // How far out a version is, and which way.
 pub data Setting { reach: F64 = 0.0, angle: F64 = 0.0 }
@@ -38,10 +45,12 @@ pub fn assemble(lineage: Lineage) -> List<Roundel> {
     lead_between(settings[source.parent], settings[number])
   })
 
+  rooms = List.filled_by(settings.size, number => room_for(number, lineage, settings, leads))
+  widest = widest_contrast * (rooms.min() else panic("there is always an original"))
   List.filled_by(settings.size, number => Roundel {
     version: lineage.versions[number],
     setting: settings[number],
-    radius: room_for(number, lineage, settings, leads),
+    radius: if number == 0 { rooms[0] } else { min(rooms[number], widest) },
     lead: leads[number],
   })
 }
@@ -52,7 +61,7 @@ spec fn joins(lead: [Point], from: Point, to: Point) -> Bool {
 
 fn arrange(lineage: Lineage) -> List<Setting> {
   var settings = List.filled(lineage.versions.size, Setting {})
-  slices = clockwise(lineage, 0).filter(number => number != 0)
+  slices = lineage.children(0).flat_map(child => clockwise(lineage, child))
   for at, number in slices { settings[number].angle = tau * F64(at) / F64(slices.size) }
 
   // Each line of descent spaces itself evenly over what's left of the way to the rim.
@@ -62,15 +71,18 @@ fn arrange(lineage: Lineage) -> List<Setting> {
     settings[number].reach = max(from + stride, innermost)
   }
 
-  settings
+  jostle.spread(lineage, settings)
 }
 
-// A version and its descendants, with half of its children on each side of it.
+// A version and then its descendants. The longest line comes last, so that it winds steadily
+// outward and the others branch off it.
 fn clockwise(lineage: Lineage, number: Size) -> List<Size> {
-  children = lineage.children(number)
-  var family = children[..children.size / 2].flat_map(child => clockwise(lineage, child))
-  family.push(number)
-  family + children[children.size / 2..].flat_map(child => clockwise(lineage, child))
+  var family: List<Size> = [number]
+  for child in lineage.children(number).sorted_by(it => generations(lineage, it)) {
+    family.append(clockwise(lineage, child))
+  }
+
+  family
 }
 
 // The length of the longest line of descent that begins with this version.
@@ -87,23 +99,36 @@ fn lead_between(parent: Setting, child: Setting) -> List<Point> {
 
 // Closely spaced steps round the parent's ring, through a bend, and out to the child.
 fn course(parent: Setting, child: Setting) -> List<Setting> {
-  turn = child.angle - parent.angle
-  (around, outward) = (turn.abs() * parent.reach, child.reach - parent.reach)
-  bend = min(min(around, outward), 90.0) * 0.9
+  (around, outward) = legs(parent, child)
   steps = ((around + outward) / 5.0).ceil().to_int_clamped(low: 1)
   List.filled_by(steps, step => {
-    past_corner = (around + outward) * F64(step) / F64(steps) - around
-    short_by = if around > 0.0 { eased_ramp(-past_corner, bend) / around } else { 0.0 }
-    Setting {
-      reach: parent.reach + eased_ramp(past_corner, bend),
-      angle: child.angle - turn * short_by,
-    }
+    on_course(parent, child, (around + outward) * F64(step) / F64(steps) - around)
   })
+}
+
+fn legs(parent: Setting, child: Setting) -> (F64, F64) {
+  ((child.angle - parent.angle).abs() * parent.reach, child.reach - parent.reach)
+}
+
+// Where a lead is when it's this far past the middle of its bend.
+pub fn on_course(parent: Setting, child: Setting, past_corner: F64) -> Setting {
+  (around, outward) = legs(parent, child)
+  bend = min(min(around, outward), 90.0) * 0.9
+  short_by = if around > 0.0 { eased_ramp(-past_corner, bend) / around } else { 0.0 }
+  Setting {
+    reach: parent.reach + eased_ramp(past_corner, bend),
+    angle: child.angle - (child.angle - parent.angle) * short_by,
+  }
 }
 
 // This is `max(x, 0)`, with its corner rounded off within `bend` of zero.
 fn eased_ramp(x: F64, bend: F64) -> F64 {
   if x.abs() >= bend { max(x, 0.0) } else { (x + bend).powi(2) / (4.0 * bend) }
+}
+
+// How much of the way to a neighbor a roundel may reach. If they're joined, their lead has to show.
+pub fn radius_share(are_joined: Bool) -> F64 {
+  if are_joined { 0.32 } else { 0.37 }
 }
 
 // The largest roundel that leaves a gap to every other, and touches no lead but its own and its
@@ -114,8 +139,10 @@ fn room_for(number: Size, lineage: Lineage, settings: [Setting], leads: [List<Po
   var room = widest_roundel
   for other in 1..settings.size {
     if other == number { continue }
-    room = min(room, 0.37 * center.distance(settings[other].point()))
-    if lineage.versions[other].source?.parent == number { continue }
+    is_child = lineage.versions[other].source?.parent == number
+    is_parent = lineage.versions[number].source?.parent == other
+    room = min(room, radius_share(is_child or is_parent) * center.distance(settings[other].point()))
+    if is_child { continue }
     gap = leads[other].map(spot => spot.distance(center)).min() else continue
     room = min(room, max(gap - lead_clearance, gap / 2.0))
   }

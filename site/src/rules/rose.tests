@@ -4,8 +4,12 @@ import ./plan { Plan }
 import ./ride { Ride }
 import ./tune { advertisement }
 
+// As they're painted, a roundel's dark rim reaches this many radii, and a gilded lead is 19 wide.
+const rim = 1.08
+const half_lead = 9.5
+
 // Each step says how many versions back from the newest the next one's parent is.
-fn family(steps: [u8]) -> Lineage {
+pub fn family(steps: [u8]) -> Lineage {
   singer = with_ticket(0, 0)
   var lineage = Lineage(singer, advertisement)
   for step in steps[..min(steps.size, 59)] {
@@ -46,11 +50,12 @@ fn expect_legible(roundels: [Roundel]) {
     for at, other in roundels {
       if at == number { continue }
       center = other.center()
-      expect roundel.center().distance(center) > roundel.radius + other.radius
-      expect at == parent or roundel.lead.all(spot => spot.distance(center) > other.radius)
+      expect roundel.center().distance(center) > rim * (roundel.radius + other.radius)
+      expect at == parent
+        or roundel.lead.all(spot => spot.distance(center) > rim * other.radius + half_lead)
       others_parent = other.version.source?.parent else continue
       expect other.radius < 1.3 * roundel.radius
-      expect others_parent == parent or not do_cross(roundel.lead, other.lead)
+      if at < number and others_parent != parent { expect not do_cross(roundel.lead, other.lead) }
     }
   }
 }
@@ -58,6 +63,7 @@ fn expect_legible(roundels: [Roundel]) {
 test "descendants branch outward, and no roundel touches another or a stranger's lead" (
   steps: List<u8>,
 ) {
+  set_time_limit(3m)
   expect_legible(assemble(family(steps)))
 }
 
@@ -71,7 +77,7 @@ test "so do the longest chain, the widest fan and the forks between" {
 const pixels_per_unit = 800.0 / 1140.0
 
 // Leaves the sun alone, and rings the bell at every chance from this far along the road.
-fn well_played(plan: Plan, frame_ms: FrameMs, from_ms: Int) -> List<Roundel> {
+pub fn well_played(plan: Plan, frame_ms: FrameMs, from_ms: Int) -> List<Roundel> {
   var ride = Ride(0, advertisement)
   ride.depart()
   while not ride.is_over() {
@@ -88,8 +94,8 @@ fn expect_roomy(roundels: [Roundel]) {
     expect 2.0 * roundel.radius * pixels_per_unit >= 36.0
     parent = roundels[roundel.version.source?.parent else continue]
 
-    // Each roundel has a dark rim, and one of the two may have the featured version's gilt ring.
-    hidden = 1.08 * (roundel.radius + parent.radius) + 8.5
+    // One of the two may have the featured version's gilt ring.
+    hidden = rim * (roundel.radius + parent.radius) + 8.5
     expect (roundel.center().distance(parent.center()) - hidden) * pixels_per_unit >= 10.0
   }
 }
