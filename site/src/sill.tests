@@ -14,3 +14,31 @@ test "the bell's tooltip leaves the slider and the panes clear on a phone" {
   tip = tab.bounding_box(role(:tooltip))
   expect not tab.bounding_boxes(css(".sun, .panes")).any(box => box.overlaps(tip))
 }
+
+fn expect_tips_clear(tab: BrowserTab, count: Int) {
+  owners = tab.bounding_boxes(css("[data-tip]"))
+  expect owners.size == count
+  for owner in owners {
+    tab.hover(css("canvas"))
+    wait(500ms)
+    tab.point_at(css("main"), owner.x + owner.width / 2.0, owner.y + owner.height / 2.0)
+    wait(500ms)
+    tip = tab.bounding_box(role(:tooltip))
+    expect tip.overlaps(tab.bounding_box(css("main")))
+    controls = tab.bounding_boxes(css("button, input, [role='tree']"))
+    expect controls.filter(box => box.overlaps(tip)) == []
+  }
+}
+
+test "no tooltip covers any control, in any of the page's layouts" {
+  set_time_limit(2m)
+  (width, height) = each((1280, 800), (1000, 700), (800, 1000), (390, 800), (844, 390), (660, 360))
+  tab = board()
+  tab.resize(width, height)
+  expect_tips_clear(tab, 1)
+  tab.click("Start the ride")
+  expect_tips_clear(tab, 2)
+  tab.click("Skip to the terminus")
+  wait(2500ms)
+  expect_tips_clear(tab, 1)
+}
