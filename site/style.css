@@ -52,6 +52,9 @@ canvas.holding { cursor: grabbing }
 .sun { display: flex; flex: 1; gap: 0.5rem; align-items: center; color: var(--gilt) }
 .sun input { flex: 1; min-width: 0 }
 
+/* The sill has no room for a tooltip between its controls, so one is lifted above them all. */
+main:not(.arrived) .tip { translate: 0 -2.6rem; pointer-events: none }
+
 .panes { display: grid; grid-template-columns: repeat(8, minmax(0, 1fr)) }
 
 .pane {
@@ -131,6 +134,7 @@ main.arrived { grid-template: minmax(0, 1fr) / minmax(0, 1fr) clamp(22rem, 32vw,
 
 @media (max-width: 640px) {
   .sill { grid-template: 5.2rem auto auto / minmax(0, 28rem); height: 16rem }
+  main:not(.arrived) .tip { translate: 0 -7.8rem }
 }
 
 /* A phone on its side has little height to spare. */

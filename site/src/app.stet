@@ -1,3 +1,4 @@
+import widgets/floating { Placement }
 import widgets/tooltips { Tooltips }
 import ./journey
 import ./keys
@@ -17,6 +18,6 @@ view Page() {
     <h1 class="sr-only">"The Jingle Takes the Bus"</h1>
     <Picture/>
     if journey.is_at_terminus { <Terminus/> } else { <Sill/> }
-    <Tooltips/>
+    <Tooltips placement={Placement { side: :top, align: :center }} popup_class="tip"/>
   </main>
 }

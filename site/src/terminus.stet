@@ -62,6 +62,8 @@ fn branch(lineage: Lineage, number: Size) -> tree_view.Item {
 view Countdown() {
   <p class="hint countdown">
     "Press a face to hear its version. "
+    // This keeps Stay clear of the Sound button's tooltip.
+    <br/>
     if journey.seconds_to_next_ride is some(seconds) {
       <span role="timer">"Next ride in {seconds} s."</span>
       " "
