@@ -139,8 +139,8 @@ main.arrived { grid-template: minmax(0, 1fr) / minmax(0, 1fr) clamp(22rem, 32vw,
 
 /* A phone on its side has little height to spare. */
 @media (max-height: 480px) and (min-width: 641px) {
-  .sill { grid-template: auto / minmax(0, 1fr) 18rem 15rem; gap: 0.6rem; height: 5.8rem }
-  .sill .narration { grid-column: auto; text-align: start }
+  .sill { grid-template: minmax(0, 1fr) / minmax(0, 1fr) 18rem 15rem; gap: 0.6rem; height: 5.8rem }
+  .sill .narration { grid-column: auto; max-height: 100%; overflow-y: auto; text-align: start }
   .sill .story, .sill .hint, .sill .word { font-size: 0.75rem }
   .glass { width: 1.9rem }
   .family { order: 1 }
