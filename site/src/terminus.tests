@@ -106,6 +106,22 @@ test "left to itself, the bus reaches the terminus with everybody's version" {
   expect tab.name_of(css("canvas")) == "A rose window of 12 versions of the jingle."
 }
 
+fn expect_heading_in_view(tab: BrowserTab) {
+  (panel, heading) = (tab.bounding_box(css(".terminus")), tab.bounding_box(css("header")))
+  expect heading.y >= panel.y and heading.y + heading.height <= panel.y + panel.height
+}
+
+test "on a phone on its side, a ride left to itself ends with the heading and tally in view" {
+  set_time_limit(3m)
+  tab = board()
+  tab.resize(844, 390)
+  tab.click("Start the ride")
+  wait(80s)
+  expect tab.texts(css("header"))
+    == ["All change One jingle got on, and 12 got off. The furthest is 5 hops from the original."]
+  expect_heading_in_view(tab)
+}
+
 test "a well played ride's roundels and leads are painted where its layout has them" {
   set_time_limit(5m)
   tab = board()
