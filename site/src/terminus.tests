@@ -122,6 +122,24 @@ test "on a phone on its side, a ride left to itself ends with the heading and ta
   expect_heading_in_view(tab)
 }
 
+test "the panel opens at its top in any small window, and then stays where it's scrolled to" {
+  set_time_limit(2m)
+  (width, height) = each((844, 390), (660, 300), (390, 640), (320, 568))
+  tab = short_ride()
+  tab.click("Skip to the terminus")
+  tab.resize(width, height)
+  while not tab.is_visible(css(".terminus")) { wait(250ms) }
+  for _ in 0..4 {
+    expect_heading_in_view(tab)
+    wait(250ms)
+  }
+
+  expect tab.texts(css("[aria-selected='true']")) == ["Pearl at → duck"]
+  tab.scroll_by(css("header"), 0.0, 60.0)
+  wait(2s)
+  expect tab.bounding_box(css("header")).y < tab.bounding_box(css(".terminus")).y
+}
+
 test "a well played ride's roundels and leads are painted where its layout has them" {
   set_time_limit(5m)
   tab = board()
