@@ -10,7 +10,13 @@ import ./rules/lineage { Lineage }
 import ./sound { SoundButton }
 
 pub view Terminus() {
-  <section class="terminus" aria-label="The terminus" tabindex="-1" autofocus>
+  <section
+    class="terminus"
+    aria-label="The terminus"
+    tabindex="-1"
+    autofocus
+    on.mount={await open_at_top(element)}
+  >
     <header>
       <h2>"All change"</h2>
       <p class="hint">{narration.tally(journey.lineage)}</p>
@@ -27,6 +33,12 @@ pub view Terminus() {
       <SoundButton/>
     </div>
   </section>
+}
+
+// The tree scrolls to its selected row as it appears, and takes a short panel along with it.
+fn open_at_top(panel: HTMLElement) {
+  await next_draw()
+  panel.scroll_top = 0
 }
 
 view FamilyTree() {
