@@ -2,8 +2,7 @@
 //
 // The original is in the middle, and every other version starts with a slice of the circle to
 // itself, followed by its descendants' slices. A lead runs round from the parent and then straight
-// out to the child, so it only passes inside versions that are further out. The versions then
-// jostle for room, which keeps that so.
+// out to the child, so it crosses no other. The versions then jostle for room.
 import math { tau }
 import ./jostle
 import ./lineage { Lineage, Version }
