@@ -16,7 +16,8 @@ const momentum = 0.9
 const fair_room = 40.0
 const ample_room = 65.0
 
-// How much room it feels for each unit from a stranger's lead, and for each beyond its parent's ring.
+// How much room it feels for each unit from a stranger's lead, and for each beyond its parent's
+// ring.
 const lead_share = 0.6
 const outward_share = 4.0
 
@@ -71,7 +72,10 @@ fn Crowd.feel(edit self, number: Size, petal_weight: F64) {
 // Pushes a version and a spot apart. The spot moves when `owner` does.
 fn Crowd.repel(edit self, number: Size, owner: Size, spot: Setting, share: F64) {
   here = @members[number].setting
-  gap = Point(turn(spot.angle, here.angle) * (here.reach * spot.reach).sqrt(), here.reach - spot.reach)
+  gap = Point(
+    turn(spot.angle, here.angle) * (here.reach * spot.reach).sqrt(),
+    here.reach - spot.reach,
+  )
   distance = gap.length()
   if distance * share >= ample_room { return }
   force = (fair_room / (distance * share)).powi(6)
@@ -109,6 +113,7 @@ fn Jostler.give_way(edit self) {
     reach: (@setting.reach + @step.y).clamp(innermost, outermost),
     angle: @setting.angle + @step.x / @setting.reach,
   }
+
   @strain = Strain {}
 }
 
