@@ -1,5 +1,4 @@
 // The page's state: the ride that's under way, and what the visitor is doing with it.
-import tab
 import ./narration
 import ./rules/cabin { FrameMs }
 import ./rules/plan { Plan }
@@ -42,9 +41,10 @@ pub live seconds_to_next_ride: Int? = if not @is_at_terminus or @is_lingering {
 }
 
 task look_away {
-  run while not tab.visible
-
-  @ride.look_away()
+  loop {
+    await Window.wait_for(["visibilitychange"])
+    @ride.look_away()
+  }
 }
 
 pub fn advance(plan: Plan, ms: FrameMs, is_sun_held: Bool) {
