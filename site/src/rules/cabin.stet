@@ -42,6 +42,12 @@ pub fn Seat.interrupted(self) -> Seat {
   if @mood is :humming(_) { self } else { Seat { passenger: @passenger } }
 }
 
+// It's the same passenger, who hums just what they did before, if anything.
+pub spec fn carries_on(before: Seat, after: Seat) -> Bool {
+  after.passenger == before.passenger
+    and if before.mood is :humming(_) or after.mood is :humming(_) { after.mood == before.mood }
+}
+
 pub fn Cabin.new(passengers: [Passenger], first_singer: SeatNumber, opening: Tune) -> Cabin {
   require passengers.size == seat_count
 

@@ -1,5 +1,5 @@
 // One ride, from the depot to the terminus.
-import ./cabin { Cabin, FrameMs, Seat, obeys_light }
+import ./cabin { Cabin, FrameMs, Seat, carries_on, obeys_light }
 import ./light { Light }
 import ./passenger { with_ticket }
 import ./plan { Plan, SeatNumber, seat_count }
@@ -35,11 +35,27 @@ pub type Ride {
   next_ticket: Size = seat_count,
 }
   claim if @stage == :depot { @cabin.lineage.versions.size == 1 }
+  claim if @stage == :depot {
+    every at in 0..seat_count {
+      (@cabin.seats[at].mood is :humming(_)) == (at == first_singer)
+    }
+  }
   // Nobody listens in the dark, so no part of a second is kept for when the light comes back.
   claim if @stage is not :depot | :moving {
     every seat in @cabin.seats { seat.mood is not :listening(_, _) }
   }
   claim every leaver in @leavers { leaver.seat.mood is not :listening(_, _) }
+  // No version is ever lost or changed, even by a control that's added later.
+  claim every pub method except [set_opening] { @cabin.lineage.extends(old @cabin.lineage) }
+  // Only the passing of time adds a version, changes a passenger, or starts or stops a singer.
+  claim every pub method except [advance] {
+    @cabin.lineage.versions.size == old @cabin.lineage.versions.size
+      and every at in 0..seat_count { carries_on(old @cabin.seats[at], @cabin.seats[at]) }
+  }
+  // Swinging the sun, departing and ringing the bell don't even disturb a listener.
+  claim every pub method except [advance, set_opening, look_away, finish] {
+    identical(@cabin, old @cabin)
+  }
 
 pub fn Ride.new(seed: Int, opening: Tune) -> Ride {
   passengers = List.filled_by(seat_count, ticket => with_ticket(seed, ticket))
@@ -60,6 +76,7 @@ pub fn Ride.light(self, plan: Plan) -> Light? {
 // The opening can only change at the depot, before it has any descendants.
 pub fn Ride.set_opening(edit self, opening: Tune) {
   claim if old @cabin.lineage.versions.size > 1 { identical(self, old self) }
+  claim if old @stage == :depot { @opening() == opening } else { identical(self, old self) }
 
   // It's a new tune, so whoever was listening starts afresh.
   claim if @stage == :depot {
