@@ -162,6 +162,12 @@ fn Cabin.hear(edit self, at: SeatNumber, heard: Size?, ms: FrameMs) {
 // The seats that empty at the next stop. Those who have hummed the longest go first, and then those
 // who have sat the longest.
 pub fn Cabin.next_to_leave(self) -> List<SeatNumber> {
+  claim result.size <= 4
+  claim every at in result { not @is_among_four_newest(at) }
+  claim every later in 0..result.size {
+    every at in 0..later { result[at] != result[later] }
+  }
+
   var leavers = List<SeatNumber>()
   for at in 0..seat_count {
     is_fresh =
@@ -172,6 +178,10 @@ pub fn Cabin.next_to_leave(self) -> List<SeatNumber> {
   leavers.sort_by(at => (@seats[at].version() else @lineage.newest(), @seats[at].passenger.ticket))
   leavers.truncate(leavers_per_stop)
   leavers
+}
+
+pub spec fn Cabin.is_among_four_newest(self, at: SeatNumber) -> Bool {
+  @seats[at].mood is :humming(number) and number >= @lineage.versions.size - 4
 }
 
 // Gives a seat to a newcomer. The version of whoever had it stays in the family tree.

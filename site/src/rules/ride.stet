@@ -45,6 +45,7 @@ pub type Ride {
     every seat in @cabin.seats { seat.mood is not :listening(_, _) }
   }
   claim every leaver in @leavers { leaver.seat.mood is not :listening(_, _) }
+  claim every seat in @cabin.seats { seat.passenger.ticket < @next_ticket }
   // No version is ever lost or changed, even by a control that's added later.
   claim every pub method except [set_opening] { @cabin.lineage.extends(old @cabin.lineage) }
   // Only the passing of time adds a version, changes a passenger, or starts or stops a singer.
@@ -122,6 +123,21 @@ pub fn Ride.advance(edit self, plan: Plan, ms: FrameMs, is_sun_held: Bool = fals
     none => identical(@cabin.lineage, old @cabin.lineage)
   }
 
+  // Seats change hands only as the bus pulls in to a stop, which it does only for the bell. In any
+  // other frame without light, everybody carries on.
+  claim if @stage == :stopped and old @stage != :stopped {
+    old @is_stop_requested and is_fair_stop(old self, self)
+  } else if @light(plan) is none {
+    every at in 0..seat_count { carries_on(old @cabin.seats[at], @cabin.seats[at]) }
+  }
+
+  // Light or dark, nobody falls silent or changes their tune while they're aboard.
+  claim every at, was in old @cabin.seats {
+    if was.mood is :humming(_) and @cabin.seats[at].passenger.ticket == was.passenger.ticket {
+      @cabin.seats[at] == was
+    }
+  }
+
   @stage_ms += ms
   match @stage {
     :moving => @drive(ms, is_sun_held)
@@ -138,6 +154,22 @@ pub fn Ride.advance(edit self, plan: Plan, ms: FrameMs, is_sun_held: Bool = fals
     @stage = :moving
     @stage_ms = 0
   }
+}
+
+// Those who are seen to get off give their seats to quiet strangers, and everybody else carries on.
+spec fn is_fair_stop(before: Ride, after: Ride) -> Bool {
+  after.leavers.size <= 4
+    and every leaver in after.leavers {
+      carries_on(before.cabin.seats[leaver.at], leaver.seat)
+        and not before.cabin.is_among_four_newest(leaver.at)
+    }
+    and every at, seat in after.cabin.seats {
+      if after.leavers.any(leaver => leaver.at == at) {
+        seat.mood == :quiet and seat.passenger.ticket >= before.next_ticket
+      } else {
+        carries_on(before.cabin.seats[at], seat)
+      }
+    }
 }
 
 fn Ride.begin(edit self, stage: Stage) {
