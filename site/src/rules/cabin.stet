@@ -103,10 +103,20 @@ pub spec fn obeys_light(
   match after.mood {
     :quiet => is_in_shade(before, at, light)
     :listening(version, total) =>
-      is_lit_by(before, at, light, version) and total == was.time_under(version, ms)
+      is_lit_by(before, at, light, version) and total == seen_for_ms(was, version, ms) and total < 1000
     :humming(caught) => lineage.versions.get(caught)?.source is some(source)
       and is_lit_by(before, at, light, source.parent)
-      and was.time_under(source.parent, ms) >= catch_ms
+      and seen_for_ms(was, source.parent, ms) >= 1000
+  }
+}
+
+// The claims' own count of the second. They don't use `time_under` or `catch_ms`, so that a slip in
+// either is refused.
+spec fn seen_for_ms(was: Mood, version: Size, ms: FrameMs) -> Int {
+  match was {
+    :listening(earlier, _) if earlier != version => 0
+    :listening(_, so_far) => so_far + ms
+    :quiet | :humming(_) => 0
   }
 }
 

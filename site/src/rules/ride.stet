@@ -69,6 +69,9 @@ pub fn Ride.is_over(self) -> Bool { @stage is :arriving | :terminus }
 // No patches are thrown while people are changing seats, or once the ride is over.
 pub fn Ride.light(self, plan: Plan) -> Light? {
   claim (result is none) == (@stage == :stopped or @is_over())
+  claim if result is some(light) {
+    light.plan == plan and identical(light.sun, sun.place(plan, @sun.bearing))
+  }
 
   if @stage is not :depot | :moving { return none }
   Light { plan, sun: sun.place(plan, @sun.bearing) }

@@ -108,16 +108,21 @@ test "on a slow screen, the time before a patch is first painted doesn't count" 
 type Deed =
   | aim(Bearing)
   | ring
+  | depart
   | turn_screen
   | change_opening
+  | hide_tab
   | skip
   | watch(frames: u8, ms: FrameMs)
 
-// The version whose patch is painted on this seat.
-fn patch_on(ride: Ride, plan: Plan, at: SeatNumber) -> Size? {
+// The version whose patch is painted on this seat. One that's later than `newest` was caught in
+// this very frame, and counts from the next.
+fn patch_on(ride: Ride, plan: Plan, at: SeatNumber, newest: Size) -> Size? {
   light = try ride.light(plan)
   for from, seat in ride.cabin.seats {
-    if seat.version() is some(version) and light.lands(from, at) { return version }
+    if seat.version() is some(version) and version <= newest and light.lands(from, at) {
+      return version
+    }
   }
 
   none
@@ -132,18 +137,22 @@ fn Onlooker.watch(edit self, edit ride: Ride, plan: Plan, ms: FrameMs) {
   @now_ms += ms
   for at, seat in ride.cabin.seats {
     has_just_caught = seat.version() is some(number) and number > newest
-    patch = patch_on(ride, plan, at) else {
+    patch = patch_on(ride, plan, at, newest) else {
       expect seat.mood is not :listening(_, _) and not has_just_caught
       _ = @sightings.swap_remove(at)
       continue
     }
 
     if @sightings.get(at)?.0 != patch { @sightings[at] = (patch, @now_ms) }
-    if has_just_caught { expect @now_ms - @sightings[at].1 >= 1000 }
+    has_had_a_second = @now_ms - @sightings[at].1 >= 1000
+    if has_had_a_second { expect seat.mood is :humming(_) }
+    if has_just_caught and seat.version() is some(number) {
+      expect has_had_a_second and ride.cabin.lineage.versions[number].source?.parent == patch
+    }
   }
 }
 
-test "whatever the visitor does, an onlooker sees a whole second of light before each catch" (
+test "whatever the visitor does, an onlooker sees a catch just when a second of light is up" (
   deeds: List<Deed>,
 ) {
   var ride = Ride(0, advertisement), plan = Plan.long, onlooker = Onlooker {}
@@ -151,13 +160,29 @@ test "whatever the visitor does, an onlooker sees a whole second of light before
     match deed {
       :aim(bearing) => ride.aim_sun(bearing)
       :ring => ride.ring_bell()
+      :depart => ride.depart()
       :turn_screen => plan = if plan == :long { :tall } else { :long }
       :change_opening => {
         ride.set_opening(tune.of([:gold; 8]))
         if ride.stage == :depot { onlooker.sightings.clear() }
       }
+      :hide_tab => {
+        ride.look_away()
+        onlooker.sightings.clear()
+      }
       :skip => ride.finish()
       :watch(frames, ms) => for _ in 0..frames { onlooker.watch(edit ride, plan, ms) }
     }
   }
+}
+
+test "so does one who watches a whole ride, with the bell rung at every chance" {
+  var ride = Ride(0, advertisement), onlooker = Onlooker {}
+  (plan, ms) = (each(Plan.long, Plan.tall), each(17, 250))
+  while not ride.is_over() {
+    ride.ring_bell()
+    onlooker.watch(edit ride, plan, ms)
+  }
+
+  expect ride.cabin.lineage.versions.size >= 20
 }
