@@ -102,8 +102,9 @@ pub spec fn obeys_light(
   if was is :humming(_) { return after.mood == was }
   match after.mood {
     :quiet => is_in_shade(before, at, light)
-    :listening(version, total) =>
-      is_lit_by(before, at, light, version) and total == seen_for_ms(was, version, ms) and total < 1000
+    :listening(version, total) => is_lit_by(before, at, light, version)
+      and total == seen_for_ms(was, version, ms)
+      and total < 1000
     :humming(caught) => lineage.versions.get(caught)?.source is some(source)
       and is_lit_by(before, at, light, source.parent)
       and seen_for_ms(was, source.parent, ms) >= 1000

@@ -25,5 +25,15 @@ pub fn Light.patch(self, from: SeatNumber) -> Point {
 }
 
 pub fn Light.lands(self, from: SeatNumber, on: SeatNumber) -> Bool {
+  // How far the middle of the patch is from the line between a passenger's face and their lap.
+  spec across = @patch(from).x - @plan.face(on).x
+  spec down = @patch(from).y - @plan.face(on).y
+  spec beyond = if down < 0.0 { down } else if down <= 115.0 { 0.0 } else { down - 115.0 }
+
+  // A patch is 56 in radius. To within 1, it lands on somebody just when it reaches that line. The
+  // numbers are written out, so that the code's can't drift from the painted figure unnoticed.
+  claim if result { across * across + beyond * beyond <= 57.0 * 57.0 }
+  claim if across * across + beyond * beyond <= 55.0 * 55.0 { result }
+
   @plan.distance_from_passenger(on, @patch(from)) <= heart_radius
 }

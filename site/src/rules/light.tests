@@ -48,10 +48,23 @@ test "the sun settles on its goal, and stays on the arch" (from: Bearing, steps:
 
 test "no two patches ever rest on one passenger" {
   plan = each(Plan.long, Plan.tall)
-  for bearing in 0..=arch_steps by 10 {
+  for bearing in 0..=arch_steps {
     light = Light { plan, sun: sun.place(plan, bearing) }
     for seat in 0..seat_count {
       expect List.filled_by(seat_count, from => light.lands(from, seat)).count(it => it) <= 1
+    }
+  }
+}
+
+test "at every bearing, each patch is beyond its halo, in line with the sun, and off its singer" {
+  plan = each(Plan.long, Plan.tall)
+  for bearing in 0..=arch_steps {
+    light = Light { plan, sun: sun.place(plan, bearing) }
+    for seat in 0..seat_count {
+      (halo, patch) = (plan.face(seat), light.patch(seat))
+      detour = light.sun.distance(halo) + halo.distance(patch) - light.sun.distance(patch)
+      expect detour < 0.000001 and 200.0 < halo.distance(patch) < 400.0
+      expect not light.lands(seat, seat)
     }
   }
 }
