@@ -2,7 +2,7 @@ import test_tabs { BrowserTab, TestColor, becomes_true, css, wait }
 import ./rules/point { Point, origin, polar }
 import ./rules/rose
 import ./rules/tune { Glass }
-import ./visitor { board, brightness, glass_of, halo_of, notes, point_at_bus, story }
+import ./visitor { board, brightness, glass_of, halo_of, notes, point_at_bus, story, wheel }
 
 with test_tabs
 
@@ -39,10 +39,7 @@ fn on_rose(tab: BrowserTab, spot: Point) -> TestColor {
 }
 
 fn wheel_at(tab: BrowserTab, center: Point, reach: F64) -> List<Glass> {
-  List.filled_by(
-    8,
-    at => glass_of(on_rose(tab, center.plus(polar(reach, (202.5 + 45.0 * F64(at)).to_radians())))),
-  )
+  wheel(center, reach).map(spot => glass_of(on_rose(tab, spot)))
 }
 
 // Leads are pale, and the glass behind them is deeply colored.

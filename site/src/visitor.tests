@@ -1,5 +1,5 @@
 // What a visitor does and sees, for the page tests.
-import test_tabs { BrowserTab, TestColor, css, open_tab, wait }
+import test_tabs { BoundingBox, BrowserTab, TestColor, css, open_tab, wait }
 import ./rules/point { Point }
 import ./rules/tune { Glass }
 
@@ -13,20 +13,24 @@ pub fn board() -> BrowserTab {
 
 // Where a spot of the bus's picture is on the canvas. The double-decker's is 1604 by 878, and the
 // four-decker's is 1004 by 1446.
-pub fn bus_pixel(tab: BrowserTab, x: F64, y: F64) -> Point {
-  box = tab.bounding_box(css("canvas"))
+fn bus_pixel(box: BoundingBox, spot: Point) -> Point {
   size = if box.width > box.height { Point(1604.0, 878.0) } else { Point(1004.0, 1446.0) }
   scale = min(box.width / size.x, box.height / size.y)
-  Point(box.width, box.height).times(0.5).plus(Point(x, y).minus(size.times(0.5)).times(scale))
+  Point(box.width, box.height).times(0.5).plus(spot.minus(size.times(0.5)).times(scale))
 }
 
-pub fn on_bus(tab: BrowserTab, x: F64, y: F64) -> TestColor {
-  pixel = bus_pixel(tab, x, y)
-  tab.color_at(css("canvas"), pixel.x, pixel.y)
+pub fn colors_on_bus(tab: BrowserTab, spots: [Point]) -> List<TestColor> {
+  box = tab.bounding_box(css("canvas"))
+  spots.map(spot => {
+    pixel = bus_pixel(box, spot)
+    tab.color_at(css("canvas"), pixel.x, pixel.y)
+  })
 }
+
+pub fn on_bus(tab: BrowserTab, x: F64, y: F64) -> TestColor { colors_on_bus(tab, [Point(x, y)])[0] }
 
 pub fn point_at_bus(tab: BrowserTab, x: F64, y: F64) {
-  pixel = bus_pixel(tab, x, y)
+  pixel = bus_pixel(tab.bounding_box(css("canvas")), Point(x, y))
   tab.point_at(css("canvas"), pixel.x, pixel.y)
 }
 
@@ -50,6 +54,11 @@ pub fn glass_of(color: TestColor) -> Glass {
 
 pub fn is_glass(color: TestColor, glass: Glass) -> Bool {
   brightness(color) > 150 and glass_of(color) == glass
+}
+
+// The middles of a wheel's panes, this far out. They run clockwise from the lower left.
+pub fn wheel(center: Point, reach: F64) -> List<Point> {
+  List.filled_by(8, at => center.plus(point.polar(reach, (202.5 + 45.0 * F64(at)).to_radians())))
 }
 
 pub fn notes(tab: BrowserTab) -> Text { tab.texts(css(".glass")).join(" ") }

@@ -1,0 +1,48 @@
+// The page, and beside it the same ride played on the rules alone, which says what should show.
+import test_tabs { BrowserTab, css, wait }
+import ./rules/plan { Plan }
+import ./rules/ride { Ride }
+import ./rules/tune { advertisement }
+import ./visitor { board }
+
+// A test's page always draws this seed first.
+const first_seed = 359_800
+
+pub data Twin { tab: BrowserTab, plan: Plan, ride: Ride }
+
+pub fn Twin.new(plan: Plan) -> Twin {
+  tab = board()
+  if plan == :tall {
+    tab.resize(390, 800, pixel_ratio: 2.0)
+    wait(500ms)
+  }
+
+  Twin { tab, plan, ride: Ride(first_seed, advertisement) }
+}
+
+// Moves both on by a frame, after which the same people have to be humming in each.
+pub fn Twin.advance(edit self) {
+  wait(250ms)
+  @ride.advance(@plan, 250)
+  @settle()
+  singers = @ride.cabin.seats.filter(seat => seat.mood is :humming(_))
+  names = singers.map(seat => seat.passenger.name).join(", ")
+  expect @tab.name_of(css("canvas")).cut_text("Humming: ").1 == "{names}."
+}
+
+// A test's tab has an extra frame after each key, click or wait, in which no time passes.
+fn Twin.settle(edit self) { @ride.advance(@plan, 0) }
+
+pub fn Twin.slide_sun(edit self, notch: Int) {
+  @tab.type("Swing the sun", "{notch}")
+  @ride.aim_sun(100 * notch)
+  @settle()
+}
+
+// Does nothing if the bus is already stopping, since every frame is slow to paint.
+pub fn Twin.ring_bell(edit self) {
+  if @ride.is_stop_requested or @ride.stage == :stopped { return }
+  @tab.press("b")
+  @ride.ring_bell()
+  @settle()
+}
