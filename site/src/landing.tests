@@ -1,11 +1,13 @@
-// Ties the rules' landings to what's painted.
-import test_tabs { TestColor }
-import ./rules/plan { Plan, SeatNumber }
-import ./rules/point { Point }
+// Ties the rules' landings to what's painted: the patch, and the passenger under it.
+import test_tabs { BrowserTab, TestColor, css, wait }
+import ./rules/light { Light }
+import ./rules/plan { Plan, SeatNumber, seat_count }
+import ./rules/point { Point, polar }
 import ./rules/ride { first_singer }
+import ./rules/sun { arch_steps }
 import ./rules/tune { Glass, Tune, advertisement }
 import ./twin { Twin }
-import ./visitor { colors_on_bus, glass_of, wheel }
+import ./visitor { board_bus, colors_on_bus, glass_of, wheel }
 
 with test_tabs
 
@@ -102,5 +104,90 @@ test "in every frame and seat, a listener has the patch of the tune that they he
       casters.add(from)
       hearers.add(at)
     }
+  }
+}
+
+// Spots all the way round the line from a face to its lap, at this distance from it.
+fn outline(face: Point, distance: F64) -> List<Point> {
+  var spots = List<Point>()
+  for step in 0..12 {
+    arc = polar(distance, (15.0 * F64(step) - 90.0).to_radians())
+    down = 115.0 * F64(step) / 12.0
+    spots.extend([arc, Point(distance, down)])
+    spots.extend([Point(0.0, 115.0).minus(arc), Point(-distance, 115.0 - down)])
+  }
+
+  spots.map(spot => face.plus(spot))
+}
+
+// Where to look for a passenger. The outermost spots stop at the lap, to keep clear of their name.
+fn probes(face: Point) -> List<Point> {
+  outline(face, 12.0)
+    + outline(face, 30.0)
+    + outline(face, 72.0).filter(spot => spot.y <= face.y + 115.0)
+}
+
+// The arch behind a face is blue, and no skin is.
+fn is_vacant(tab: BrowserTab, face: Point) -> Bool {
+  cheek = colors_on_bus(tab, [face.plus(Point(-12.0, 11.0))])[0]
+  cheek.b > cheek.r + 20
+}
+
+// Rings the bell, and finds each newcomer as the spots that change when they fill the empty seat.
+fn watch_boarding(tab: BrowserTab, plan: Plan, edit figures: Map<SeatNumber, List<Point>>) {
+  tab.press("b")
+  wait(1100ms)
+  var backdrops = Map<SeatNumber, List<TestColor>>()
+  for seat in 0..seat_count {
+    if not figures.has(seat) and is_vacant(tab, plan.face(seat)) {
+      backdrops[seat] = colors_on_bus(tab, probes(plan.face(seat)))
+    }
+  }
+
+  wait(1050ms)
+  for seat, backdrop in backdrops {
+    spots = probes(plan.face(seat))
+    figures[seat] = []
+    for at, now in colors_on_bus(tab, spots) {
+      was = backdrop[at]
+      change = (now.r - was.r).abs() + (now.g - was.g).abs() + (now.b - was.b).abs()
+      if change > 30 { figures[seat].push(spots[at]) }
+    }
+  }
+}
+
+// The middle of every patch that can land on this seat.
+fn landings(plan: Plan, seat: SeatNumber) -> List<Point> {
+  var found = List<Point>()
+  for bearing in 0..=arch_steps {
+    light = Light { plan, sun: sun.place(plan, bearing) }
+    for from in 0..seat_count {
+      if light.lands(from, seat) { found.push(light.patch(from)) }
+    }
+  }
+
+  found
+}
+
+test "at every bearing and in every seat, a patch that lands is on the painted passenger" {
+  set_time_limit(5m)
+  plan = each(Plan.long, Plan.tall)
+  tab = board_bus(plan)
+  var figures = Map<SeatNumber, List<Point>>()
+  while figures.size < seat_count {
+    expect not tab.is_visible(css(".terminus"))
+    watch_boarding(tab, plan, edit figures)
+    wait(6500ms)
+  }
+
+  for seat, figure in figures {
+    patches = landings(plan, seat)
+    expect not patches.is_empty()
+
+    // Some of the passenger is under the inner half of the patch, which is 56 in radius.
+    expect patches.all(patch => figure.any(spot => spot.distance(patch) <= 28.0))
+
+    // Nor are they painted so wide or tall that a patch could sit squarely on them for nothing.
+    expect not outline(plan.face(seat), 72.0).any(spot => figure.has(spot))
   }
 }

@@ -3,7 +3,7 @@ import test_tabs { BrowserTab, css, wait }
 import ./rules/plan { Plan }
 import ./rules/ride { Ride }
 import ./rules/tune { advertisement }
-import ./visitor { board }
+import ./visitor { board_bus }
 
 // A test's page always draws this seed first.
 const first_seed = 359_800
@@ -11,13 +11,7 @@ const first_seed = 359_800
 pub data Twin { tab: BrowserTab, plan: Plan, ride: Ride }
 
 pub fn Twin.new(plan: Plan) -> Twin {
-  tab = board()
-  if plan == :tall {
-    tab.resize(390, 800, pixel_ratio: 2.0)
-    wait(500ms)
-  }
-
-  Twin { tab, plan, ride: Ride(first_seed, advertisement) }
+  Twin { tab: board_bus(plan), plan, ride: Ride(first_seed, advertisement) }
 }
 
 // Moves both on by a frame, after which the same people have to be humming in each.

@@ -1,5 +1,6 @@
 // What a visitor does and sees, for the page tests.
 import test_tabs { BoundingBox, BrowserTab, TestColor, css, open_tab, wait }
+import ./rules/plan { Plan }
 import ./rules/point { Point }
 import ./rules/tune { Glass }
 
@@ -8,6 +9,17 @@ pub fn board() -> BrowserTab {
   tab = open_tab("/")
   tab.set_frame_rate(4)
   wait(500ms)
+  tab
+}
+
+// The four-decker is seen on a phone.
+pub fn board_bus(plan: Plan) -> BrowserTab {
+  tab = board()
+  if plan == :tall {
+    tab.resize(390, 800, pixel_ratio: 2.0)
+    wait(500ms)
+  }
+
   tab
 }
 

@@ -32,7 +32,7 @@ pub fn Plan.face(self, seat: SeatNumber) -> Point {
 }
 
 // How far this spot is outside the figure of whoever sits here. A figure is taken to be as wide as
-// its face from head to lap, and every painted one covers at least that much.
+// its face from head to lap, which landing.tests compares with the painted ones.
 pub fn Plan.distance_from_passenger(self, seat: SeatNumber, spot: Point) -> F64 {
   offset = spot.minus(@face(seat))
   offset.distance(Point(0.0, offset.y.clamp(0.0, 115.0))) - face_radius
