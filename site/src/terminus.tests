@@ -1,7 +1,9 @@
 import test_tabs { BrowserTab, TestColor, becomes_true, css, wait }
+import ./paint/tracery
 import ./rules/point { Point, origin, polar }
-import ./rules/rose
+import ./rules/rose { Roundel }
 import ./rules/tune { Glass }
+import ./twin { first_seed }
 import ./visitor { board, brightness, glass_of, halo_of, notes, point_at_bus, story, wheel }
 
 with test_tabs
@@ -10,6 +12,9 @@ with test_tabs
 const pavel = Point(0.0, -216.0)
 const omar = Point(374.1, 216.0)
 const pearl = Point(-374.1, 216.0)
+
+// How far out each pane of a petal shows.
+const petal_reaches = [130.0, 172.0, 216.0, 262.0, 310.0, 360.0, 410.0, 462.0]
 
 // Passes the tune from Nadia to Pavel to Omar, and then from Nadia to Pearl.
 fn short_ride() -> BrowserTab {
@@ -73,8 +78,7 @@ test "the rose holds each halo of the ride, leaded to the one that it was caught
   expect not is_lead(tab, 130.0, 120.0) and not is_lead(tab, 216.0, 300.0)
 
   // Pearl's petals spell her tune, and the fifth pane, which she stained ruby, has the white bead.
-  reaches = [130.0, 172.0, 216.0, 262.0, 310.0, 360.0, 410.0, 462.0]
-  expect reaches.map(reach => glass_of(on_rose(tab, polar(reach, 4.787)))) == halos[0]
+  expect petal_reaches.map(reach => glass_of(on_rose(tab, polar(reach, 4.787)))) == halos[0]
   expect on_rose(tab, pearl.plus(polar(47.0, 0.393))).b > 160
 }
 
@@ -137,7 +141,55 @@ test "the panel opens at its top in any small window, and then stays where it's 
   expect tab.bounding_box(css("header")).y < tab.bounding_box(css(".terminus")).y
 }
 
-test "a well played ride's roundels and leads are painted where its layout has them" {
+// The panes of a roundel that have a pearl on them. No glass is so nearly white.
+fn pearls_on(tab: BrowserTab, roundel: Roundel) -> List<Int> {
+  var found = List<Int>()
+  for at, spot in wheel(roundel.center(), 0.88 * roundel.radius) {
+    color = on_rose(tab, spot)
+    if min(color.r, min(color.g, color.b)) > 160 { found.push(at) }
+  }
+
+  found
+}
+
+fn expect_tunes_painted(tab: BrowserTab, roundels: [Roundel]) {
+  // The pane that's being sung glows, so this waits for the breath between rounds.
+  expect becomes_true(4s, () => tab.count(css(".sung")) == 0)
+  painted = roundels.map(roundel => wheel_at(tab, roundel.center(), 0.68 * roundel.radius))
+  for number, roundel in roundels {
+    expect painted[number] == roundel.version.tune.map(pane => pane.glass)
+
+    // The pearl is on the one pane that's seen to differ from the parent's.
+    parent = roundel.version.source?.parent else number
+    changes = List.filled_by(8, at => at).filter(at => painted[number][at] != painted[parent][at])
+    expect changes.size == min(number, 1) and pearls_on(tab, roundel) == changes
+  }
+}
+
+// No lead, roundel or roundel's shadow is over this spot.
+fn is_bare(roundels: [Roundel], spot: Point) -> Bool {
+  roundels.all(roundel => {
+    spot.distance(roundel.center()) >= 1.4 * roundel.radius
+      and roundel.lead.all(step => step.distance(spot) >= 12.0)
+  })
+}
+
+fn expect_petals_painted(tab: BrowserTab, roundels: [Roundel]) {
+  var seen = Set<Size>()
+  for petal in tracery.petals(roundels) {
+    for at, reach in petal_reaches {
+      // A lead may run right up the middle of a petal.
+      spots = [0.5, 0.25, 0.75].map(it => polar(reach, petal.from + it * (petal.to - petal.from)))
+      spot = spots.first_where(it => is_bare(roundels, it)) else continue
+      expect glass_of(on_rose(tab, spot)) == roundels[petal.number].version.tune[at].glass
+      seen.add(petal.number)
+    }
+  }
+
+  expect seen.size == roundels.size - 1
+}
+
+test "a well played ride's rose shows every version's panes, pearl, petals and lead" {
   set_time_limit(5m)
   tab = board()
   for _ in 0..106 {
@@ -145,8 +197,9 @@ test "a well played ride's roundels and leads are painted where its layout has t
     wait(1s)
   }
 
+  // There are only twelve seats, so most of these singers have got off.
   expect tab.name_of(css("canvas")) == "A rose window of 31 versions of the jingle."
-  roundels = rose.well_played(:long, 250, 0)
+  roundels = rose.well_played(:long, 250, 0, seed: first_seed)
   for roundel in roundels {
     ivory_rim = roundel.center().plus(polar(0.97 * roundel.radius, 0.0))
     expect brightness(on_rose(tab, ivory_rim)) > 160
@@ -158,6 +211,14 @@ test "a well played ride's roundels and leads are painted where its layout has t
     halfway = showing[showing.size / 2]
     expect is_lead(tab, halfway.length(), halfway.angle().to_degrees())
   }
+
+  expect_tunes_painted(tab, roundels)
+  expect_petals_painted(tab, roundels)
+
+  // The rose is glazed afresh for a phone.
+  tab.resize(390, 800, pixel_ratio: 2.0)
+  wait(750ms)
+  expect_tunes_painted(tab, roundels)
 }
 
 test "a version can be picked from the rose or from the family tree" {

@@ -6,7 +6,7 @@ import ./rules/tune { advertisement }
 import ./visitor { board_bus }
 
 // A test's page always draws this seed first.
-const first_seed = 359_800
+pub const first_seed = 359_800
 
 pub data Twin { tab: BrowserTab, plan: Plan, ride: Ride }
 
