@@ -5,7 +5,10 @@ import ./keys
 import ./picture { Picture }
 import ./sill { Sill }
 import ./sound
+import ./speaker { Speaker, WebAudio }
 import ./terminus { Terminus }
+
+with Speaker = WebAudio {}
 
 view Page() {
   <main

@@ -1,20 +1,17 @@
 // The humming, the chime of a catch, the bell, and the organ at the terminus.
-import browser
 import icons { Icon }
 import ./journey
+import ./speaker { Speaker, Tone, Wave }
 
 const middle_c = 261.63
 
 pub var is_on = true
-var audio: AudioContext? = none
 
 live sung_glass = journey.sung_pane.map(at => journey.featured_tune[at].glass)
 live newest = journey.lineage.newest()
 
 // A browser allows sound only after a click or a key press, so each of those calls this.
-pub fn wake() {
-  if @audio is none and window.supports("AudioContext") { @audio = AudioContext() }
-}
+pub fn wake() { Speaker.wake() }
 
 pub fn toggle() { @is_on = not @is_on }
 
@@ -68,23 +65,8 @@ task organ {
   }
 }
 
-fn play(
-  semitones: Int,
-  wave: OscillatorType,
-  loudness: F64,
-  swell: F64 = 0.005,
-  seconds: F64 = 1.8,
-) {
+fn play(semitones: Int, wave: Wave, loudness: F64, swell: F64 = 0.005, seconds: F64 = 1.8) {
   if not @is_on { return }
-  context = @audio else return
-  now = context.current_time
-  tone = OscillatorNode(context, frequency: middle_c * (F64(semitones) / 12.0).exp2(), type: wave)
-  volume = GainNode(context)
-  volume.gain.set_value_at_time(0.0, now)
-  volume.gain.linear_ramp_to_value_at_time(loudness, now + swell)
-  volume.gain.exponential_ramp_to_value_at_time(0.0005, now + seconds)
-  tone.connect(volume)
-  volume.connect(context.destination)
-  tone.start(now)
-  tone.stop(now + seconds)
+  hertz = middle_c * (F64(semitones) / 12.0).exp2()
+  Speaker.play(Tone { hertz, wave, loudness, swell, seconds })
 }

@@ -1,0 +1,142 @@
+import test_tabs { BrowserTab, TestColor, becomes_true, css, wait }
+import ./rules/tune { Glass }
+import ./speaker { Speaker, Tone }
+import ./visitor { board, glass_of, halo_of, point_at_bus, story }
+
+with test_tabs
+with Speaker = SilentSpeaker {}
+
+data SilentSpeaker {}
+
+SilentSpeaker is Speaker {
+  fn wake(self) {}
+  fn play(self, _tone: Tone) {}
+}
+
+// The scale of C major, as a tuner has it.
+table pitch(glass: Glass) -> Int {
+  :ruby      => 262
+  :amber     => 294
+  :gold      => 330
+  :emerald   => 349
+  :turquoise => 392
+  :sapphire  => 440
+  :violet    => 494
+  :pink      => 523
+}
+
+// The pitches that are sung during these steps. The voice is the only brief triangle wave.
+fn sung_during(steps: fn()) -> List<Int> {
+  before = Speaker.play.calls.size
+  steps()
+  Speaker.play.calls[before..]
+    .map(call => call.args.tone)
+    .filter(tone => tone.wave == :triangle and tone.seconds < 2.0)
+    .map(tone => tone.hertz.round().to_int_clamped())
+}
+
+fn lit_pane(tab: BrowserTab) -> Text? {
+  if tab.count(css(".sung")) == 0 { none } else { tab.name_of(css(".sung")) }
+}
+
+// Chromium gives the color back as "rgb(1, 2, 3)".
+fn lit_glass(tab: BrowserTab) -> Glass? {
+  style = try tab.attribute(css(".sung .glass"), "style")
+  channels = (try style.cut_text("rgb(").1).cut(')').0.split(',').list()
+  [r, g, b] = channels.filter_map(channel => channel.trim().to_int()) else return none
+  glass_of(TestColor { r, g, b })
+}
+
+// Listens to the next whole round. Each pane has to light up in turn, just as its note is sung.
+fn expect_round(tab: BrowserTab, colors: [Glass]) {
+  expect becomes_true(4s, () => lit_pane(tab) is none)
+  for at, glass in colors {
+    was = lit_pane(tab)
+    var heard = List<Int>()
+    while heard.is_empty() and lit_pane(tab) == was { heard = sung_during(() => wait(150ms)) }
+    label = lit_pane(tab) else ""
+    expect label.starts_with("Pane {at + 1},") and label.ends_with(": {glass.name}")
+    expect lit_glass(tab) == glass and heard == [pitch(glass)]
+  }
+
+  expect sung_during(() => wait(1200ms)) == []
+}
+
+test "the notes that are sung are the panes in the row and the halo, round after round" {
+  set_time_limit(2m)
+  tab = board()
+  for _ in 0..2 { expect_round(tab, halo_of(tab, 1)) }
+  tab.click("Shuffle")
+  wait(250ms)
+  expect_round(tab, halo_of(tab, 1))
+}
+
+test "a pane that's raised is sung at once, all the way up the scale" {
+  set_time_limit(2m)
+  tab = board()
+  for pitch_now in [294, 330, 349, 392, 440, 494, 523, 262] {
+    expect sung_during(() => tab.press_in(css(".pane:last-child"), "up")) == [pitch_now]
+
+    // The hum under the voice is an octave lower.
+    under = Speaker.play.calls[Speaker.play.calls.size - 1].args.tone
+    expect (2.0 * under.hertz).round() == F64(pitch_now)
+  }
+}
+
+const original: List<Glass> = [
+  :pink, :turquoise, :sapphire, :gold, :emerald, :turquoise, :amber, :ruby,
+]
+
+const pavels: List<Glass> = [
+  :pink, :turquoise, :turquoise, :gold, :emerald, :turquoise, :amber, :ruby,
+]
+
+test "a catch chimes its new note, and its version is sung until another is picked" {
+  set_time_limit(3m)
+  tab = board()
+  point_at_bus(tab, 58.0, 268.0)
+  tab.pointer_down()
+  expect becomes_true(2s, () => story(tab).starts_with("Pavel caught it"))
+
+  // Only the chime is above the scale. It's turquoise, one and two octaves up.
+  pitches = Speaker.play.calls.map(call => call.args.tone.hertz.round())
+  expect pitches.filter(hertz => hertz > 523.0) == [784.0, 1568.0]
+
+  // From here, the light falls on nobody.
+  point_at_bus(tab, 58.0, 784.0)
+  expect_round(tab, pavels)
+  tab.pointer_up()
+  tab.click("Skip to the terminus")
+  wait(2s)
+  expect_round(tab, pavels)
+  tab.click(css("[aria-level='1']"))
+  expect_round(tab, original)
+  tab.press("down")
+  tab.press("enter")
+  expect_round(tab, pavels)
+  tab.click("Ride again")
+  expect_round(tab, original)
+}
+
+test "nothing is played while the sound is off, not even the bell or the organ" {
+  set_time_limit(2m)
+  tab = board()
+  tab.press("m")
+  before = Speaker.play.calls.size
+  tab.type("Swing the sun", "22")
+  wait(2s)
+  tab.press("b")
+  tab.click("Skip to the terminus")
+  wait(3s)
+  expect Speaker.play.calls.size == before
+  tab.press("m")
+  expect not sung_during(() => wait(2s)).is_empty()
+}
+
+test "the speaker is woken by the first click or key, as a browser demands" {
+  set_time_limit(2m)
+  tab = board()
+  expect Speaker.wake.calls.is_empty()
+  each(tab.click("Shuffle"), tab.press("right"))
+  expect Speaker.wake.calls.size == 1
+}

@@ -1,0 +1,42 @@
+// Where the page's sounds come out. It's a port, so that a test can listen.
+import browser
+
+pub type Wave = sine | triangle
+
+// `swell` is how many seconds it takes to reach its loudness.
+pub data Tone { hertz: F64, wave: Wave, loudness: F64, swell: F64, seconds: F64 }
+
+pub port Speaker {
+  // Nothing is heard until this has been called.
+  wake()
+  play(tone: Tone)
+}
+
+var audio: AudioContext? = none
+
+pub data WebAudio {}
+
+pub WebAudio is Speaker {
+  fn wake(self) {
+    if speaker.audio is none and window.supports("AudioContext") { speaker.audio = AudioContext() }
+  }
+
+  fn play(self, tone: Tone) {
+    context = speaker.audio else return
+    now = context.current_time
+    oscillator = OscillatorNode(context, frequency: tone.hertz, type: oscillator_type(tone.wave))
+    volume = GainNode(context)
+    volume.gain.set_value_at_time(0.0, now)
+    volume.gain.linear_ramp_to_value_at_time(tone.loudness, now + tone.swell)
+    volume.gain.exponential_ramp_to_value_at_time(0.0005, now + tone.seconds)
+    oscillator.connect(volume)
+    volume.connect(context.destination)
+    oscillator.start(now)
+    oscillator.stop(now + tone.seconds)
+  }
+}
+
+table oscillator_type(wave: Wave) -> OscillatorType {
+  :sine     => :sine
+  :triangle => :triangle
+}
