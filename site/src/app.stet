@@ -3,12 +3,16 @@ import widgets/tooltips { Tooltips }
 import ./journey
 import ./keys
 import ./picture { Picture }
+import ./rules/ride { Ride }
 import ./sill { Sill }
 import ./sound
 import ./speaker { Speaker, WebAudio }
 import ./terminus { Terminus }
 
 with Speaker = WebAudio {}
+
+// A Ride's claims can't stop a handler from replacing the whole ride, and its family tree with it.
+claim never uses Ride.new except [journey.first_ride, journey.ride_again]
 
 view Page() {
   <main

@@ -10,7 +10,7 @@ import ./rules/tune { Glass, PaneNumber, advertisement }
 const seed_count = 1_000_000
 const layover_ms = 30_000
 
-pub var ride = Ride(Random.below(seed_count), advertisement)
+pub var ride = first_ride()
 
 // How long the page has been showing, which sets the pace of whatever moves by itself.
 pub var now_ms = 0
@@ -87,8 +87,11 @@ pub fn choose(number: Size) {
   linger()
 }
 
+fn first_ride() -> Ride { Ride(Random.below(seed_count), advertisement) }
+
 // The next ride has new passengers, and starts from the panes that the visitor chose last time.
 pub fn ride_again() {
+  if not @is_at_terminus { panic("this ride's rose hasn't been shown") }
   @chosen = none
   @is_lingering = false
   @ride = Ride(Random.below(seed_count), @ride.opening())

@@ -82,6 +82,22 @@ test "the rose holds each halo of the ride, leaded to the one that it was caught
   expect on_rose(tab, pearl.plus(polar(47.0, 0.393))).b > 160
 }
 
+test "no version is lost by hiding the tab, turning the screen, muting, or skipping at a stop" {
+  set_time_limit(2m)
+  tab = short_ride()
+  tab.hide()
+  wait(1m)
+  tab.show()
+  tab.resize(390, 800)
+  for key in ["m", "left", "b"] { tab.press(key) }
+  wait(500ms)
+  expect tab.is_visible("Four get off, and four fresh pairs of ears get on.")
+  expect tab.name_of(css("canvas")).ends_with("Humming: Pearl, Nadia, Pavel, Omar.")
+  skip_to_rose(tab)
+  expect tab.texts(css("[aria-level]"))
+    == ["Nadia the original", "Pavel a → cheese", "Omar at → leek", "Pearl at → duck"]
+}
+
 test "a ride in which nobody catches the tune still has a rose, and the next keeps its panes" {
   set_time_limit(2m)
   tab = board()
