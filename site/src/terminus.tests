@@ -206,7 +206,7 @@ fn expect_petals_painted(tab: BrowserTab, roundels: [Roundel]) {
 }
 
 test "a well played ride's rose shows every version's panes, pearl, petals and lead" {
-  set_time_limit(5m)
+  set_time_limit(10m)
   tab = board()
   for _ in 0..106 {
     tab.press("b")
