@@ -1,6 +1,6 @@
 // The family tree of one ride's tunes.
 import ./passenger { Passenger }
-import ./tune { PaneNumber, Tune, differs_only_at, garble }
+import ./tune { Glass, PaneNumber, Tune, differs_only_at, garble }
 
 // Which version this one was caught from, and which pane changed on the way.
 pub data Source { parent: Size, pane: PaneNumber }
@@ -19,7 +19,12 @@ spec fn is_true_child(versions: [Version], number: Int) -> Bool {
   stain = child.tune[source.pane].glass
   source.parent < number
     and differs_only_at(versions[source.parent].tune, child.tune, source.pane)
-    and (stain == child.singer.quirk.coat or stain == child.singer.quirk.scarf)
+    and stain == stain_for(versions[source.parent].tune, child.singer)
+}
+
+spec fn stain_for(heard: Tune, singer: Passenger) -> Glass {
+  quirk = singer.quirk
+  if heard.all(pane => pane.glass == quirk.coat) { quirk.scarf } else { quirk.coat }
 }
 
 pub fn Lineage.new(singer: Passenger, tune: Tune) -> Lineage {
