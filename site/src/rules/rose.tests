@@ -8,6 +8,9 @@ import ./tune { advertisement }
 const rim = 1.08
 const half_lead = 9.5
 
+// The bright line down a plain lead is 6 wide.
+const half_shine = 3.0
+
 // Each step says how many versions back from the newest the next one's parent is.
 pub fn family(steps: [u8]) -> Lineage {
   singer = with_ticket(0, 0)
@@ -37,6 +40,18 @@ fn do_cross(one: [Point], other: [Point]) -> Bool {
 fn straddles(a: Point, b: Point, from: Point, to: Point) -> Bool {
   (way, u, v) = (to.minus(from), a.minus(from), b.minus(from))
   (way.x * u.y - way.y * u.x) * (way.x * v.y - way.y * v.x) < -0.000001
+}
+
+// The part of a version's lead that isn't behind the roundel at either end.
+fn showing_lead(roundels: [Roundel], number: Size) -> List<Point> {
+  roundel = roundels[number]
+  ends = [roundel, roundels[roundel.version.source?.parent else number]]
+  roundel.lead.filter(spot => ends.all(end => spot.distance(end.center()) > rim * end.radius))
+}
+
+// Whether one lead, if it were gilded, would cover any of the bright line down the other.
+fn do_merge(one: [Point], other: [Point]) -> Bool {
+  one.any(spot => other.any(it => it.distance(spot) < half_lead + half_shine))
 }
 
 // Descendants are further out than their parents, none is dwarfed by another, and nothing touches
@@ -114,6 +129,12 @@ test "so does a family of 31 that's 13 hops deep" {
     27, 25, 29,
   ]
   expect_roomy(assemble(family(List.filled_by(30, at => u8(at - parents[at])))))
+}
+
+test "a lead that doubles back doesn't merge with its parent's" {
+  roundels = well_played(:long, 17, 4200)
+  expect roundels[15].version.source?.parent == 12
+  expect not do_merge(showing_lead(roundels, 15), showing_lead(roundels, 12))
 }
 
 test "a small family is set where it would be by hand" {
