@@ -58,6 +58,7 @@ fn do_merge(one: [Point], other: [Point]) -> Bool {
 // or crosses what it isn't joined to.
 fn expect_legible(roundels: [Roundel]) {
   expect roundels[0].center().distance(origin) == 0.0 and roundels[0].lead.is_empty()
+  leads = List.filled_by(roundels.size, number => showing_lead(roundels, number))
   for number, roundel in roundels {
     expect roundel.radius > 0.0 and roundel.setting.reach + roundel.radius <= 487.0
     parent = roundel.version.source?.parent else continue
@@ -70,7 +71,10 @@ fn expect_legible(roundels: [Roundel]) {
         or roundel.lead.all(spot => spot.distance(center) > rim * other.radius + half_lead)
       others_parent = other.version.source?.parent else continue
       expect other.radius < 1.3 * roundel.radius
-      if at < number and others_parent != parent { expect not do_cross(roundel.lead, other.lead) }
+
+      // The leads from one parent may share a trunk.
+      if at > number or others_parent == parent { continue }
+      expect not do_cross(roundel.lead, other.lead) and not do_merge(leads[number], leads[at])
     }
   }
 }
