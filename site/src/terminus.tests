@@ -217,8 +217,6 @@ test "a well played ride's rose shows every version's panes, pearl, petals and l
   expect tab.name_of(css("canvas")) == "A rose window of 31 versions of the jingle."
   roundels = rose.well_played(:long, 250, 0, seed: first_seed)
   for roundel in roundels {
-    ivory_rim = roundel.center().plus(polar(0.97 * roundel.radius, 0.0))
-    expect brightness(on_rose(tab, ivory_rim)) > 160
     parent = roundels[roundel.version.source?.parent else continue]
     showing = roundel.lead.filter(spot => {
       [parent, roundel].all(end => spot.distance(end.center()) > end.radius)
@@ -230,6 +228,14 @@ test "a well played ride's rose shows every version's panes, pearl, petals and l
 
   expect_tunes_painted(tab, roundels)
   expect_petals_painted(tab, roundels)
+
+  // A rim is under two pixels wide, so it takes a sharper screen to be sure that it fills one.
+  tab.resize(1280, 800, pixel_ratio: 2.0)
+  wait(750ms)
+  for roundel in roundels {
+    ivory_rim = roundel.center().plus(polar(0.97 * roundel.radius, 0.0))
+    expect brightness(on_rose(tab, ivory_rim)) > 200
+  }
 
   // The rose is glazed afresh for a phone.
   tab.resize(390, 800, pixel_ratio: 2.0)

@@ -1,13 +1,14 @@
 // Shares out the rose's room, by letting crowded versions push each other and the leads away.
 //
 // In one round, nothing moves more than a quarter of the way to whatever is near it. So a child
-// stays further out than its parent, and no roundel jumps a lead.
+// stays further out than its parent, and no roundel jumps a lead. It stays clockwise of its parent
+// too, since a lead that doubled back would merge with the one before it.
 import math { tau }
 import ./lineage { Lineage }
 import ./point { Point, origin }
 import ./rose { Setting, innermost, outermost, radius_share }
 
-const rounds = 200
+const rounds = 400
 const longest_step = 8.0
 const momentum = 0.9
 
@@ -16,10 +17,11 @@ const momentum = 0.9
 const fair_room = 40.0
 const ample_room = 65.0
 
-// How much room it feels for each unit from a stranger's lead, and for each beyond its parent's
-// ring.
-const lead_share = 0.6
+// How much room it feels for each unit from a stranger's lead, for each beyond its parent's ring,
+// and for each past its parent's spoke.
+const lead_share = 0.52
 const outward_share = 4.0
+const clockwise_share = 3.0
 
 // Versions also lean away from each other's petals, as if on springs that are this far out.
 const petal_stiffness = 0.0006
@@ -50,7 +52,9 @@ pub fn spread(lineage: Lineage, settings: [Setting]) -> List<Setting> {
 
 fn Crowd.feel(edit self, number: Size, petal_weight: F64) {
   (here, parent) = (@members[number].setting, @members[number].parent)
-  @repel(number, parent, Setting { ..here, reach: @members[parent].setting.reach }, outward_share)
+  corner = Setting { ..here, reach: @members[parent].setting.reach }
+  @repel(number, parent, corner, outward_share)
+  if parent != 0 { @repel(parent, number, corner, clockwise_share) }
   for other in 1..@members.size {
     (there, others_parent) = (@members[other].setting, @members[other].parent)
     if other < number {

@@ -92,6 +92,12 @@ test "so do the longest chain, the widest fan and the forks between" {
   expect_legible(assemble(family(List.filled_by(59, at => u8(at % 2)))))
 }
 
+test "so does a long chain with a few twigs, whose coils are the tightest" {
+  var steps = List.filled(59, u8(0))
+  for (at, step) in [(1, 1), (13, 1), (16, 2), (34, 2), (57, 2)] { steps[at] = u8(step) }
+  expect_legible(assemble(family(steps)))
+}
+
 // In a window of 1280 by 800.
 const pixels_per_unit = 800.0 / 1140.0
 
@@ -135,7 +141,15 @@ test "so does a family of 31 that's 13 hops deep" {
   expect_roomy(assemble(family(List.filled_by(30, at => u8(at - parents[at])))))
 }
 
-test "a lead that doubles back doesn't merge with its parent's" {
+test "so does a family of 34 that's nearly all one line, with no room to double back" {
+  parents = [
+    0, 1, 2, 3, 1, 0, 0, 5, 4, 9, 10, 11, 12, 9, 11, 15, 16, 15, 16, 18, 16, 17, 20, 21, 24, 25, 22,
+    24, 27, 28, 29, 30, 31,
+  ]
+  expect_roomy(assemble(family(List.filled_by(33, at => u8(at - parents[at])))))
+}
+
+test "a lead doesn't double back and merge with its parent's" {
   roundels = well_played(:long, 17, 4200)
   expect roundels[15].version.source?.parent == 12
   expect not do_merge(showing_lead(roundels, 15), showing_lead(roundels, 12))
