@@ -315,3 +315,18 @@ test "leaving in a hurry drops an unfinished save, and a double click doesn't sk
   expect tab.downloads().is_empty()
   expect tab.is_visible("Start the ride")
 }
+
+test "somebody who's still pressing the bell as the bus arrives keeps their rose" {
+  set_time_limit(2m)
+  tab = short_ride()
+  bell = tab.bounding_box("Ring the bell")
+  tab.click("Skip to the terminus")
+  for _ in 0..6 {
+    wait(500ms)
+    tab.point_at(css("main"), bell.x + bell.width / 2.0, bell.y + bell.height / 2.0)
+    tab.pointer_down()
+    tab.pointer_up()
+  }
+
+  expect tab.name_of(css("canvas")) == "A rose window of 4 versions of the jingle."
+}
