@@ -12,7 +12,7 @@ import ./terminus { Terminus }
 with Speaker = WebAudio {}
 
 // A Ride's claims can't stop a handler from replacing the whole ride, and its family tree with it.
-claim never uses Ride.new except [journey.first_ride, journey.ride_again]
+claim never uses Ride.new except [journey.first_ride, Ride.next]
 
 view Page() {
   <main

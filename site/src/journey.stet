@@ -89,11 +89,9 @@ pub fn choose(number: Size) {
 
 fn first_ride() -> Ride { Ride(Random.below(seed_count), advertisement) }
 
-// The next ride has new passengers, and starts from the panes that the visitor chose last time.
 pub fn ride_again() {
-  if not @is_at_terminus { panic("this ride's rose hasn't been shown") }
+  @ride = @ride.next(Random.below(seed_count)) else return
   @chosen = none
   @is_lingering = false
-  @ride = Ride(Random.below(seed_count), @ride.opening())
   @song_start_ms = @now_ms
 }

@@ -53,6 +53,12 @@ pub type Ride {
     @cabin.lineage.versions.size == old @cabin.lineage.versions.size
       and every at in 0..seat_count { carries_on(old @cabin.seats[at], @cabin.seats[at]) }
   }
+  // No control brings the terminus, leaves it or hurries its clock.
+  claim every pub method except [advance] {
+    if @stage == :terminus or old @stage == :terminus {
+      @stage == old @stage and @stage_ms == old @stage_ms
+    }
+  }
   // Swinging the sun, departing and ringing the bell don't even disturb a listener.
   claim every pub method except [advance, set_opening, look_away, finish] {
     identical(@cabin, old @cabin)
@@ -65,6 +71,17 @@ pub fn Ride.new(seed: Int, opening: Tune) -> Ride {
 
 pub fn Ride.opening(self) -> Tune { @cabin.lineage.versions[0].tune }
 pub fn Ride.is_over(self) -> Bool { @stage is :arriving | :terminus }
+
+pub fn Ride.has_shown_rose(self) -> Bool { @stage == :terminus }
+
+// The next ride has new passengers, and starts from the panes that the visitor chose for this one.
+pub fn Ride.next(self, seed: Int) -> Ride? {
+  // No ride gives way to another until its rose has had the time to assemble.
+  claim (result is not none) == (@stage == :terminus and @stage_ms >= 4600)
+  claim if result is some(next) { next.stage == :depot and next.opening() == @opening() }
+
+  if @has_shown_rose() { Ride(seed, @opening()) } else { none }
+}
 
 // No patches are thrown while people are changing seats, or once the ride is over.
 pub fn Ride.light(self, plan: Plan) -> Light? {
@@ -139,6 +156,13 @@ pub fn Ride.advance(edit self, plan: Plan, ms: FrameMs, is_sun_held: Bool = fals
     if was.mood is :humming(_) and @cabin.seats[at].passenger.ticket == was.passenger.ticket {
       @cabin.seats[at] == was
     }
+  }
+
+  // The terminus's clock counts just the frames that have shown the rose.
+  claim if old @stage == :terminus {
+    @stage == :terminus and @stage_ms == old @stage_ms + ms
+  } else if @stage == :terminus {
+    @stage_ms == 0
   }
 
   @stage_ms += ms
