@@ -24,6 +24,7 @@ var is_lingering = false
 
 pub live stage = @ride.stage
 pub live is_at_terminus = @stage == :terminus
+pub live has_shown_rose = @ride.has_shown_rose()
 pub live can_ring = @stage is :depot | :moving and not @ride.is_stop_requested
 pub live lineage = @ride.cabin.lineage
 

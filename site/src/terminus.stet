@@ -4,7 +4,6 @@ import icons { Icon }
 import extra/tree_view
 import ./journey
 import ./narration
-import ./paint/rose_scene
 import ./panes { Panes }
 import ./rules/lineage { Lineage }
 import ./sound { SoundButton }
@@ -26,7 +25,11 @@ pub view Terminus() {
     <FamilyTree/>
     <Countdown/>
     <div class="buttons">
-      <button class="primary" on.click={journey.ride_again()}>
+      <button
+        class="primary"
+        aria-disabled={not journey.has_shown_rose}
+        on.click={journey.ride_again()}
+      >
         <Icon name={icons.bus}/>"Ride again"
       </button>
       <button on.click={await save_picture()}><Icon name={icons.download}/>"Save the rose"</button>
@@ -88,8 +91,7 @@ view Countdown() {
 
 fn save_picture() {
   journey.linger()
-  await until journey.ride.stage_ms >= rose_scene.finished_ms or not journey.is_at_terminus
-  if not journey.is_at_terminus { return }
+  await until journey.has_shown_rose
   picture = await document.element("canvas#picture").blob("image/png") else return
   Files.download(File([picture], "jingle-rose.png"))
 }

@@ -303,16 +303,17 @@ test "the rose can be saved as a picture, once it has finished assembling" {
     and tab.downloads()[0].body[1..].starts_with("PNG")
 }
 
-test "leaving in a hurry drops an unfinished save, and a double click doesn't skip the depot" {
+test "leaving in a hurry loses no save, and a double click doesn't skip the depot" {
   set_time_limit(2m)
   tab = board()
   tab.click("Start the ride")
   tab.click("Skip to the terminus")
   wait(2500ms)
   tab.click("Save the rose")
+  expect tab.is_disabled("Ride again")
+  expect becomes_true(5s, () => tab.is_enabled("Ride again"))
   tab.double_click("Ride again")
-  wait(6s)
-  expect tab.downloads().is_empty()
+  expect becomes_true(10s, () => tab.downloads().size == 1)
   expect tab.is_visible("Start the ride")
 }
 

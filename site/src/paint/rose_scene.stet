@@ -2,6 +2,7 @@
 // traveling out from its parent along its lead while its petals unfurl.
 import browser
 import ../rules/point { Point, origin, polar }
+import ../rules/ride { rose_ms }
 import ../rules/rose { Roundel }
 import ../viewport { Viewport }
 import ./glazier { glow, inside, stroke }
@@ -12,9 +13,8 @@ import ./shapes
 import ./tint { gilt }
 import ./tracery { Petal }
 
-const assembly_ms = 3600
 const travel_ms = 1000
-pub const finished_ms = assembly_ms + travel_ms
+const assembly_ms = rose_ms - travel_ms
 
 pub type RoseScene {
   pub readonly viewport: Viewport,
@@ -76,7 +76,7 @@ fn RoseScene.paint_wall(self, pen: Pen, age_ms: Int) {
 }
 
 fn RoseScene.paint_petals(self, pen: Pen, age_ms: Int) {
-  if age_ms >= finished_ms {
+  if age_ms >= rose_ms {
     @corolla.draw(pen)
   } else {
     unfurled = @petals.map(

@@ -11,6 +11,9 @@ pub const first_singer = 1
 pub const stop_ms = 2200
 pub const arrival_ms = 1800
 
+// The rose takes this long to assemble.
+pub const rose_ms = 4600
+
 // From here, the first patch falls on nobody, on either plan of bus.
 const opening_bearing = 3000
 
@@ -72,7 +75,7 @@ pub fn Ride.new(seed: Int, opening: Tune) -> Ride {
 pub fn Ride.opening(self) -> Tune { @cabin.lineage.versions[0].tune }
 pub fn Ride.is_over(self) -> Bool { @stage is :arriving | :terminus }
 
-pub fn Ride.has_shown_rose(self) -> Bool { @stage == :terminus }
+pub fn Ride.has_shown_rose(self) -> Bool { @stage == :terminus and @stage_ms >= rose_ms }
 
 // The next ride has new passengers, and starts from the panes that the visitor chose for this one.
 pub fn Ride.next(self, seed: Int) -> Ride? {
