@@ -140,3 +140,23 @@ test "the speaker is woken by the first click or key, as a browser demands" {
   each(tab.click("Shuffle"), tab.press("right"))
   expect Speaker.wake.calls.size == 1
 }
+
+// A browser doesn't take Shift, Escape or the end of an Alt-Tab as leave to make a sound. Whatever
+// it's sent meanwhile, it plays all at once when it does start.
+data WarySpeaker { wakings: Int = 0 }
+
+WarySpeaker is Speaker {
+  fn wake(edit self) { @wakings += 1 }
+  fn play(self, _tone: Tone) {}
+}
+
+test "notes don't pile up while the browser refuses to play them" with Speaker = WarySpeaker {} {
+  set_time_limit(2m)
+  tab = board()
+  expect sung_during(() => {
+    tab.press("escape")
+    wait(8s)
+  }) == []
+
+  expect sung_during(() => tab.click("Pane 1, Sleep: pink")) == [262]
+}
