@@ -14,6 +14,8 @@ with Speaker = WebAudio {}
 // A Ride's claims can't stop a handler from replacing the whole ride, and its family tree with it.
 claim never uses Ride.new except [journey.first_ride, Ride.next]
 
+claim never uses Speaker.play except [sound.play]
+
 view Page() {
   <main
     class="dark"

@@ -10,6 +10,7 @@ data SilentSpeaker {}
 
 SilentSpeaker is Speaker {
   fn wake(self) {}
+  fn is_awake(self) -> Bool { true }
   fn play(self, _tone: Tone) {}
 }
 
@@ -147,6 +148,7 @@ data WarySpeaker { wakings: Int = 0 }
 
 WarySpeaker is Speaker {
   fn wake(edit self) { @wakings += 1 }
+  fn is_awake(self) -> Bool { @wakings > 1 }
   fn play(self, _tone: Tone) {}
 }
 

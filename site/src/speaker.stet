@@ -7,8 +7,9 @@ pub type Wave = sine | triangle
 pub data Tone { hertz: F64, wave: Wave, loudness: F64, swell: F64, seconds: F64 }
 
 pub port Speaker {
-  // Nothing is heard until this has been called.
+  // Asks the browser to allow sound, which it may refuse.
   wake()
+  is_awake() -> Bool
   play(tone: Tone)
 }
 
@@ -20,6 +21,8 @@ pub WebAudio is Speaker {
   fn wake(self) {
     if speaker.audio is none and window.supports("AudioContext") { speaker.audio = AudioContext() }
   }
+
+  fn is_awake(self) -> Bool { speaker.audio?.state == :running }
 
   fn play(self, tone: Tone) {
     context = speaker.audio else return
