@@ -69,7 +69,7 @@ fn play(semitones: Int, wave: Wave, loudness: F64, swell: F64 = 0.005, seconds: 
   // A sleeping speaker would save its tones up, and then play them all at once.
   claim before Speaker.play(_) { last Speaker.is_awake() returned true }
 
-  if not @is_on { return }
+  if not @is_on or not Speaker.is_awake() { return }
   hertz = middle_c * (F64(semitones) / 12.0).exp2()
   Speaker.play(Tone { hertz, wave, loudness, swell, seconds })
 }

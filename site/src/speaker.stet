@@ -20,6 +20,7 @@ pub data WebAudio {}
 pub WebAudio is Speaker {
   fn wake(self) {
     if speaker.audio is none and window.supports("AudioContext") { speaker.audio = AudioContext() }
+    resume()
   }
 
   fn is_awake(self) -> Bool { speaker.audio?.state == :running }
@@ -37,6 +38,14 @@ pub WebAudio is Speaker {
     oscillator.start(now)
     oscillator.stop(now + tone.seconds)
   }
+}
+
+// While the browser refuses, it doesn't answer at all.
+action resume() {
+  restart if running
+
+  context = @audio else return
+  if context.state != :running { await context.resume() }
 }
 
 table oscillator_type(wave: Wave) -> OscillatorType {
