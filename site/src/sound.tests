@@ -12,6 +12,7 @@ SilentSpeaker is Speaker {
   fn wake(self) {}
   fn is_awake(self) -> Bool { true }
   fn play(self, _tone: Tone) {}
+  fn hush(self) {}
 }
 
 // The scale of C major, as a tuner has it.
@@ -134,6 +135,20 @@ test "nothing is played while the sound is off, not even the bell or the organ" 
   expect not sung_during(() => wait(2s)).is_empty()
 }
 
+test "turning the sound off cuts short what's sounding, on the bus and at the terminus" {
+  set_time_limit(2m)
+  tab = board()
+  tab.press("b")
+  if each(false, true) {
+    tab.click("Skip to the terminus")
+    wait(3s)
+  }
+
+  expect Speaker.hush.calls.is_empty()
+  each(tab.press("m"), tab.click("Sound"))
+  expect Speaker.hush.calls.size == 1
+}
+
 test "the speaker is woken by the first click or key, as a browser demands" {
   set_time_limit(2m)
   tab = board()
@@ -150,6 +165,7 @@ WarySpeaker is Speaker {
   fn wake(edit self) { @wakings += 1 }
   fn is_awake(self) -> Bool { @wakings > 1 }
   fn play(self, _tone: Tone) {}
+  fn hush(self) {}
 }
 
 test "notes don't pile up while the browser refuses to play them" with Speaker = WarySpeaker {} {

@@ -11,6 +11,9 @@ pub port Speaker {
   wake()
   is_awake() -> Bool
   play(tone: Tone)
+
+  // Cuts short every tone that's still sounding.
+  hush()
 }
 
 var audio: AudioContext? = none
@@ -38,6 +41,8 @@ pub WebAudio is Speaker {
     oscillator.start(now)
     oscillator.stop(now + tone.seconds)
   }
+
+  fn hush(self) {}
 }
 
 // While the browser refuses, it doesn't answer at all.
