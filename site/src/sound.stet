@@ -13,7 +13,10 @@ live newest = journey.lineage.newest()
 // A browser allows sound only after a click or a key press, so each of those calls this.
 pub fn wake() { Speaker.wake() }
 
-pub fn toggle() { @is_on = not @is_on }
+pub fn toggle() {
+  @is_on = not @is_on
+  if not @is_on { Speaker.hush() }
+}
 
 pub view SoundButton() {
   <button

@@ -18,6 +18,9 @@ pub port Speaker {
 
 var audio: AudioContext? = none
 
+// Every tone since the last hush goes through this.
+var outlet: GainNode? = none
+
 pub data WebAudio {}
 
 pub WebAudio is Speaker {
@@ -37,12 +40,26 @@ pub WebAudio is Speaker {
     volume.gain.linear_ramp_to_value_at_time(tone.loudness, now + tone.swell)
     volume.gain.exponential_ramp_to_value_at_time(0.0005, now + tone.seconds)
     oscillator.connect(volume)
-    volume.connect(context.destination)
+    volume.connect(open_outlet(context))
     oscillator.start(now)
     oscillator.stop(now + tone.seconds)
   }
 
-  fn hush(self) {}
+  fn hush(self) {
+    fading = speaker.outlet else return
+    speaker.outlet = none
+
+    // Stopping dead would click.
+    fading.gain.set_target_at_time(0.0, fading.context.current_time, 0.015)
+  }
+}
+
+fn open_outlet(context: AudioContext) -> GainNode {
+  if @outlet is some(outlet) { return outlet }
+  opened = GainNode(context)
+  opened.connect(context.destination)
+  @outlet = opened
+  opened
 }
 
 // While the browser refuses, it doesn't answer at all.
