@@ -1,5 +1,5 @@
 // Holding the sun still against the corners.
-import test_tabs { BrowserTab, wait }
+import test_tabs { BrowserTab, css, wait }
 import ./visitor { board, on_bus }
 
 with test_tabs
@@ -21,4 +21,69 @@ test "the sun doesn't drift away from a slider that's held still" {
   tab.pointer_down()
   wait(1s)
   expect is_sun_overhead(tab)
+}
+
+type Hand = finger(Int) | finger_on_slider | mouse_on_slider | key
+
+fn grab(tab: BrowserTab, hand: Hand) {
+  middle = tab.bounding_box(slider).width / 2.0
+  match hand {
+    :finger(number) => tab.finger_down(css("canvas"), 640.0, 40.0 * F64(number), finger: number)
+    :finger_on_slider => tab.finger_down(slider, middle, 8.0)
+    :mouse_on_slider => {
+      tab.hover(slider)
+      tab.pointer_down()
+
+      // A drag often strays off the slider before it ends.
+      tab.point_at(slider, middle, -200.0)
+    }
+    :key => tab.key_down("h")
+  }
+}
+
+fn let_go(tab: BrowserTab, hand: Hand) {
+  match hand {
+    :finger(number) => tab.finger_up(finger: number)
+    :finger_on_slider => tab.finger_up()
+    :mouse_on_slider => tab.pointer_up()
+    :key => tab.key_up("h")
+  }
+}
+
+// The first corner lasts for six of these waits.
+fn stays_overhead(tab: BrowserTab) -> Bool {
+  wait(500ms)
+  is_sun_overhead(tab)
+}
+
+test "however the sun is held, it stays still until the last hand lets go" {
+  set_time_limit(2m)
+  hands: List<Hand> = each(
+    [:finger_on_slider],
+    [:finger(1), :finger(2)],
+    [:key, :finger(1)],
+    [:mouse_on_slider, :key],
+  )
+  tab = board()
+  tab.click("Start the ride")
+  tab.type(slider, "50")
+  for hand in hands { grab(tab, hand) }
+  for hand in reverse hands {
+    expect stays_overhead(tab)
+    let_go(tab, hand)
+  }
+
+  expect not stays_overhead(tab)
+}
+
+test "a key that's let go in another tab doesn't hold the sun for good" {
+  set_time_limit(2m)
+  tab = board()
+  tab.click("Start the ride")
+  tab.type(slider, "50")
+  grab(tab, :key)
+  expect stays_overhead(tab)
+  tab.hide()
+  tab.show()
+  expect not stays_overhead(tab)
 }
