@@ -21,7 +21,10 @@ view Page() {
     class="dark"
     class.arrived={journey.is_at_terminus}
     on.pointerup={sound.wake()}
-    on.keyup={sound.wake()}
+    on.keyup={
+      sound.wake()
+      keys.release(event)
+    }
     on.keydown={keys.press(event)}
   >
     <h1 class="sr-only">"The Jingle Takes the Bus"</h1>

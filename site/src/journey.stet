@@ -18,6 +18,11 @@ pub var now_ms = 0
 var song_start_ms = 0
 pub var bell_rung_ms: Int? = none
 
+// Whatever is holding the sun still.
+pub type Grip = picture(pointer: Int) | slider(pointer: Int) | key(code: Text)
+
+pub var grips = Set<Grip>()
+
 // The version that the visitor has picked from the rose.
 var chosen: Size? = none
 var is_lingering = false
@@ -48,15 +53,25 @@ task look_away {
   }
 }
 
-pub fn advance(plan: Plan, ms: FrameMs, is_sun_held: Bool) {
+// The page is never told of a key or a button that's let go in another window.
+task loosen_grips {
+  loop {
+    await Window.wait_for(["blur", "visibilitychange"])
+    @grips.clear()
+  }
+}
+
+pub fn advance(plan: Plan, ms: FrameMs) {
   @now_ms += ms
-  @ride.advance(plan, ms, is_sun_held: is_sun_held)
+  @ride.advance(plan, ms, is_sun_held: not @grips.is_empty())
   if @seconds_to_next_ride is some(seconds) and seconds <= 0 { ride_again() }
 }
 
 pub fn depart() { @ride.depart() }
 pub fn finish() { @ride.finish() }
 pub fn aim_sun(goal: Bearing) { @ride.aim_sun(goal) }
+pub fn hold_sun(grip: Grip) { @grips.add(grip) }
+pub fn release_sun(grip: Grip) { _ = @grips.swap_remove(grip) }
 
 pub fn ring_bell() {
   if not @can_ring { return }

@@ -6,7 +6,7 @@ import ./sound
 
 const nudge = arch_steps / 100
 
-type Shortcut = ring_bell | sun_back | sun_forward | mute
+type Shortcut = ring_bell | sun_back | sun_forward | hold_sun | mute
 
 const always: List<Command<Shortcut>> = [
   Command { id: :mute, label: "Turn the sound on or off", keys: "m" },
@@ -16,6 +16,7 @@ const aboard: List<Command<Shortcut>> = [
   Command { id: :ring_bell, label: "Ring the bell", keys: "b" },
   Command { id: :sun_back, label: "Swing the sun back", keys: "left" },
   Command { id: :sun_forward, label: "Swing the sun forward", keys: "right" },
+  Command { id: :hold_sun, label: "Hold the sun still", keys: "h" },
 ]
 
 var listener = Listener()
@@ -29,6 +30,9 @@ pub fn press(event: KeyEvent) {
     :ring_bell => journey.ring_bell()
     :sun_back => journey.aim_sun(max(journey.ride.sun.goal - nudge, 0))
     :sun_forward => journey.aim_sun(min(journey.ride.sun.goal + nudge, arch_steps))
+    :hold_sun => journey.hold_sun(:key(event.code))
     :mute => sound.toggle()
   }
 }
+
+pub fn release(event: KeyEvent) { journey.release_sun(:key(event.code)) }

@@ -25,9 +25,6 @@ var resized_ms = 0
 // Glazing is slow, so the old glass is stretched for as long as the window is being resized.
 live has_settled = journey.now_ms - @resized_ms > 200
 
-// The pointer that's dragging the sun.
-var holder: Int? = none
-
 live plan = viewport.plan_for(@pixels)
 live bus_view = viewport.of_bus(@pixels)
 live rose_view = viewport.of_rose(@pixels)
@@ -39,7 +36,7 @@ pub view Picture() {
     id="picture"
     role="img"
     aria-label={@description}
-    class.holding={@holder is not none}
+    class.holding={not journey.grips.is_empty()}
     on.mount={await animate(element)}
     on.pointerdown={press(event)}
     on.pointermove={move(event)}
@@ -64,20 +61,18 @@ fn press_bus(event: PointerEvent) {
   } else if fittings.is_on_bell(@plan, spot) {
     journey.ring_bell()
   } else {
-    @holder = event.id
+    journey.hold_sun(:picture(event.id))
     move(event)
   }
 }
 
 fn move(event: PointerEvent) {
-  if @holder == event.id {
+  if journey.grips.has(:picture(event.id)) {
     journey.aim_sun(sun.bearing_nearest(@plan, @bus_view.spot(event)))
   }
 }
 
-fn release(event: PointerEvent) {
-  if @holder == event.id { @holder = none }
-}
+fn release(event: PointerEvent) { journey.release_sun(:picture(event.id)) }
 
 // The ride only moves on when a frame is painted, so nothing is caught while the tab is hidden.
 fn animate(canvas: HTMLCanvasElement) {
@@ -89,7 +84,7 @@ fn animate(canvas: HTMLCanvasElement) {
     resize(canvas)
     was_at_terminus = journey.is_at_terminus
     frame_ms = (now - last_frame).to_int_clamped(low: 0, high: longest_frame_ms)
-    journey.advance(@plan, frame_ms, @holder is not none)
+    journey.advance(@plan, frame_ms)
     last_frame = now
 
     // The page is about to change its layout, and the canvas its size.

@@ -53,10 +53,15 @@ view SunSlider() {
     <input
       type="range"
       aria-label="Swing the sun"
+      data-tip="Hold the sun still"
+      data-tip-keys="H"
       min="0"
       max="100"
       value={@notch}
       on.input={journey.aim_sun(value * steps_per_notch)}
+      on.pointerdown={if event.button == 0 { journey.hold_sun(:slider(event.id)) }}
+      on.pointerup={journey.release_sun(:slider(event.id))}
+      on.pointercancel={journey.release_sun(:slider(event.id))}
     />
   </label>
 }

@@ -35,9 +35,9 @@ test "no tooltip covers any control, in any of the page's layouts" {
   (width, height) = each((1280, 800), (1000, 700), (800, 1000), (390, 800), (844, 390), (660, 360))
   tab = board()
   tab.resize(width, height)
-  expect_tips_clear(tab, 1)
-  tab.click("Start the ride")
   expect_tips_clear(tab, 2)
+  tab.click("Start the ride")
+  expect_tips_clear(tab, 3)
   tab.click("Skip to the terminus")
   wait(2500ms)
   expect_tips_clear(tab, 1)
