@@ -42,3 +42,11 @@ test "no tooltip covers any control, in any of the page's layouts" {
   wait(2500ms)
   expect_tips_clear(tab, 1)
 }
+
+test "on a small phone on its side, the ride can be started without scrolling the bus away" {
+  set_time_limit(2m)
+  tab = board()
+  tab.resize(640, 280)
+  start = tab.bounding_box("Start the ride")
+  expect start.y + start.height <= 280.0
+}
