@@ -32,7 +32,16 @@ fn expect_tips_clear(tab: BrowserTab, count: Int) {
 
 test "no tooltip covers any control, in any of the page's layouts" {
   set_time_limit(2m)
-  (width, height) = each((1280, 800), (1000, 700), (800, 1000), (390, 800), (844, 390), (660, 360))
+  (width, height) = each(
+    (1280, 800),
+    (1000, 700),
+    (800, 1000),
+    (390, 800),
+    (844, 390),
+    (660, 360),
+    (568, 320),
+    (360, 330),
+  )
   tab = board()
   tab.resize(width, height)
   expect_tips_clear(tab, 2)
@@ -49,4 +58,47 @@ test "on a small phone on its side, the ride can be started without scrolling th
   tab.resize(640, 280)
   start = tab.bounding_box("Start the ride")
   expect start.y + start.height <= 280.0
+}
+
+// These are on both sides of each of the style sheet's breakpoints.
+const widths = [320, 412, 559, 560, 640, 641, 759, 760, 950, 951, 1101]
+const heights = [240, 320, 400, 480, 481, 800]
+
+fn in_every_window(tab: BrowserTab, check: fn(F64, F64)) {
+  for width in widths {
+    for height in heights {
+      if width < 560 and height < 320 { continue }
+      tab.resize(width, height)
+      check(F64(width), F64(height))
+    }
+  }
+}
+
+test "in every window, the bus and all its controls are in view together" {
+  set_time_limit(5m)
+  tab = board()
+  if each(false, true) { tab.click("Start the ride") }
+  in_every_window(tab, (width, height) => {
+    parts = tab.bounding_boxes(css("canvas, .narration, .panes, input, .buttons button"))
+    for at, part in parts {
+      expect part.x >= 0.0 and part.x + part.width <= width
+      expect part.y >= 0.0 and part.y + part.height <= height
+      expect not parts[..at].any(other => other.overlaps(part))
+    }
+
+    expect parts[0].height >= height / 3.0 and parts[1].width >= 160.0
+  })
+}
+
+test "in every window, the rose is at least half as large as would fit" {
+  set_time_limit(5m)
+  tab = board()
+  tab.click("Start the ride")
+  tab.click("Skip to the terminus")
+  wait(2500ms)
+  in_every_window(tab, (width, height) => {
+    picture = tab.bounding_box(css("canvas"))
+    expect min(picture.width, picture.height) >= min(width, height) / 2.0
+    expect not tab.overflows_horizontally(css(".terminus"))
+  })
 }
