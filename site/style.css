@@ -16,7 +16,7 @@ body { margin: 0; background: var(--lead); color: var(--ivory) }
 
 main {
   display: grid;
-  grid-template: minmax(12rem, 1fr) auto / minmax(0, 1fr);
+  grid-template: minmax(7.5rem, 1fr) auto / minmax(0, 1fr);
   height: 100dvh;
   background: var(--lead);
   color: var(--ivory);
@@ -114,7 +114,8 @@ main.arrived { grid-template: minmax(0, 1fr) / minmax(0, 1fr) clamp(22rem, 32vw,
 .family .tree-row { padding-inline-start: calc(var(--depth) * min(1rem, 8.5rem / var(--generations))) }
 .family .tree-row > *, .family .tree-row::before { --depth: 0 }
 
-@media (max-aspect-ratio: 1/1) {
+/* The panel goes under the rose wherever that leaves the rose more room. */
+@media (max-aspect-ratio: 1/1), (max-width: 559px), (max-width: 759px) and (max-aspect-ratio: 7/5) {
   main.arrived { grid-template: min(100vw, 58dvh) minmax(0, 1fr) / minmax(0, 1fr) }
   .terminus { gap: 0.5rem; padding: 0.6rem 0.75rem; border-top: 4px double var(--stone); border-left: 0 }
   .terminus h2 { font-size: 1.3rem }
@@ -137,11 +138,21 @@ main.arrived { grid-template: minmax(0, 1fr) / minmax(0, 1fr) clamp(22rem, 32vw,
   main:not(.arrived) .tip { translate: 0 -7.8rem }
 }
 
-/* A phone on its side has little height to spare. */
-@media (max-height: 480px) and (min-width: 641px) {
-  .sill { grid-template: minmax(0, 1fr) / minmax(0, 1fr) 18rem 15rem; gap: 0.6rem; height: 5.8rem }
-  .sill .narration { grid-column: auto; max-height: 100%; overflow-y: auto; text-align: start }
-  .sill .story, .sill .hint, .sill .word { font-size: 0.75rem }
+/* A phone on its side, or half of a split screen, has little height to spare. */
+@media (max-height: 480px) {
+  .sill { grid-template: minmax(0, 1fr) auto auto / minmax(0, 28rem); gap: 0 0.6rem; height: 12.5rem; padding-bottom: 0.3rem }
+  .sill .narration { max-height: 100%; overflow-y: auto }
+  .sill .story, .sill .hint, .sill .word { margin: 0; font-size: 0.75rem }
   .glass { width: 1.9rem }
   .family { order: 1 }
+}
+
+@media (max-height: 480px) and (min-width: 560px) {
+  .sill { grid-template: minmax(0, 1fr) auto / minmax(0, 18rem) 15.75rem; height: 7.25rem }
+  main:not(.arrived) .tip { translate: 0 -2.6rem }
+}
+
+@media (max-height: 480px) and (min-width: 760px) {
+  .sill { grid-template: minmax(0, 1fr) / minmax(0, 1fr) 18rem 15.75rem; height: 5.8rem; padding-bottom: 0 }
+  .sill .narration { grid-column: auto; text-align: start }
 }

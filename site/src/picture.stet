@@ -16,7 +16,7 @@ import ./rules/sun
 import ./viewport
 
 // A sliver of a canvas would show an endless sky, which would take as long to glaze.
-const fewest_pixels = 160.0
+const fewest_pixels = 120.0
 
 // The canvas's size in the screen's own pixels.
 var pixels = Point(1.0, 1.0)

@@ -49,6 +49,9 @@ test "no tooltip covers any control, in any of the page's layouts" {
   expect_tips_clear(tab, 3)
   tab.click("Skip to the terminus")
   wait(2500ms)
+
+  // A short panel has to be scrolled to its buttons.
+  tab.hover("Sound")
   expect_tips_clear(tab, 1)
 }
 
