@@ -105,6 +105,14 @@ test "on a slow screen, the time before a patch is first painted doesn't count" 
   expect ride.cabin.seats[7].mood == :humming(1)
 }
 
+test "the next ride has new passengers, even if the same seed is drawn again" {
+  var ride = Ride(7, advertisement)
+  ride.finish()
+  run(edit ride, 7000)
+  next = ride.next(7) else panic("the rose has assembled")
+  expect not next.cabin.seats.any(seat => ride.cabin.seats.has(seat))
+}
+
 type Deed =
   | aim(Bearing)
   | ring
