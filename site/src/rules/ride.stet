@@ -82,6 +82,7 @@ pub fn Ride.next(self, seed: Int) -> Ride? {
   // No ride gives way to another until its rose has had the time to assemble.
   claim (result is not none) == (@stage == :terminus and @stage_ms >= 4600)
   claim if result is some(next) { next.stage == :depot and next.opening() == @opening() }
+  claim result?.seed != @seed
 
   if @has_shown_rose() { Ride(seed, @opening()) } else { none }
 }
