@@ -106,7 +106,7 @@ pub fn choose(number: Size) {
 fn first_ride() -> Ride { Ride(Random.below(seed_count), advertisement) }
 
 pub fn ride_again() {
-  @ride = @ride.next(Random.below(seed_count)) else return
+  @ride = @ride.next() else return
   @chosen = none
   @is_lingering = false
   @song_start_ms = @now_ms

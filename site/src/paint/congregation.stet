@@ -28,6 +28,8 @@ pub fn Congregation.follow(edit self, ride: Ride, now_ms: Int) {
 
     if seat.version() is some(number) {
       @sitters[seat.passenger].take_up(ride.cabin.lineage.versions[number], since_ms)
+    } else {
+      @sitters[seat.passenger].fall_silent()
     }
   }
 }

@@ -43,6 +43,8 @@ pub fn Sitter.take_up(edit self, version: Version, since_ms: Int) {
   }
 }
 
+pub fn Sitter.fall_silent(edit self) { @song = none }
+
 pub fn Sitter.paint(self, pen: Pen, mood: Mood, pulse: Pulse) {
   if @song is some(song) { song.aura.draw(pen) }
   if mood is :listening(_, ms) { dawning_halo(pen, progress(ms, catch_ms)) }

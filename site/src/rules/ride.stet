@@ -78,13 +78,13 @@ pub fn Ride.is_over(self) -> Bool { @stage is :arriving | :terminus }
 pub fn Ride.has_shown_rose(self) -> Bool { @stage == :terminus and @stage_ms >= rose_ms }
 
 // The next ride has new passengers, and starts from the panes that the visitor chose for this one.
-pub fn Ride.next(self, seed: Int) -> Ride? {
+pub fn Ride.next(self) -> Ride? {
   // No ride gives way to another until its rose has had the time to assemble.
   claim (result is not none) == (@stage == :terminus and @stage_ms >= 4600)
   claim if result is some(next) { next.stage == :depot and next.opening() == @opening() }
   claim result?.seed != @seed
 
-  if @has_shown_rose() { Ride(seed, @opening()) } else { none }
+  if @has_shown_rose() { Ride(@seed + 1, @opening()) } else { none }
 }
 
 // No patches are thrown while people are changing seats, or once the ride is over.

@@ -105,11 +105,11 @@ test "on a slow screen, the time before a patch is first painted doesn't count" 
   expect ride.cabin.seats[7].mood == :humming(1)
 }
 
-test "the next ride has new passengers, even if the same seed is drawn again" {
-  var ride = Ride(7, advertisement)
+test "the next ride has new passengers" (seed: u16) {
+  var ride = Ride(seed, advertisement)
   ride.finish()
   run(edit ride, 7000)
-  next = ride.next(7) else panic("the rose has assembled")
+  next = ride.next() else panic("the rose has assembled")
   expect not next.cabin.seats.any(seat => ride.cabin.seats.has(seat))
 }
 
