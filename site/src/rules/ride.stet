@@ -56,6 +56,15 @@ pub type Ride {
     @cabin.lineage.versions.size == old @cabin.lineage.versions.size
       and every at in 0..seat_count { carries_on(old @cabin.seats[at], @cabin.seats[at]) }
   }
+  // Only the bell asks for a stop, and a stop uses the request up.
+  claim every pub method except [ring_bell] {
+    if @is_stop_requested { old @is_stop_requested }
+  }
+  claim if @is_stop_requested { @stage == :moving }
+  // A request is remembered for as long as the bus is moving.
+  claim every pub method {
+    if old @is_stop_requested and @stage == :moving { @is_stop_requested }
+  }
   // No control brings the terminus, leaves it or hurries its clock.
   claim every pub method except [advance] {
     if @stage == :terminus or old @stage == :terminus {
@@ -126,6 +135,8 @@ pub fn Ride.depart(edit self) {
 }
 
 pub fn Ride.ring_bell(edit self) {
+  claim @is_stop_requested == (old @stage is :depot | :moving)
+
   @depart()
   if @stage == :moving { @is_stop_requested = true }
 }
@@ -205,6 +216,7 @@ spec fn is_fair_stop(before: Ride, after: Ride) -> Bool {
 
 fn Ride.begin(edit self, stage: Stage) {
   require stage != :depot
+  require stage == :moving or not @is_stop_requested
 
   if stage != :moving { @cabin.interrupt() }
   @stage = stage
