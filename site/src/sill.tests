@@ -63,7 +63,7 @@ test "on a small phone on its side, the ride can be started without scrolling th
   expect start.y + start.height <= 280.0
 }
 
-// These are on both sides of each of the style sheet's breakpoints.
+// These are on both sides of each size at which the sill is rearranged.
 const widths = [320, 412, 559, 560, 640, 641, 759, 760, 950, 951, 1101]
 const heights = [240, 320, 400, 480, 481, 800]
 
