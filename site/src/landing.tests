@@ -1,5 +1,5 @@
 // Ties the rules' landings to what's painted: the patch, and the passenger under it.
-import test_tabs { BrowserTab, TestColor, css, wait }
+import test_tabs { BrowserTab, TestColor, becomes_true, css, wait }
 import ./rules/light { Light }
 import ./rules/plan { Plan, SeatNumber, seat_count }
 import ./rules/point { Point, polar }
@@ -7,7 +7,7 @@ import ./rules/ride { first_singer }
 import ./rules/sun { arch_steps }
 import ./rules/tune { Glass, Tune, advertisement }
 import ./twin { Twin }
-import ./visitor { board_bus, colors_on_bus, glass_of, wheel }
+import ./visitor { board_bus, colors_on_bus, glass_of, on_bus, story, wheel }
 
 with test_tabs
 
@@ -74,6 +74,52 @@ test "no patch is found a little way from its place, or at a stop" {
   twin.ring_bell()
   twin.advance()
   expect not shows_patch(twin, patch, advertisement)
+}
+
+// The arc is pale gold on a dark blue arch.
+fn has_arc(tab: BrowserTab, face: Point) -> Bool {
+  color = on_bus(tab, face.x, face.y - 70.0)
+  min(color.r, color.g) > 190
+}
+
+fn halo_at(tab: BrowserTab, face: Point) -> List<Glass> {
+  spots = List.filled_by(8, at => face.plus(polar(60.0, 0.52 * (F64(at) - 3.5))))
+  colors_on_bus(tab, spots).map(glass_of)
+}
+
+test "a patch on a sleeve or on the knees passes the tune on" {
+  set_time_limit(2m)
+  (plan, notch, seat, name) = each(
+    (Plan.long, 39, 7, "Derek"),
+    (Plan.long, 29, 2, "Pavel"),
+    (Plan.tall, 43, 4, "Aidan"),
+    (Plan.tall, 49, 4, "Aidan"),
+  )
+  tab = board_bus(plan)
+  tab.type("Swing the sun", "{notch}")
+  wait(750ms)
+  expect has_arc(tab, plan.face(seat))
+  expect becomes_true(2250ms, () => story(tab).starts_with("{name} caught it from Nadia"))
+  expect tab.name_of(css("canvas")).ends_with("Humming: Nadia, {name}.")
+
+  // The stained pane's flare has to fade before the halos can be compared.
+  tab.key_down("h")
+  wait(3s)
+  (hers, his) = (halo_at(tab, plan.face(first_singer)), halo_at(tab, plan.face(seat)))
+  expect List.filled_by(8, at => hers[at] != his[at]).count(it => it) == 1
+}
+
+test "the opening sun lands on nobody, and nor does the rim of a patch" {
+  set_time_limit(2m)
+  (plan, notch) =
+    each((Plan.long, 30), (Plan.long, 40), (Plan.tall, 30), (Plan.tall, 42), (Plan.tall, 51))
+  tab = board_bus(plan)
+  if notch != 30 { tab.type("Swing the sun", "{notch}") }
+  wait(5s)
+  expect tab.name_of(css("canvas")) == "A stained glass bus at The Depot. Humming: Nadia."
+  for seat in 0..seat_count {
+    expect seat == first_singer or not has_arc(tab, plan.face(seat))
+  }
 }
 
 // The ride goes on until every seat has both thrown a patch on a listener and had one. The frame of
