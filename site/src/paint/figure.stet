@@ -13,6 +13,16 @@ import ./tint { Tint }
 
 const area = Area(-84.0, -60.0, 168.0, 262.0)
 
+// The right half of a coat, from back to front. The rules have to fit its shape.
+table CoatPart | outline: Str                                 | sheen: F64     | lead: F64 {
+  body         | "M0 26 L20 29 Q44 36 46 56 L42 122 H0 Z"     | 0.0            | 2.6
+  skirt        | "M0 118 H30 L20 164 L0 160 Z"                | -12.0          | 2.6
+  knee         | "M8 126 Q26 106 50 120 Q58 134 50 164 Q30 158 14 165 Z" | 3.0 | 2.6
+  lapel        | "M18 29 L33 40 L24 50 L27 58 L0 84 V60 Z"    | 14.0           | 2.2
+  sleeve       | "M38 39 Q58 46 62 98 L42 100 Q36 70 38 39 Z" | -7.0           | 2.6
+  forearm      | "M62 94 Q64 116 36 124 L30 106 L44 92 Z"     | 8.0            | 2.6
+}
+
 pub fn of(passenger: Passenger, scale: F64) -> Layer {
   coat = tint.of(passenger.quirk.coat).darker(6.0)
   Layer(area, scale, pen => {
@@ -50,13 +60,11 @@ fn on_both_sides(pen: Pen, paint: fn()) {
 
 fn half_of_coat(pen: Pen, coat: Tint) {
   piece(pen, "M8 158 H28 Q44 166 38 173 H8 Z", tint.oak)
-  piece(pen, "M0 26 L20 29 Q44 36 46 56 L42 122 H0 Z", coat)
-  piece(pen, "M0 118 H30 L20 164 L0 160 Z", coat.darker(12.0))
-  piece(pen, "M8 126 Q26 106 50 120 Q58 134 50 164 Q30 158 14 165 Z", coat.lighter(3.0))
+  for part in CoatPart.all {
+    piece(pen, part.outline, coat.lighter(part.sheen), lead: part.lead)
+  }
+
   stroke(pen, "M22 136 q3 12 1 22 M38 134 q4 12 1 22", 1.4, color: "#140f1a80")
-  piece(pen, "M18 29 L33 40 L24 50 L27 58 L0 84 V60 Z", coat.lighter(14.0), lead: 2.2)
-  piece(pen, "M38 39 Q58 46 62 98 L42 100 Q36 70 38 39 Z", coat.darker(7.0))
-  piece(pen, "M62 94 Q64 116 36 124 L30 106 L44 92 Z", coat.lighter(8.0))
 }
 
 fn scarf(pen: Pen, color: Tint) {

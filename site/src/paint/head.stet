@@ -5,6 +5,8 @@ import ./layer { Pen }
 import ./shapes { oval }
 import ./tint { Tint, ivory }
 
+pub const face_outline = "M-30 -6 C-30 -44 30 -44 30 -6 C31 20 16 35 0 35 C-16 35 -31 20 -30 -6 Z"
+
 const ink = "#24100c"
 
 const skins = [
@@ -32,7 +34,7 @@ pub fn paint(pen: Pen, passenger: Passenger) {
   looks = passenger.looks
   cloth = tint.of(passenger.quirk.coat)
   behind_face(pen, looks, cloth)
-  piece(pen, "M-30 -6 C-30 -44 30 -44 30 -6 C31 20 16 35 0 35 C-16 35 -31 20 -30 -6 Z", skin(looks))
+  piece(pen, face_outline, skin(looks))
   for x in [-17.0, 17.0] { fill(pen, oval(x, 12.0, 6.5, 5.0), "#e0403038") }
   if looks.has_beard {
     piece(pen, "M-30 2 Q-22 18 0 14 Q22 18 30 2 Q32 38 0 48 Q-32 38 -30 2 Z", hairs[looks.hair])

@@ -1,6 +1,6 @@
 // Where the sun throws each halo's pattern. The painter draws the very patches that decide who
 // catches the tune.
-import ./plan { Plan, SeatNumber, bay_width, deck_height }
+import ./plan { Plan, SeatNumber, bay_width, deck_height, gap_from_box }
 import ./point { Point }
 
 pub const patch_radius = 56.0
@@ -25,15 +25,21 @@ pub fn Light.patch(self, from: SeatNumber) -> Point {
 }
 
 pub fn Light.lands(self, from: SeatNumber, on: SeatNumber) -> Bool {
-  // How far the middle of the patch is from the line between a passenger's face and their lap.
+  // Where the middle of the patch is, from the middle of the passenger's face.
   spec across = @patch(from).x - @plan.face(on).x
   spec down = @patch(from).y - @plan.face(on).y
-  spec beyond = if down < 0.0 { down } else if down <= 115.0 { 0.0 } else { down - 115.0 }
 
-  // A patch is 56 in radius. To within 1, it lands on somebody just when it reaches that line. The
-  // numbers are written out, so that the code's can't drift from the painted figure unnoticed.
-  claim if result { across * across + beyond * beyond <= 57.0 * 57.0 }
-  claim if across * across + beyond * beyond <= 55.0 * 55.0 { result }
+  // To within 1, a patch lands on somebody just when its heart of 24 touches their figure.
+  claim if result { is_near_figure(across, down, 25.0) }
+  claim if is_near_figure(across, down, 23.0) { result }
 
   @plan.distance_from_passenger(on, @patch(from)) <= heart_radius
+}
+
+// A figure is a head and trunk, a pair of sleeves, and a pair of knees. The numbers are written
+// out, so that the code's can't drift from the painted figure unnoticed.
+spec fn is_near_figure(across: F64, down: F64, gap: F64) -> Bool {
+  gap_from_box(across, down, 0.0, 0.0, 115.0) <= 32.0 + gap
+    or gap_from_box(across, down, 16.0, 76.0, 98.0) <= 45.0 + gap
+    or gap_from_box(across, down, 52.0, 115.0, 163.0) <= gap
 }

@@ -56,6 +56,30 @@ test "no two patches ever rest on one passenger" {
   }
 }
 
+test "no patch ever rests on two passengers" {
+  plan = each(Plan.long, Plan.tall)
+  for bearing in 0..=arch_steps {
+    light = Light { plan, sun: sun.place(plan, bearing) }
+    for from in 0..seat_count {
+      expect List.filled_by(seat_count, seat => light.lands(from, seat)).count(it => it) <= 1
+    }
+  }
+}
+
+test "a patch that reaches the line from a face to its lap always lands" {
+  plan = each(Plan.long, Plan.tall)
+  for bearing in 0..=arch_steps {
+    light = Light { plan, sun: sun.place(plan, bearing) }
+    for from in 0..seat_count {
+      for seat in 0..seat_count {
+        offset = light.patch(from).minus(plan.face(seat))
+        nearest = Point(0.0, offset.y.clamp(0.0, 115.0))
+        if offset.distance(nearest) <= 56.0 { expect light.lands(from, seat) }
+      }
+    }
+  }
+}
+
 test "at every bearing, each patch is beyond its halo, in line with the sun, and off its singer" {
   plan = each(Plan.long, Plan.tall)
   for bearing in 0..=arch_steps {

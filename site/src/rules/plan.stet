@@ -37,3 +37,18 @@ pub fn Plan.distance_from_passenger(self, seat: SeatNumber, spot: Point) -> F64 
   offset = spot.minus(@face(seat))
   offset.distance(Point(0.0, offset.y.clamp(0.0, 115.0))) - face_radius
 }
+
+// The box is centered under a face.
+pub spec fn gap_from_box(across: F64, down: F64, half_width: F64, top: F64, bottom: F64) -> F64 {
+  opaque
+
+  claim if across.is_nan() or down.is_nan() { result.is_nan() }
+
+  aside = beyond(across, -half_width, half_width)
+  below = beyond(down, top, bottom)
+  (aside * aside + below * below).sqrt()
+}
+
+spec fn beyond(at: F64, low: F64, high: F64) -> F64 {
+  if at < low { at - low } else if at <= high { 0.0 } else { at - high }
+}
