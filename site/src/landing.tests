@@ -1,5 +1,6 @@
 // Ties the rules' landings to what's painted: the patch, and the passenger under it.
 import test_tabs { BrowserTab, TestColor, becomes_true, css, wait }
+import ./paint/figure { seams }
 import ./rules/light { Light }
 import ./rules/plan { Plan, SeatNumber, seat_count }
 import ./rules/point { Point, polar }
@@ -166,10 +167,15 @@ fn outline(face: Point, distance: F64) -> List<Point> {
   spots.map(spot => face.plus(spot))
 }
 
+fn sleeves_and_knees(face: Point) -> List<Point> {
+  seams(6).filter(spot => spot.x.abs() > 40.0 or spot.y > 155.0).map(spot => face.plus(spot))
+}
+
 // Where to look for a passenger. The outermost spots stop at the lap, to keep clear of their name.
 fn probes(face: Point) -> List<Point> {
   outline(face, 12.0)
     + outline(face, 30.0)
+    + sleeves_and_knees(face)
     + outline(face, 72.0).filter(spot => spot.y <= face.y + 115.0)
 }
 

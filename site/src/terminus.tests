@@ -3,7 +3,7 @@ import ./paint/tracery
 import ./rules/point { Point, origin, polar }
 import ./rules/rose { Roundel }
 import ./rules/tune { Glass }
-import ./twin { first_seed }
+import ./twin { Twin }
 import ./visitor { board, brightness, glass_of, halo_of, notes, point_at_bus, story, wheel }
 
 with test_tabs
@@ -135,7 +135,7 @@ test "on a phone on its side, a ride left to itself ends with the heading and ta
   tab.click("Start the ride")
   wait(80s)
   expect tab.texts(css("header"))
-    == ["All change One jingle got on, and 12 got off. The furthest is 5 hops from the original."]
+    == ["All change One jingle got on, and 12 got off. The furthest is 4 hops from the original."]
   expect_heading_in_view(tab)
 }
 
@@ -207,15 +207,18 @@ fn expect_petals_painted(tab: BrowserTab, roundels: [Roundel]) {
 
 test "a well played ride's rose shows every version's panes, pearl, petals and lead" {
   set_time_limit(10m)
-  tab = board()
-  for _ in 0..106 {
-    tab.press("b")
-    wait(1s)
+  var twin = Twin(:long)
+  while not twin.ride.is_over() {
+    twin.ring_bell()
+    twin.advance(frames: if twin.ride.stage == :stopped { 1 } else { 4 })
   }
 
+  tab = twin.tab
+  wait(7s)
+
   // There are only twelve seats, so most of these singers have got off.
-  expect tab.name_of(css("canvas")) == "A rose window of 31 versions of the jingle."
-  roundels = rose.well_played(:long, 250, 0, seed: first_seed)
+  expect tab.name_of(css("canvas")) == "A rose window of 29 versions of the jingle."
+  roundels = rose.assemble(twin.ride.cabin.lineage)
   for roundel in roundels {
     parent = roundels[roundel.version.source?.parent else continue]
     showing = roundel.lead.filter(spot => {

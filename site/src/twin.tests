@@ -6,7 +6,7 @@ import ./rules/tune { advertisement }
 import ./visitor { board_bus }
 
 // A test's page always draws this seed first.
-pub const first_seed = 359_800
+const first_seed = 359_800
 
 pub data Twin { tab: BrowserTab, plan: Plan, ride: Ride }
 
@@ -14,10 +14,10 @@ pub fn Twin.new(plan: Plan) -> Twin {
   Twin { tab: board_bus(plan), plan, ride: Ride(first_seed, advertisement) }
 }
 
-// Moves both on by a frame, after which the same people have to be humming in each.
-pub fn Twin.advance(edit self) {
-  wait(250ms)
-  @ride.advance(@plan, 250)
+// Moves both on, after which the same people have to be humming in each.
+pub fn Twin.advance(edit self, frames: Int = 1) {
+  wait(250ms * frames)
+  for _ in 0..frames { @ride.advance(@plan, 250) }
   @settle()
   singers = @ride.cabin.seats.filter(seat => seat.mood is :humming(_))
   names = singers.map(seat => seat.passenger.name).join(", ")

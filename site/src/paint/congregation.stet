@@ -3,7 +3,7 @@ import browser
 import ../rules/cabin { Cabin, Seat }
 import ../rules/light { Light }
 import ../rules/passenger { Passenger }
-import ../rules/plan { Plan, SeatNumber, seat_count }
+import ../rules/plan { Plan, SeatNumber, distance_from_figure, seat_count }
 import ../rules/point { Point }
 import ../rules/ride { Ride, stop_ms }
 import ./layer { Pen, placed }
@@ -86,7 +86,7 @@ fn Congregation.strength_at(self, cabin: Cabin, patch: Point) -> F64 {
   var strength = 1.0
   for at in 0..seat_count {
     if cabin.seats[at].version() is none { continue }
-    strength = min(strength, @plan.distance_from_passenger(at, patch) / 70.0)
+    strength = min(strength, distance_from_figure(patch.minus(@plan.face(at))) / 70.0)
   }
 
   max(strength, 0.42)

@@ -1,6 +1,6 @@
 // Where the sun throws each halo's pattern. The painter draws the very patches that decide who
 // catches the tune.
-import ./plan { Plan, SeatNumber, bay_width, deck_height, gap_from_box }
+import ./plan { Plan, SeatNumber, bay_width, deck_height, distance_from_figure, gap_from_box }
 import ./point { Point }
 
 pub const patch_radius = 56.0
@@ -33,7 +33,15 @@ pub fn Light.lands(self, from: SeatNumber, on: SeatNumber) -> Bool {
   claim if result { is_near_figure(across, down, 25.0) }
   claim if is_near_figure(across, down, 23.0) { result }
 
-  @plan.distance_from_passenger(on, @patch(from)) <= heart_radius
+  is_heart_on(@patch(from).minus(@plan.face(on)))
+}
+
+// The prover gets lost if it has to follow the patch's own formula too.
+fn is_heart_on(offset: Point) -> Bool {
+  claim if result { is_near_figure(offset.x, offset.y, 25.0) }
+  claim if is_near_figure(offset.x, offset.y, 23.0) { result }
+
+  distance_from_figure(offset) <= heart_radius
 }
 
 // A figure is a head and trunk, a pair of sleeves, and a pair of knees. The numbers are written

@@ -31,11 +31,21 @@ pub fn Plan.face(self, seat: SeatNumber) -> Point {
   )
 }
 
-// How far this spot is outside the figure of whoever sits here. A figure is taken to be as wide as
-// its face from head to lap, which landing.tests compares with the painted ones.
-pub fn Plan.distance_from_passenger(self, seat: SeatNumber, spot: Point) -> F64 {
-  offset = spot.minus(@face(seat))
-  offset.distance(Point(0.0, offset.y.clamp(0.0, 115.0))) - face_radius
+// How far a spot is outside a passenger's face and coat, given its offset from the middle of the
+// face. Their shape is three rounded boxes, which figure.tests compares with the painted outlines.
+pub fn distance_from_figure(offset: Point) -> F64 {
+  head_and_trunk = distance_from_box(offset, 0.0, 0.0, 115.0) - face_radius
+  sleeves = distance_from_box(offset, 16.0, 76.0, 98.0) - 45.0
+  knees = distance_from_box(offset, 52.0, 115.0, 163.0)
+  min(head_and_trunk, min(sleeves, knees))
+}
+
+fn distance_from_box(offset: Point, half_width: F64, top: F64, bottom: F64) -> F64 {
+  require 0.0 <= half_width <= bay_width, 0.0 <= top <= bottom <= deck_height
+  claim result.is_nan() or result == gap_from_box(offset.x, offset.y, half_width, top, bottom)
+  claim result.is_nan() == (offset.x.is_nan() or offset.y.is_nan())
+
+  offset.distance(Point(offset.x.clamp(-half_width, half_width), offset.y.clamp(top, bottom)))
 }
 
 // The box is centered under a face.

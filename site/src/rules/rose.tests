@@ -102,8 +102,8 @@ test "so does a long chain with a few twigs, whose coils are the tightest" {
 const pixels_per_unit = 800.0 / 1140.0
 
 // Leaves the sun alone, and rings the bell at every chance from this far along the road.
-pub fn well_played(plan: Plan, frame_ms: FrameMs, from_ms: Int, seed: Int = 0) -> List<Roundel> {
-  var ride = Ride(seed, advertisement)
+fn well_played(plan: Plan, frame_ms: FrameMs, from_ms: Int) -> List<Roundel> {
+  var ride = Ride(0, advertisement)
   ride.depart()
   while not ride.is_over() {
     if ride.road_ms >= from_ms { ride.ring_bell() }
