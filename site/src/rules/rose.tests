@@ -133,6 +133,12 @@ test "so does beginning to ring at any other time" {
   expect_roomy(well_played(each(Plan.long, Plan.tall), 17, 700 * each(1..15)))
 }
 
+test "so does beginning to ring just after the start, which brings 38 versions" {
+  roundels = well_played(:long, 17, 600)
+  expect roundels.size == 38
+  expect_roomy(roundels)
+}
+
 test "so does a family of 31 that's 13 hops deep" {
   parents = [
     0, 1, 2, 3, 1, 2, 5, 6, 7, 8, 8, 7, 11, 12, 13, 14, 15, 16, 11, 19, 19, 18, 22, 23, 24, 25, 23,
