@@ -133,6 +133,17 @@ test "so does beginning to ring at any other time" {
   expect_roomy(well_played(each(Plan.long, Plan.tall), 17, 700 * each(1..15)))
 }
 
+test "so does any such ride of up to 40 versions, whatever the screen's speed" (
+  frame_ms: FrameMs,
+  from_ms: u16,
+) {
+  set_time_limit(3m)
+
+  // No screen has frames shorter than 2 ms.
+  roundels = well_played(:long, max(frame_ms, 2), from_ms % 4000)
+  if roundels.size <= 40 { expect_roomy(roundels) } else { expect_legible(roundels) }
+}
+
 test "so does beginning to ring just after the start, which brings 38 versions" {
   roundels = well_played(:long, 17, 600)
   expect roundels.size == 38
