@@ -6,7 +6,7 @@
 import math { tau }
 import ./lineage { Lineage }
 import ./point { Point, origin }
-import ./rose { Setting, innermost, outermost, radius_share }
+import ./rose { Setting, innermost, radius_share }
 
 const rounds = 400
 const longest_step = 8.0
@@ -31,10 +31,14 @@ const petal_reach = 300.0
 data Jostler { setting: Setting, parent: Size, step: Point = origin, strain: Strain = Strain {} }
 data Strain { push: Point = origin, stiffness: F64 = 0.00002, leeway: F64 = longest_step }
 
-data Crowd { members: List<Jostler> }
+// A push grows as this power of the lack of room. From 20 up, it can't stop a version's momentum.
+pub data Squeeze { outermost: F64, steepness: Int where it < 20 }
 
-pub fn spread(lineage: Lineage, settings: [Setting]) -> List<Setting> {
+data Crowd { squeeze: Squeeze, members: List<Jostler> }
+
+pub fn spread(lineage: Lineage, settings: [Setting], squeeze: Squeeze) -> List<Setting> {
   var crowd = Crowd {
+    squeeze,
     members: List.filled_by(settings.size, number => Jostler {
       setting: settings[number],
       parent: lineage.versions[number].source?.parent else number,
@@ -44,7 +48,7 @@ pub fn spread(lineage: Lineage, settings: [Setting]) -> List<Setting> {
   for round in 0..rounds {
     // The petals matter little at first, which lets one branch slide past another.
     for number in 1..settings.size { crowd.feel(number, (F64(round) / F64(rounds)).powi(2)) }
-    for number in 1..settings.size { crowd.members[number].give_way() }
+    for number in 1..settings.size { crowd.members[number].give_way(squeeze.outermost) }
   }
 
   List.filled_by(settings.size, number => crowd.members[number].setting)
@@ -82,10 +86,10 @@ fn Crowd.repel(edit self, number: Size, owner: Size, spot: Setting, share: F64) 
   )
   distance = gap.length()
   if distance * share >= ample_room { return }
-  force = (fair_room / (distance * share)).powi(6)
+  force = (fair_room / (distance * share)).powi(@squeeze.steepness)
   @strain_pair(number, owner, Strain {
     push: gap.times(force / distance),
-    stiffness: 6.0 * force / distance,
+    stiffness: F64(@squeeze.steepness) * force / distance,
     leeway: distance / 4.0,
   })
 }
@@ -110,7 +114,7 @@ fn Strain.add(edit self, more: Strain, direction: F64) {
 }
 
 // Steps toward where its pushes would balance.
-fn Jostler.give_way(edit self) {
+fn Jostler.give_way(edit self, outermost: F64) {
   @step = @step.times(momentum).plus(@strain.push.times(1.0 / @strain.stiffness))
   if @step.length() > @strain.leeway { @step = @step.times(@strain.leeway / @step.length()) }
   @setting = Setting {

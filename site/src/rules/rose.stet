@@ -4,15 +4,22 @@
 // itself, followed by its descendants' slices. A lead runs round from the parent and then straight
 // out to the child, so it crosses no other. The versions then jostle for room.
 import math { tau }
-import ./jostle
+import ./jostle { Squeeze }
 import ./lineage { Lineage, Version }
 import ./point { Point, origin, polar }
 
 pub const heart_radius = 84.0
 pub const innermost = 176.0
-pub const outermost = 432.0
+const outermost = 432.0
 
 const widest_roundel = 54.0
+
+// A roundel of this radius is just over 36 pixels across, in a window of 1280 by 800.
+const fair_radius = 26.0
+
+// A crowded family's small roundels can go further out, and have to share their room more evenly.
+const gentle = Squeeze { outermost, steepness: 6 }
+const hard = Squeeze { outermost: 450.0, steepness: 16 }
 
 // This allows for half of a lead's width, a roundel's dark rim, and the featured one's gilt ring.
 const lead_clearance = 23.0
@@ -38,7 +45,18 @@ pub fn assemble(lineage: Lineage) -> List<Roundel> {
       and joins(result[number].lead, result[source.parent].center(), result[number].center())
   }
 
-  settings = arrange(lineage)
+  roundels = lay_out(lineage, gentle)
+  if smallest(roundels) >= fair_radius { return roundels }
+  squeezed = lay_out(lineage, hard)
+  if smallest(squeezed) > smallest(roundels) { squeezed } else { roundels }
+}
+
+fn smallest(roundels: [Roundel]) -> F64 {
+  roundels.map(roundel => roundel.radius).min() else panic("there is always an original")
+}
+
+fn lay_out(lineage: Lineage, squeeze: Squeeze) -> List<Roundel> {
+  settings = jostle.spread(lineage, arrange(lineage), squeeze)
   leads = List.filled_by(settings.size, number => {
     source = lineage.versions[number].source else return List<Point>()
     lead_between(settings[source.parent], settings[number])
@@ -70,7 +88,7 @@ fn arrange(lineage: Lineage) -> List<Setting> {
     settings[number].reach = max(from + stride, innermost)
   }
 
-  jostle.spread(lineage, settings)
+  settings
 }
 
 // A version and then its descendants. The longest line comes last, so that it winds steadily
@@ -135,7 +153,7 @@ pub fn radius_share(are_joined: Bool) -> F64 {
 fn room_for(number: Size, lineage: Lineage, settings: [Setting], leads: [List<Point>]) -> F64 {
   if number == 0 { return heart_radius }
   center = settings[number].point()
-  var room = widest_roundel
+  var room = widest_roundel - max(settings[number].reach - outermost, 0.0)
   for other in 1..settings.size {
     if other == number { continue }
     is_child = lineage.versions[other].source?.parent == number
