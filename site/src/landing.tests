@@ -123,6 +123,25 @@ test "the opening sun lands on nobody, and nor does the rim of a patch" {
   }
 }
 
+test "a misheard word's ribbon doesn't cover a patch on the knees of the listener above" {
+  set_time_limit(2m)
+  var twin = Twin(:long)
+  twin.slide_sun(32)
+  while twin.ride.stage == :depot { twin.advance() }
+  expect story(twin.tab).starts_with("Ursula caught it")
+  twin.tab.key_down("h")
+  twin.tab.type("Swing the sun", "29")
+  patch = Light { plan: :long, sun: sun.place(:long, 2900) }.patch(first_singer)
+  for _ in 0..3 {
+    wait(250ms)
+
+    // Her halo begins 42 below the middle of the patch, and keeps its own colors.
+    expect shows_patch(twin, patch, advertisement, down_to: patch.y + 38.0)
+  }
+
+  expect has_arc(twin.tab, twin.plan.face(2))
+}
+
 // The ride goes on until every seat has both thrown a patch on a listener and had one. The frame of
 // the catch itself is left out, since a patch pales on somebody who's humming.
 test "in every frame and seat, a listener has the patch of the tune that they hear on them" {
