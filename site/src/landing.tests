@@ -30,13 +30,20 @@ fn is_lit_through(color: TestColor, glass: Glass) -> Bool {
   color.r >= red and color.g >= green and color.b >= blue
 }
 
+// A halo keeps its own colors, whatever light is passing. With its pearls, it's 75 in radius.
+fn is_in_halo(twin: Twin, spot: Point) -> Bool {
+  List.filled_by(seat_count, at => at).any(at => {
+    twin.ride.cabin.seats[at].version() is not none and twin.plan.face(at).distance(spot) < 75.0
+  })
+}
+
 // Reads each pane twice, clear of the patch's heart, where they blur together. A bright coat can
 // tip a pane's hue over to the next glass's, so only most of the hues have to be exact.
-fn shows_patch(twin: Twin, center: Point, tune: Tune, down_to: F64 = F64.infinity()) -> Bool {
+fn shows_patch(twin: Twin, center: Point, tune: Tune) -> Bool {
   spots = wheel(center, 32.0) + wheel(center, 48.0)
   var true_hues = 0, tipped_hues = 0
   for at, color in colors_on_bus(twin.tab, spots) {
-    if spots[at].y > down_to { continue }
+    if is_in_halo(twin, spots[at]) { continue }
     if not is_lit_through(color, tune[at % 8].glass) { return false }
     if glass_of(color) == tune[at % 8].glass { true_hues += 1 } else { tipped_hues += 1 }
   }
@@ -134,9 +141,7 @@ test "a misheard word's ribbon doesn't cover a patch on the knees of the listene
   patch = Light { plan: :long, sun: sun.place(:long, 2900) }.patch(first_singer)
   for _ in 0..3 {
     wait(250ms)
-
-    // Her halo begins 42 below the middle of the patch, and keeps its own colors.
-    expect shows_patch(twin, patch, advertisement, down_to: patch.y + 38.0)
+    expect shows_patch(twin, patch, advertisement)
   }
 
   expect has_arc(twin.tab, twin.plan.face(2))
@@ -158,15 +163,10 @@ test "in every frame and seat, a listener has the patch of the tune that they he
     for at, seat in cabin.seats {
       :listening(heard, _) = seat.mood else continue
       from = cabin.seats.find_where(it => it.version() == heard) else panic("its singer is aboard")
+      expect shows_patch(twin, patch_from(twin, from), cabin.lineage.versions[heard].tune)
 
-      // Below their feet, a misheard word may be floating up from the deck beneath.
-      feet = twin.plan.face(at).y + 165.0
-      expect shows_patch(
-        twin,
-        patch_from(twin, from),
-        cabin.lineage.versions[heard].tune,
-        down_to: feet,
-      )
+      // No halo comes near enough to hide any of the heart.
+      expect not wheel(patch_from(twin, from), 24.0).any(spot => is_in_halo(twin, spot))
       casters.add(from)
       hearers.add(at)
     }
