@@ -6,8 +6,11 @@ import ../rules/passenger { Passenger }
 import ../rules/plan { Plan, SeatNumber, distance_from_figure, seat_count }
 import ../rules/point { Point }
 import ../rules/ride { Ride, stop_ms }
-import ./layer { Pen, placed }
+import ./glazier { inside }
+import ./halo
+import ./layer { Layer, Pen, placed }
 import ./motion { Pulse, ease, long_ago_ms, progress }
+import ./shapes
 import ./sitter { Sitter }
 import ./sunlight
 
@@ -38,6 +41,7 @@ pub fn Congregation.paint(self, pen: Pen, ride: Ride, pulse: Pulse) {
   @at_each_seat(pen, ride, seat => @sitters[seat.passenger].paint(pen, seat.mood, pulse))
   if ride.light(@plan) is some(light) { @paint_light(pen, ride.cabin, light) }
   @at_each_seat(pen, ride, seat => @sitters[seat.passenger].paint_halo(pen, pulse))
+  if ride.light(@plan) is some(light) { @paint_heard_patches(pen, ride.cabin, light) }
 }
 
 fn Congregation.at_each_seat(self, pen: Pen, ride: Ride, paint: fn(Seat)) {
@@ -69,16 +73,43 @@ fn Congregation.paint_light(self, pen: Pen, cabin: Cabin, light: Light) {
     sunlight.ray(pen, light.sun, @plan.face(at))
     pen.global_alpha = @strength_at(cabin, patch)
     sunlight.beam(pen, song.version.tune, @plan.face(at), patch)
-    placed(pen, patch, () => {
-      pen.global_alpha *= 0.56
-      song.patch.draw(pen)
-      pen.global_composite_operation = :lighter
-      pen.global_alpha *= 0.65
-      song.patch.draw(pen)
-    })
+    if not is_heard(cabin, seat) { paint_patch(pen, song.patch, patch) }
   }
 
   pen.restore()
+}
+
+// A patch that's on a listener never pales, and goes over any ribbon. Halos keep their own colors.
+fn Congregation.paint_heard_patches(self, pen: Pen, cabin: Cabin, light: Light) {
+  for at, seat in cabin.seats {
+    song = @sitters[seat.passenger].song else continue
+    if not is_heard(cabin, seat) { continue }
+    inside(pen, @clear_of_halos(cabin), () => paint_patch(pen, song.patch, light.patch(at)))
+  }
+}
+
+fn is_heard(cabin: Cabin, singer: Seat) -> Bool {
+  cabin.seats.any(seat => seat.mood is :listening(heard, _) and singer.version() == heard)
+}
+
+// The box runs counterclockwise, so each circle cuts a hole in it.
+fn Congregation.clear_of_halos(self, cabin: Cabin) -> Text {
+  var outline = shapes.box(@plan.size().x, 0.0, -@plan.size().x, @plan.size().y)
+  for at, seat in cabin.seats {
+    if seat.version() is not none { outline.add(shapes.circle(@plan.face(at), halo.radius)) }
+  }
+
+  outline
+}
+
+fn paint_patch(pen: Pen, patch: Layer, center: Point) {
+  placed(pen, center, () => {
+    pen.global_alpha *= 0.56
+    patch.draw(pen)
+    pen.global_composite_operation = :lighter
+    pen.global_alpha *= 0.65
+    patch.draw(pen)
+  })
 }
 
 // A patch pales on somebody who's already humming, where it does nothing but hide their halo.
