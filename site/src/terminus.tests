@@ -4,7 +4,9 @@ import ./rules/point { Point, origin, polar }
 import ./rules/rose { Roundel }
 import ./rules/tune { Glass }
 import ./twin { Twin }
-import ./visitor { board, brightness, glass_of, halo_of, notes, point_at_bus, story, wheel }
+import ./visitor {
+  board, brightness, glass_of, halo_of, is_warning_in_view, notes, point_at_bus, story, wheel,
+}
 
 with test_tabs
 
@@ -155,6 +157,20 @@ test "the panel opens at its top in any small window, and then stays where it's 
   tab.scroll_by(css("header"), 0.0, 60.0)
   wait(2s)
   expect tab.bounding_box(css("header")).y < tab.bounding_box(css(".terminus")).y
+}
+
+test "in a short window, the countdown and Stay are in view, and Stay keeps the rose" {
+  set_time_limit(3m)
+  (width, height) = each((320, 480), (320, 320), (560, 240))
+  tab = board()
+  tab.resize(width, height)
+  tab.click("Start the ride")
+  wait(20s)
+  skip_to_rose(tab)
+  expect is_warning_in_view(tab, F64(width), F64(height))
+  tab.click("Stay")
+  wait(40s)
+  expect tab.name_of(css("canvas")).starts_with("A rose window")
 }
 
 // The panes of a roundel that have a pearl on them. No glass is so nearly white.

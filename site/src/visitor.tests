@@ -1,5 +1,5 @@
 // What a visitor does and sees, for the page tests.
-import test_tabs { BoundingBox, BrowserTab, TestColor, css, open_tab, wait }
+import test_tabs { BoundingBox, BrowserTab, TestColor, css, open_tab, role, wait }
 import ./rules/plan { Plan }
 import ./rules/point { Point }
 import ./rules/tune { Glass }
@@ -83,5 +83,18 @@ pub fn halo_of(tab: BrowserTab, seat: Int) -> List<Glass> {
     spot = Point(250.0 + 200.0 * F64(seat % 6), 268.0 + 284.0 * F64(seat / 6))
       .plus(point.polar(60.0, 0.52 * (F64(at) - 3.5)))
     glass_of(on_bus(tab, spot.x, spot.y))
+  })
+}
+
+// Whether the terminus's heading, tally, countdown and Stay are all wholly in a window of this size.
+pub fn is_warning_in_view(tab: BrowserTab, width: F64, height: F64) -> Bool {
+  if not tab.is_visible("Stay") { return false }
+  panel = tab.bounding_box(css(".terminus"))
+  [css("h2"), css("header p"), role(:timer), "Stay"].all(target => {
+    box = tab.bounding_box(target)
+    box.x >= panel.x
+      and box.y >= panel.y
+      and box.x + box.width <= min(width, panel.x + panel.width)
+      and box.y + box.height <= min(height, panel.y + panel.height)
   })
 }
