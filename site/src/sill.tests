@@ -1,5 +1,5 @@
 import test_tabs { BrowserTab, css, role, wait }
-import ./visitor { board }
+import ./visitor { board, is_warning_in_view }
 
 with test_tabs
 
@@ -104,4 +104,31 @@ test "in every window, the rose is at least half as large as would fit" {
     expect min(picture.width, picture.height) >= min(width, height) / 2.0
     expect not tab.overflows_horizontally(css(".terminus"))
   })
+}
+
+test "in every window, the heading, the tally, the countdown and Stay are in view together" {
+  set_time_limit(5m)
+  tab = board()
+  tab.click("Start the ride")
+
+  // This gives the longer kind of tally.
+  wait(3s)
+  tab.click("Skip to the terminus")
+  wait(2500ms)
+  expect tab.has_text(css("header"), "from the original")
+  in_every_window(tab, (width, height) => { expect is_warning_in_view(tab, width, height) })
+}
+
+test "however small the window, a ride begins by itself just when its warning was in view" {
+  set_time_limit(5m)
+  (width, height) = each((320, 320), (560, 240), (240, 240), (320, 200), (700, 90), (130, 500))
+  tab = board()
+  tab.click("Start the ride")
+  wait(3s)
+  tab.click("Skip to the terminus")
+  tab.resize(width, height)
+  while not tab.is_visible(css(".terminus")) { wait(250ms) }
+  was_warned = is_warning_in_view(tab, F64(width), F64(height))
+  wait(31s)
+  expect tab.is_visible(css(".terminus")) == not was_warned
 }
