@@ -20,10 +20,11 @@ pub view Terminus() {
       <h2>"All change"</h2>
       <p class="hint">{narration.tally(journey.lineage)}</p>
     </header>
+    <Countdown/>
     <Panes/>
     <p class="story" role="status">{journey.story}</p>
     <FamilyTree/>
-    <Countdown/>
+    <p class="hint">"Press a face to hear its version."</p>
     <div class="buttons">
       <button
         class="primary"
@@ -42,6 +43,19 @@ pub view Terminus() {
 fn open_at_top(panel: HTMLElement) {
   await next_draw()
   panel.scroll_top = 0
+
+  // A window can be too small for any layout, and a rose is never thrown away without warning.
+  if not is_in_view(document.element("p.countdown")) { journey.linger() }
+}
+
+// The visual viewport is the part of the window that's left after a pinch.
+fn is_in_view(part: Element) -> Bool {
+  seen = window.visual_viewport else return false
+  box = part.get_bounding_client_rect()
+  seen.offset_left <= box.left
+    and box.right <= seen.offset_left + seen.width
+    and seen.offset_top <= box.top
+    and box.bottom <= seen.offset_top + seen.height
 }
 
 view FamilyTree() {
@@ -76,9 +90,6 @@ fn branch(lineage: Lineage, number: Size) -> tree_view.Item {
 
 view Countdown() {
   <p class="hint countdown">
-    "Press a face to hear its version. "
-    // This keeps Stay clear of the Sound button's tooltip.
-    <br/>
     if journey.seconds_to_next_ride is some(seconds) {
       <span role="timer">"Next ride in {seconds} s."</span>
       " "

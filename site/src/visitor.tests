@@ -86,7 +86,8 @@ pub fn halo_of(tab: BrowserTab, seat: Int) -> List<Glass> {
   })
 }
 
-// Whether the terminus's heading, tally, countdown and Stay are all wholly in a window of this size.
+// Whether the terminus's heading, tally, countdown and Stay are all wholly in a window of this
+// size.
 pub fn is_warning_in_view(tab: BrowserTab, width: F64, height: F64) -> Bool {
   if not tab.is_visible("Stay") { return false }
   panel = tab.bounding_box(css(".terminus"))
