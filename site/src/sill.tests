@@ -15,6 +15,17 @@ test "the bell's tooltip leaves the slider and the panes clear on a phone" {
   expect not tab.bounding_boxes(css(".sun, .panes")).any(box => box.overlaps(tip))
 }
 
+test "on a phone, nothing lies over the hint when the mouse is left on the bell" {
+  set_time_limit(2m)
+  tab = board()
+  tab.resize(390, 800)
+  tab.click("Start the ride")
+  wait(2s)
+  parts = tab.bounding_boxes(css(".story, .hint, .panes, input, button"))
+  tips = if tab.is_visible(role(:tooltip)) { tab.bounding_boxes(role(:tooltip)) } else { [] }
+  expect tips.filter(tip => parts.any(part => part.overlaps(tip))) == []
+}
+
 fn expect_tips_clear(tab: BrowserTab, count: Int) {
   owners = tab.bounding_boxes(css("[data-tip]"))
   expect owners.size == count
