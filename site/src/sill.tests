@@ -1,13 +1,14 @@
-import test_tabs { BrowserTab, css, role, wait }
+import test_tabs { BoundingBox, BrowserTab, css, role, wait }
+import ./rules/point { Point }
+import ./viewport
 import ./visitor { board, is_warning_in_view }
 
 with test_tabs
 
-test "the bell's tooltip leaves the slider and the panes clear on a phone" {
+test "the bell's tooltip leaves the slider and the panes clear on a phone on its side" {
   set_time_limit(2m)
-  (width, height) = each((390, 800), (844, 390))
   tab = board()
-  tab.resize(width, height)
+  tab.resize(844, 390)
   tab.click("Start the ride")
   wait(2s)
   expect tab.texts(role(:tooltip)) == ["Change four passengers B"]
@@ -26,6 +27,36 @@ test "on a phone, nothing lies over the hint when the mouse is left on the bell"
   expect tips.filter(tip => parts.any(part => part.overlaps(tip))) == []
 }
 
+// Only a sill that's one row of parts has nothing but the road above its controls.
+fn has_room_for_tips(tab: BrowserTab) -> Bool {
+  window = tab.bounding_box(css("main"))
+  if window.height < 360.0 { return false }
+  tab.is_visible(css(".terminus"))
+    or window.width >= (if window.height > 480.0 { 951.0 } else { 760.0 })
+}
+
+// The bus's words and its painted bell are all above this.
+fn top_of_road(tab: BrowserTab) -> F64 {
+  canvas = tab.bounding_box(css("canvas"))
+  pixels = Point(canvas.width, canvas.height)
+  seen = viewport.of_bus(pixels)
+  (viewport.plan_for(pixels).bus_floor() + 10.0 - seen.area.top) * seen.scale
+}
+
+// A tooltip that shows covers no words and no control, and is near its owner.
+fn expect_tip_clear(tab: BrowserTab, owner: BoundingBox) {
+  if not tab.is_visible(role(:tooltip)) {
+    expect not has_room_for_tips(tab)
+    return
+  }
+
+  tip = tab.bounding_box(role(:tooltip))
+  parts = tab.bounding_boxes(css("h2, p, .panes, button, input, [role='tree']"))
+  expect parts.filter(box => box.overlaps(tip)) == []
+  expect tip.y >= (if tab.is_visible(css(".sill")) { top_of_road(tab) } else { 0.0 })
+  expect (owner.y - tip.y).abs() <= 80.0
+}
+
 fn expect_tips_clear(tab: BrowserTab, count: Int) {
   owners = tab.bounding_boxes(css("[data-tip]"))
   expect owners.size == count
@@ -34,21 +65,20 @@ fn expect_tips_clear(tab: BrowserTab, count: Int) {
     wait(500ms)
     tab.point_at(css("main"), owner.x + owner.width / 2.0, owner.y + owner.height / 2.0)
     wait(500ms)
-    tip = tab.bounding_box(role(:tooltip))
-    expect tip.y >= 0.0
-    controls = tab.bounding_boxes(css("button, input, [role='tree']"))
-    expect controls.filter(box => box.overlaps(tip)) == []
+    expect_tip_clear(tab, owner)
   }
 }
 
-test "no tooltip covers any control, in any of the page's layouts" {
+test "no tooltip covers any words or control, in any of the page's layouts" {
   set_time_limit(2m)
   (width, height) = each(
     (1280, 800),
     (1000, 700),
+    (951, 481),
     (800, 1000),
     (390, 800),
     (844, 390),
+    (760, 360),
     (660, 360),
     (568, 320),
     (360, 330),
@@ -102,6 +132,18 @@ test "in every window, the bus and all its controls are in view together" {
 
     expect parts[0].height >= height / 3.0 and parts[1].width >= 160.0
   })
+}
+
+test "in every window, the sill's tooltips cover no words and no control" {
+  set_time_limit(5m)
+  owner = each("Swing the sun", "Sound", css(".primary"))
+  tab = board()
+  tab.press_in("Start the ride", "enter")
+  tab.press_in(owner, "shift")
+  tab.press("tab")
+  tab.press("shift+tab")
+  wait(500ms)
+  in_every_window(tab, (_, _) => expect_tip_clear(tab, tab.bounding_box(owner)))
 }
 
 test "in every window, the rose is at least half as large as would fit" {
