@@ -52,8 +52,8 @@ canvas.holding { cursor: grabbing }
 .sun { display: flex; flex: 1; gap: 0.5rem; align-items: center; color: var(--gilt) }
 .sun input { flex: 1; min-width: 0 }
 
-/* The sill has no room for a tooltip between its controls, so one is lifted above them all. */
-main:not(.arrived) .tip { translate: 0 -2.6rem; pointer-events: none }
+/* The sill has no room for a tooltip between its controls, so one goes above them all, on the road. */
+main:not(.arrived) .tip { top: auto !important; bottom: 6rem !important; pointer-events: none }
 
 .panes { display: grid; grid-template-columns: repeat(8, minmax(0, 1fr)) }
 
@@ -107,6 +107,8 @@ main.arrived { grid-template: minmax(0, 1fr) / minmax(0, 1fr) clamp(22rem, 32vw,
 }
 
 .terminus h2 { margin: 0; color: var(--gilt); font-size: 2rem; font-variant: small-caps; letter-spacing: 0.06em }
+/* This leaves room beside it for the Sound button's tooltip. */
+.terminus > .hint { align-self: start }
 .terminus .story { flex: none; min-height: 2.4em }
 .family { display: grid; flex: 1 0 9rem; grid-template: minmax(0, 1fr) / minmax(0, 1fr); min-height: 0 }
 
@@ -135,7 +137,6 @@ main.arrived { grid-template: minmax(0, 1fr) / minmax(0, 1fr) clamp(22rem, 32vw,
 
 @media (max-width: 640px) {
   .sill { grid-template: 5.2rem auto auto / minmax(0, 28rem); height: 16rem }
-  main:not(.arrived) .tip { translate: 0 -7.8rem }
 }
 
 /* A phone on its side, or half of a split screen, has little height to spare. */
@@ -149,10 +150,19 @@ main.arrived { grid-template: minmax(0, 1fr) / minmax(0, 1fr) clamp(22rem, 32vw,
 
 @media (max-height: 480px) and (min-width: 560px) {
   .sill { grid-template: minmax(0, 1fr) auto / minmax(0, 18rem) 15.75rem; height: 7.25rem }
-  main:not(.arrived) .tip { translate: 0 -2.6rem }
 }
 
 @media (max-height: 480px) and (min-width: 760px) {
   .sill { grid-template: minmax(0, 1fr) / minmax(0, 1fr) 18rem 15.75rem; height: 5.8rem; padding-bottom: 0 }
   .sill .narration { grid-column: auto; text-align: start }
+  main:not(.arrived) .tip { bottom: 5.4rem !important }
+}
+
+/* Tooltips are left out where the words are above the controls, or there's too little height. */
+@media (max-width: 759px), (max-width: 950px) and (min-height: 481px) {
+  main:not(.arrived) .tip { display: none }
+}
+
+@media (max-height: 359px) {
+  .tip { display: none }
 }
