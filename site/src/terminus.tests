@@ -5,7 +5,8 @@ import ./rules/rose { Roundel }
 import ./rules/tune { Glass }
 import ./twin { Twin }
 import ./visitor {
-  board, brightness, glass_of, halo_of, is_warning_in_view, notes, point_at_bus, story, wheel,
+  board, brightness, glass_of, halo_of, is_warning_in_view, notes, on_rose, point_at_bus,
+  rose_pixel, story, wheel,
 }
 
 with test_tabs
@@ -33,16 +34,6 @@ fn short_ride() -> BrowserTab {
 fn skip_to_rose(tab: BrowserTab) {
   tab.click("Skip to the terminus")
   wait(7s)
-}
-
-fn rose_pixel(tab: BrowserTab, spot: Point) -> Point {
-  box = tab.bounding_box(css("canvas"))
-  Point(box.width, box.height).times(0.5).plus(spot.times(min(box.width, box.height) / 1140.0))
-}
-
-fn on_rose(tab: BrowserTab, spot: Point) -> TestColor {
-  pixel = rose_pixel(tab, spot)
-  tab.color_at(css("canvas"), pixel.x, pixel.y)
 }
 
 fn wheel_at(tab: BrowserTab, center: Point, reach: F64) -> List<Glass> {

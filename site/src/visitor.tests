@@ -41,6 +41,16 @@ pub fn colors_on_bus(tab: BrowserTab, spots: [Point]) -> List<TestColor> {
 
 pub fn on_bus(tab: BrowserTab, x: F64, y: F64) -> TestColor { colors_on_bus(tab, [Point(x, y)])[0] }
 
+pub fn rose_pixel(tab: BrowserTab, spot: Point) -> Point {
+  box = tab.bounding_box(css("canvas"))
+  Point(box.width, box.height).times(0.5).plus(spot.times(min(box.width, box.height) / 1140.0))
+}
+
+pub fn on_rose(tab: BrowserTab, spot: Point) -> TestColor {
+  pixel = rose_pixel(tab, spot)
+  tab.color_at(css("canvas"), pixel.x, pixel.y)
+}
+
 pub fn point_at_bus(tab: BrowserTab, x: F64, y: F64) {
   pixel = bus_pixel(tab.bounding_box(css("canvas")), Point(x, y))
   tab.point_at(css("canvas"), pixel.x, pixel.y)
