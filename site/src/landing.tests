@@ -145,6 +145,10 @@ test "a misheard word's ribbon doesn't cover a patch on the knees of the listene
   }
 
   expect has_arc(twin.tab, twin.plan.face(2))
+
+  // The patch's rim reaches her halo, which keeps its own colors.
+  expect halo_at(twin.tab, twin.plan.face(8))
+    == twin.ride.cabin.lineage.versions[1].tune.map(pane => pane.glass)
 }
 
 // The ride goes on until every seat has both thrown a patch on a listener and had one. The frame of

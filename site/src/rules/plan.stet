@@ -43,6 +43,8 @@ pub fn distance_from_figure(offset: Point) -> F64 {
 fn distance_from_box(offset: Point, half_width: F64, top: F64, bottom: F64) -> F64 {
   require 0.0 <= half_width <= bay_width, 0.0 <= top <= bottom <= deck_height
   claim result.is_nan() or result == gap_from_box(offset.x, offset.y, half_width, top, bottom)
+
+  // One NaN would spoil the least of three distances.
   claim result.is_nan() == (offset.x.is_nan() or offset.y.is_nan())
 
   offset.distance(Point(offset.x.clamp(-half_width, half_width), offset.y.clamp(top, bottom)))
