@@ -1,4 +1,5 @@
 // The family tree of one ride's tunes.
+import json { Json }
 import ./passenger { Passenger }
 import ./tune { Glass, PaneNumber, Tune, differs_only_at, garble }
 
@@ -12,7 +13,10 @@ pub type Lineage { pub readonly versions: List<Version> }
   claim @versions.size >= 1 and @versions[0].source is none
   claim every number in 1..@versions.size { is_true_child(@versions, number) }
 
-// It comes from an earlier version, and differs from that by one pane of its singer's own color.
+pub Lineage is Json
+
+// It comes from an earlier version, and differs from that by one pane, which has its singer's own
+// color and is misheard as their shopping.
 spec fn is_true_child(versions: [Version], number: Int) -> Bool {
   child = versions[number]
   source = child.source else return false
@@ -20,6 +24,7 @@ spec fn is_true_child(versions: [Version], number: Int) -> Bool {
   source.parent < number
     and differs_only_at(versions[source.parent].tune, child.tune, source.pane)
     and stain == stain_for(versions[source.parent].tune, child.singer)
+    and child.tune[source.pane].misheard == child.singer.quirk.shopping
 }
 
 spec fn stain_for(heard: Tune, singer: Passenger) -> Glass {

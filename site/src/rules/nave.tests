@@ -1,0 +1,69 @@
+import ./lineage { Source, Version }
+import ./passenger { with_ticket }
+import ./tune { advertisement }
+
+// A line of descent with this many hops, sung by the passengers of this seed.
+pub fn line_of(hops: Int, seed: Int = 0) -> Lineage {
+  var lineage = Lineage(with_ticket(seed, 0), advertisement)
+  for parent in 0..hops { _ = lineage.pass_on(parent, with_ticket(seed, parent + 1)) }
+  lineage
+}
+
+fn numbers(nave: Nave) -> List<Int> { nave.roses.map(rose => rose.number) }
+
+test "a ride in which nobody caught the tune isn't kept, and uses no number" {
+  var nave = Nave([], 0)
+  expect nave.keep(line_of(0)) is none
+  expect nave.keep(line_of(1))?.number == 1
+}
+
+test "a thirteenth rose pushes out the oldest, and a removed rose's number isn't reused" {
+  var nave = Nave([], 0)
+  for seed in 1..=13 { _ = nave.keep(line_of(1, seed: seed)) }
+  expect numbers(nave) == [13, 12, 11, 10, 9, 8, 7, 6, 5, 4, 3, 2]
+  nave.remove(13)
+  _ = nave.keep(line_of(1, seed: 14))
+  expect numbers(nave) == [14, 12, 11, 10, 9, 8, 7, 6, 5, 4, 3, 2]
+  expect nave.roses.all(rose => rose.lineage == line_of(1, seed: rose.number))
+}
+
+test "the newest twelve are found, in whatever order they were stored" (stored: List<u8>) {
+  all = stored.map(number => Int(number) + 1)
+  nave = Nave(all.map(number => KeptRose { number, lineage: line_of(1) }), 7)
+  newest_first = List.filled_by(256, at => 256 - at).filter(number => all.has(number))
+  expect numbers(nave) == newest_first[..min(newest_first.size, 12)]
+  expect nave.last_number == max(all.max() else 0, 7)
+}
+
+test "a rose reads back as it was stored" (seed: u16) {
+  rose = KeptRose { number: 3, lineage: line_of(each(1, 59), seed: seed) }
+  expect json.try_decode<KeptRose>(json.encode(rose)) == rose
+}
+
+data Unchecked is Json { versions: List<Version> }
+
+// The stored text of a rose in which the tune went along a line of three, after some damage.
+fn damaged(damage: fn(edit List<Version>)) -> Text {
+  var versions = copy line_of(2).versions
+  damage(edit versions)
+  json.fill(`{"number": 1, "lineage": ?}`, Unchecked { versions })
+}
+
+test "a stored rose that breaks the rules of descent can't be read" {
+  expect json.try_decode<KeptRose>(damaged(_ => {}))?.lineage == line_of(2)
+  source = line_of(2).versions[2].source else panic("only the original has none")
+  (stained, other) = (source.pane, (source.pane + 1) % 8)
+  text = each(
+    damaged(it => it[2].tune[other].glass = it[2].tune[other].glass.raised(1)),
+    damaged(it => it[2].tune[other].misheard = :cat),
+    damaged(it => it[2].tune[stained].glass = it[2].tune[stained].glass.raised(1)),
+    damaged(it => it[2].tune[stained].misheard = none),
+    damaged(it => it[2].tune = it[1].tune),
+    damaged(it => it[2].source = Source { parent: each(0, 2, 3), pane: stained }),
+    damaged(it => it[2].source = Source { parent: 1, pane: other }),
+    damaged(it => it[2].source = none),
+    damaged(it => it[0].source = source),
+    damaged(it => it.truncate(each(0, 1))),
+  )
+  expect json.try_decode<KeptRose>(text) is none
+}
