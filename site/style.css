@@ -43,12 +43,16 @@ canvas.holding { cursor: grabbing }
 .story { font-size: 1.05rem; font-weight: bold; line-height: 1.2 }
 .hint { margin-top: 0.25rem; color: #cdbb95; font-style: italic; line-height: 1.2 }
 
-.controls { display: grid; gap: 0.5rem }
+.controls { display: grid; gap: 0.5rem; container-type: inline-size }
 .buttons { display: flex; gap: 0.5rem; align-items: center }
 .buttons button { white-space: nowrap }
 .buttons button:not(.primary) { border-color: var(--stone); background: #241c2e; color: var(--ivory) }
 .buttons button:not(.primary):enabled:hover { border-color: var(--gilt) }
 .buttons .primary { flex: 1; font-weight: bold }
+/* Three buttons fit the sill only with less padding, and give up their icons as it narrows. */
+.three button { padding-inline: 0.6rem }
+@container (max-width: 22rem) { .three button:not(.primary) svg { display: none } }
+@container (max-width: 17.9rem) { .three button { padding-inline: 0.4rem; font-size: 0.9rem } .three svg { display: none } }
 .sun { display: flex; flex: 1; gap: 0.5rem; align-items: center; color: var(--gilt) }
 .sun input { flex: 1; min-width: 0 }
 
@@ -106,7 +110,7 @@ main.arrived { grid-template: minmax(0, 1fr) / minmax(0, 1fr) clamp(22rem, 32vw,
   outline: none;
 }
 
-.terminus h2 { margin: 0; color: var(--gilt); font-size: 2rem; font-variant: small-caps; letter-spacing: 0.06em }
+h2 { margin: 0; color: var(--gilt); font-size: 2rem; font-variant: small-caps; letter-spacing: 0.06em }
 /* This leaves room beside it for the Sound button's tooltip. */
 .terminus > .hint { align-self: start }
 .terminus .story { flex: none; min-height: 2.4em }
@@ -115,6 +119,12 @@ main.arrived { grid-template: minmax(0, 1fr) / minmax(0, 1fr) clamp(22rem, 32vw,
 /* A long line of descent is indented less, so that its last names still fit. */
 .family .tree-row { padding-inline-start: calc(var(--depth) * min(1rem, 8.5rem / var(--generations))) }
 .family .tree-row > *, .family .tree-row::before { --depth: 0 }
+
+/* The nave lies over the picture, which is then its wall. */
+main.in-nave { grid-template: minmax(0, 1fr) / minmax(0, 1fr) }
+.in-nave #picture, .nave { grid-area: 1 / 1 }
+.nave { padding: 1rem max(0.75rem, 50vw - 38rem); overflow-y: auto; outline: none }
+.nave header { justify-content: space-between }
 
 /* The panel goes under the rose wherever that leaves the rose more room. */
 @media (max-aspect-ratio: 1/1), (max-width: 559px), (max-width: 759px) and (max-aspect-ratio: 7/5) {

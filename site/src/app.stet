@@ -2,6 +2,7 @@ import widgets/floating { Placement }
 import widgets/tooltips { Tooltips }
 import ./journey
 import ./keys
+import ./nave { Nave }
 import ./picture { Picture }
 import ./rules/ride { Ride }
 import ./sill { Sill }
@@ -19,7 +20,8 @@ claim never uses Speaker.play except [sound.play]
 view Page() {
   <main
     class="dark"
-    class.arrived={journey.is_at_terminus}
+    class.arrived={journey.is_at_terminus and not journey.is_in_nave}
+    class.in-nave={journey.is_in_nave}
     on.pointerup={sound.wake()}
     on.keyup={
       sound.wake()
@@ -29,7 +31,7 @@ view Page() {
   >
     <h1 class="sr-only">"The Jingle Takes the Bus"</h1>
     <Picture/>
-    if journey.is_at_terminus { <Terminus/> } else { <Sill/> }
+    if journey.is_in_nave { <Nave/> } else if journey.is_at_terminus { <Terminus/> } else { <Sill/> }
     <Tooltips placement={Placement { side: :top, align: :center }} popup_class="tip"/>
   </main>
 }

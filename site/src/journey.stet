@@ -1,4 +1,5 @@
 // The page's state: the ride that's under way, and what the visitor is doing with it.
+import ./keeping
 import ./narration
 import ./rules/cabin { FrameMs }
 import ./rules/plan { Plan }
@@ -27,6 +28,15 @@ pub var grips = Set<Grip>()
 var chosen: Size? = none
 var is_lingering = false
 
+// Where the visitor has gone since they left the bus. Back returns to the place before.
+type Place = nave
+
+var trail = List<Place>()
+
+pub live is_away = not @trail.is_empty()
+pub live is_in_nave = @trail.last() == :nave
+pub live can_leave = @stage == :depot or @has_shown_rose
+
 pub live stage = @ride.stage
 pub live is_at_terminus = @stage == :terminus
 pub live has_shown_rose = @ride.has_shown_rose()
@@ -37,7 +47,7 @@ pub live lineage = @ride.cabin.lineage
 pub live featured = @chosen else @lineage.newest()
 pub live featured_tune = @lineage.versions[@featured].tune
 pub live story = narration.story(@lineage, @featured)
-pub live note = rhythm.note_at(@now_ms - @song_start_ms)
+pub live note = if @is_in_nave { none } else { rhythm.note_at(@now_ms - @song_start_ms) }
 pub live sung_pane = @note?.0
 
 pub live seconds_to_next_ride: Int? = if not @is_at_terminus or @is_lingering {
@@ -63,7 +73,10 @@ task loosen_grips {
 
 pub fn advance(plan: Plan, ms: FrameMs) {
   @now_ms += ms
+  if @is_away { return }
+  was_at_terminus = @is_at_terminus
   @ride.advance(plan, ms, is_sun_held: not @grips.is_empty())
+  if @is_at_terminus and not was_at_terminus { _ = keeping.keep(@lineage) }
   if @seconds_to_next_ride is some(seconds) and seconds <= 0 { ride_again() }
 }
 
@@ -95,12 +108,33 @@ pub fn shuffle_panes() {
 }
 
 // Keeps the next ride from beginning by itself.
-pub fn linger() { @is_lingering = true }
+pub fn linger() {
+  if @is_at_terminus { @is_lingering = true }
+}
 
 pub fn choose(number: Size) {
   @chosen = number
   @song_start_ms = @now_ms
   linger()
+}
+
+pub fn open_nave() {
+  keeping.read_again()
+  go_to(:nave)
+}
+
+fn go_to(place: Place) {
+  if not @can_leave { return }
+  @ride.look_away()
+  @grips.clear()
+  linger()
+  @trail.push(place)
+}
+
+pub fn go_back() {
+  _ = @trail.pop() else return
+  @song_start_ms = @now_ms
+  Window.focus("roses")
 }
 
 fn first_ride() -> Ride { Ride(Random.below(seed_count), advertisement) }

@@ -6,7 +6,7 @@ import ./sound
 
 const nudge = arch_steps / 100
 
-type Shortcut = ring_bell | sun_back | sun_forward | hold_sun | mute
+type Shortcut = ring_bell | sun_back | sun_forward | hold_sun | mute | go_back
 
 const always: List<Command<Shortcut>> = [
   Command { id: :mute, label: "Turn the sound on or off", keys: "m" },
@@ -19,9 +19,11 @@ const aboard: List<Command<Shortcut>> = [
   Command { id: :hold_sun, label: "Hold the sun still", keys: "h" },
 ]
 
+const away: List<Command<Shortcut>> = [Command { id: :go_back, label: "Go back", keys: "escape" }]
+
 var listener = Listener()
 
-live commands = if journey.is_at_terminus { always } else { aboard + always }
+live commands = if journey.is_away { away + always } else if journey.is_at_terminus { always } else { aboard + always }
 
 pub fn press(event: KeyEvent) {
   shortcut = @listener.press(event, @commands) else return
@@ -32,6 +34,7 @@ pub fn press(event: KeyEvent) {
     :sun_forward => journey.aim_sun(min(journey.ride.sun.goal + nudge, arch_steps))
     :hold_sun => journey.hold_sun(:key(event.code))
     :mute => sound.toggle()
+    :go_back => journey.go_back()
   }
 }
 

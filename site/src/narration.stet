@@ -1,5 +1,6 @@
 // The words that say what's happening, and what to do next.
 import ./rules/lineage { Lineage }
+import ./rules/nave { KeptRose, Nave }
 import ./rules/plan { seat_count }
 import ./rules/ride { Ride }
 import ./rules/route
@@ -54,6 +55,20 @@ pub fn tally(lineage: Lineage) -> Text {
 
   hops = lineage.most_hops()
   "One jingle got on, and {count} got off. The furthest is {hops.with_noun("hop", "hops")} from the original."
+}
+
+// `unstored` are the roses that the browser has refused.
+pub fn nave(kept: Nave, unstored: [KeptRose]) -> Text {
+  if kept.roses.is_empty() {
+    return "No roses yet. To make one, rest the sun’s colors on a passenger until they catch the tune, and ride on to the terminus."
+  }
+
+  match kept.roses.filter(rose => unstored.has(rose)).map(rose => "{rose.number}") {
+    [] => "Twelve roses are kept, and a thirteenth pushes out the oldest."
+    [number] => "This browser won’t store Rose {number}, so it will last only until a reload."
+    numbers =>
+      "This browser won’t store Roses {numbers.join(", ")}, so they will last only until a reload."
+  }
 }
 
 // Describes the picture for somebody who can't see it.

@@ -5,15 +5,16 @@ import ./narration
 import ./paint/bus_scene { BusScene }
 import ./paint/fittings
 import ./paint/halo
-import ./paint/layer { Pen, look_through }
+import ./paint/layer { Layer, Pen, look_through }
 import ./paint/motion { Pulse }
 import ./paint/rose_scene { RoseScene }
+import ./paint/tracery
 import ./rules/cabin { longest_frame_ms }
 import ./rules/point { Point }
 import ./rules/ride { first_singer }
 import ./rules/rose
 import ./rules/sun
-import ./viewport
+import ./viewport { Viewport }
 
 // A sliver of a canvas would show an endless sky, which would take as long to glaze.
 const fewest_pixels = 120.0
@@ -36,6 +37,7 @@ pub view Picture() {
     id="picture"
     role="img"
     aria-label={@description}
+    aria-hidden={journey.is_in_nave}
     class.holding={not journey.grips.is_empty()}
     on.mount={await animate(element)}
     on.pointerdown={press(event)}
@@ -77,7 +79,7 @@ fn release(event: PointerEvent) { journey.release_sun(:picture(event.id)) }
 // The ride only moves on when a frame is painted, so nothing is caught while the tab is hidden.
 fn animate(canvas: HTMLCanvasElement) {
   pen = canvas.get_context("2d", alpha: false) else return
-  var bus: BusScene? = none, flower: RoseScene? = none
+  var bus: BusScene? = none, flower: RoseScene? = none, wall: (Viewport, Layer)? = none
   var last_frame = (await Window.next_frame()).round()
   loop {
     now = (await Window.next_frame()).round()
@@ -89,7 +91,9 @@ fn animate(canvas: HTMLCanvasElement) {
 
     // The page is about to change its layout, and the canvas its size.
     if journey.is_at_terminus != was_at_terminus { continue }
-    if journey.is_at_terminus {
+    if journey.is_in_nave {
+      paint_nave(pen, edit wall)
+    } else if journey.is_at_terminus {
       paint_rose(pen, edit flower)
     } else {
       flower = none
@@ -115,6 +119,15 @@ fn paint_rose(pen: Pen, edit glazed: RoseScene?) {
   look_through(pen, @rose_view)
   ancestry = journey.lineage.ancestry(journey.featured)
   if glazed is some(scene) { scene.paint(pen, journey.ride.stage_ms, ancestry, pulse()) }
+}
+
+fn paint_nave(pen: Pen, edit glazed: (Viewport, Layer)?) {
+  if glazed is none or (glazed?.0 != @rose_view and @has_settled) {
+    glazed = (@rose_view, tracery.bare_wall(@rose_view))
+  }
+
+  look_through(pen, @rose_view)
+  if glazed is some((_, wall)) { wall.draw(pen) }
 }
 
 fn pulse() -> Pulse {

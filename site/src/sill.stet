@@ -2,6 +2,7 @@
 import icons { Icon }
 import ./journey
 import ./narration
+import ./nave { RosesButton }
 import ./panes { Panes }
 import ./rules/sun { arch_steps }
 import ./sound { SoundButton }
@@ -19,12 +20,13 @@ pub view Sill() {
     <Panes/>
     <div class="controls">
       <div class="buttons"><SunSlider/><SoundButton/></div>
-      <div class="buttons">
+      <div class="buttons" class.three={journey.stage == :depot}>
         if journey.stage == :depot {
           <button class="primary" on.click={journey.depart()}>
             <Icon name={icons.bus}/>"Start the ride"
           </button>
           <button on.click={journey.shuffle_panes()}><Icon name={icons.shuffle}/>"Shuffle"</button>
+          <RosesButton/>
         } else {
           <button
             class="primary"

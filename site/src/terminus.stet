@@ -4,6 +4,7 @@ import icons { Icon }
 import extra/tree_view
 import ./journey
 import ./narration
+import ./nave { RosesButton }
 import ./panes { Panes }
 import ./rules/lineage { Lineage }
 import ./sound { SoundButton }
@@ -36,6 +37,7 @@ pub view Terminus() {
       <button on.click={await save_picture()}><Icon name={icons.download}/>"Save the rose"</button>
       <SoundButton/>
     </div>
+    <div class="buttons"><RosesButton/></div>
   </section>
 }
 

@@ -1,5 +1,5 @@
 // What a visitor does and sees, for the page tests.
-import test_tabs { BoundingBox, BrowserTab, TestColor, css, open_tab, role, wait }
+import test_tabs { BoundingBox, BrowserTab, TestColor, becomes_true, css, open_tab, role, wait }
 import ./rules/plan { Plan }
 import ./rules/point { Point }
 import ./rules/tune { Glass }
@@ -21,6 +21,19 @@ pub fn board_bus(plan: Plan) -> BrowserTab {
   }
 
   tab
+}
+
+// Skips to the terminus as soon as one passenger has caught the tune, and lets the rose assemble.
+pub fn take_short_ride(tab: BrowserTab) {
+  tab.type("Swing the sun", if tab.bounding_box(css("main")).width < 500.0 { "46" } else { "39" })
+  expect becomes_true(3s, () => tab.is_visible("Skip to the terminus"))
+  tab.click("Skip to the terminus")
+  wait(7s)
+}
+
+// What the nave's plaques say.
+pub fn plaques(tab: BrowserTab) -> List<Text> {
+  if tab.count(css(".plaque")) == 0 { [] } else { tab.texts(css(".plaque")) }
 }
 
 // Where a spot of the bus's picture is on the canvas. The double-decker's is 1604 by 878, and the

@@ -136,10 +136,16 @@ pub fn medallion(roundel: Roundel, scale: F64) -> Layer {
   })
 }
 
+pub fn bare_wall(viewport: Viewport) -> Layer {
+  Layer(viewport.area, viewport.scale, pen => paint_masonry(pen, viewport.area))
+}
+
+fn paint_masonry(pen: Pen, area: Area) { mosaic(pen, area, 96.0, _ => Tint(258.0, 36.0, 8.0)) }
+
 // The dark wall of the terminus, with the window's empty frame in it.
 pub fn wall(viewport: Viewport) -> Layer {
   Layer(viewport.area, viewport.scale, pen => {
-    mosaic(pen, viewport.area, 96.0, _ => Tint(258.0, 36.0, 8.0))
+    paint_masonry(pen, viewport.area)
     for number in 0..48 {
       piece(
         pen,

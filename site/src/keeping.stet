@@ -1,0 +1,61 @@
+// Keeps the nave in the browser. Each rose has a key to itself, so that neither damage to one nor
+// another tab's save can spoil the rest.
+import json
+import storage
+import ./rules/lineage { Lineage }
+import ./rules/nave { KeptRose, Nave }
+
+const prefix = "rose/"
+const last_number_key = "rose/last"
+
+pub var kept = Nave([], 0)
+
+// These make up for what the browser has refused to store or to erase, until a reload.
+pub var unstored = List<KeptRose>()
+var unerased = List<KeptRose>()
+
+live other_tabs = storage.watch(prefix, on.outside_change: read_again())
+
+task read_at_first { read_again() }
+
+fn key_of(number: Int) -> Text { "{prefix}{number}" }
+fn number_in(text: Str?) -> Size? { Size.of(try (try text).to_int()) }
+
+// A tab that has been frozen hasn't heard the others, so this comes before every change too.
+pub fn read_again() {
+  var found = copy @unstored
+  var last_number = max(@kept.last_number, number_in(Storage.get(:local, last_number_key)) else 0)
+  for key in Storage.keys(:local) {
+    number = number_in(key.strip_prefix(prefix)) else continue
+
+    // Even a rose that can't be read has used up its number.
+    last_number = max(last_number, number)
+    rose = json.try_decode<KeptRose>(Storage.get(:local, key) else continue) else continue
+    if key == key_of(rose.number) and not @unerased.has(rose) { found.push(rose) }
+  }
+
+  @kept = Nave(found, last_number)
+}
+
+pub fn keep(lineage: Lineage) -> KeptRose? {
+  read_again()
+  before = copy @kept.roses
+  rose = try @kept.keep(lineage)
+  store_last_number()
+  is_stored = Storage.set_if_unchanged(:local, key_of(rose.number), none, json.encode(rose))
+  if not is_stored { @unstored.push(rose) }
+
+  // A stored rose isn't erased for the sake of one that won't outlast a reload.
+  for oldest in before.filter(it => not @kept.roses.has(it)) { forget(oldest, may_erase: is_stored) }
+  rose
+}
+
+fn store_last_number() { _ = Storage.set(:local, last_number_key, "{@kept.last_number}") }
+
+fn forget(rose: KeptRose, may_erase: Bool = true) {
+  if @unstored.has(rose) {
+    @unstored.retain(other => other != rose)
+  } else if not (may_erase and Storage.set(:local, key_of(rose.number), none)) {
+    @unerased.push(rose)
+  }
+}

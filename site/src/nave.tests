@@ -1,0 +1,65 @@
+import test_tabs { BrowserTab, css, role, wait }
+import ./visitor { board, plaques, story, take_short_ride }
+
+with test_tabs
+
+test "the nave says how to make a rose, and keeps one only if somebody caught the tune" {
+  set_time_limit(2m)
+  tab = board()
+  tab.click("Roses")
+  expect plaques(tab) == [] and tab.has_text(css(".nave"), "To make one, rest the sun’s colors")
+  tab.click("Back")
+  tab.click("Start the ride")
+  expect not tab.is_visible("Roses")
+  tab.click("Skip to the terminus")
+  wait(2500ms)
+  expect tab.is_visible("Nobody caught the jingle. Dave will be disappointed.")
+  expect tab.is_disabled("Roses")
+  wait(4500ms)
+  tab.click("Roses")
+  expect plaques(tab) == []
+  tab.click("Back")
+  tab.click("Ride again")
+  take_short_ride(tab)
+  tab.click("Roses")
+  expect plaques(tab) == ["Rose 1 2 versions"] and not tab.has_text(css(".nave"), "To make one")
+  tab.reload()
+  tab.click("Roses")
+  expect plaques(tab) == ["Rose 1 2 versions"]
+}
+
+test "at the depot, the bus waits for a visitor who's in the nave, and the second starts afresh" {
+  set_time_limit(2m)
+  tab = board()
+  tab.type("Swing the sun", "39")
+  wait(750ms)
+  tab.click("Roses")
+  for key in ["b", "right", "h"] { tab.press(key) }
+  wait(5s)
+  each(tab.click("Back"), tab.press("escape"))
+  expect tab.value("Swing the sun") == "39" and tab.is_focused("Roses")
+  wait(999ms)
+  expect tab.name_of(css("canvas")) == "A stained glass bus at The Depot. Humming: Nadia."
+  wait(250ms)
+  expect story(tab).starts_with("Derek caught it from Nadia")
+
+  // A visit at the depot doesn't count as Stay.
+  tab.click("Skip to the terminus")
+  wait(2500ms)
+  expect tab.is_visible(role(:timer))
+}
+
+test "at the terminus, opening the nave counts as Stay, and the rose is kept just once" {
+  set_time_limit(3m)
+  tab = board()
+  take_short_ride(tab)
+  tree = tab.texts(css("[aria-level]"))
+  tab.click("Roses")
+  wait(40s)
+  tab.click("Back")
+  expect tab.is_visible("The bus will wait.") and tab.is_focused("Roses")
+  wait(31s)
+  expect tab.texts(css("[aria-level]")) == tree
+  tab.click("Roses")
+  expect plaques(tab) == ["Rose 1 2 versions"]
+}
