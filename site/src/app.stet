@@ -1,6 +1,8 @@
+import widgets/dialog
 import widgets/floating { Placement }
 import widgets/tooltips { Tooltips }
 import ./journey
+import ./keeping
 import ./keys
 import ./nave { Nave }
 import ./picture { Picture }
@@ -16,6 +18,10 @@ with Speaker = WebAudio {}
 claim never uses Ride.new except [journey.first_ride, Ride.next]
 
 claim never uses Speaker.play except [sound.play]
+
+// A rose is removed only once the visitor has confirmed it, and nothing else writes to storage.
+claim before keeping.remove(_) { dialog.confirm returned true }
+claim never uses Storage.set except [keeping.keep, keeping.remove]
 
 view Page() {
   <main

@@ -46,11 +46,26 @@ pub fn keep(lineage: Lineage) -> KeptRose? {
   if not is_stored { @unstored.push(rose) }
 
   // A stored rose isn't erased for the sake of one that won't outlast a reload.
-  for oldest in before.filter(it => not @kept.roses.has(it)) { forget(oldest, may_erase: is_stored) }
+  for oldest in before.filter(it => not @kept.roses.has(it)) {
+    forget(oldest, may_erase: is_stored)
+  }
+
   rose
 }
 
-fn store_last_number() { _ = Storage.set(:local, last_number_key, "{@kept.last_number}") }
+pub fn remove(rose: KeptRose) {
+  read_again()
+
+  // Its key may have been the last record that its number is used.
+  store_last_number()
+  if not @kept.roses.has(rose) { return }
+  @kept.remove(rose.number)
+  forget(rose)
+}
+
+fn store_last_number() {
+  _ = Storage.set(:local, last_number_key, "{@kept.last_number}")
+}
 
 fn forget(rose: KeptRose, may_erase: Bool = true) {
   if @unstored.has(rose) {

@@ -1,5 +1,6 @@
 // The hall where the kept roses are shown.
 import icons { Icon }
+import widgets/dialog
 import ./journey
 import ./keeping
 import ./narration
@@ -22,11 +23,28 @@ pub view Nave() {
     <ul>
       for rose in keeping.kept.roses { <Bay rose={rose}/> }
     </ul>
+    <dialog.ConfirmDialog/>
   </section>
 }
 
 view Bay(rose: KeptRose) {
   <li>
     <span class="plaque"><b>"Rose {rose.number}"</b>" {rose.lineage.versions.size} versions"</span>
+    <button class="link" aria-label="Remove Rose {rose.number}" on.click={ask_to_remove(rose)}>
+      "Remove"
+    </button>
   </li>
+}
+
+action ask_to_remove(rose: KeptRose) {
+  skip if running
+
+  is_sure = await dialog.confirm(
+    "Remove Rose {rose.number}?",
+    detail: "Its {rose.lineage.versions.size} versions will be gone for good.",
+    accept: "Remove it",
+    decline: "Keep it",
+    is_destructive: true,
+  )
+  if is_sure { keeping.remove(rose) }
 }

@@ -1,5 +1,5 @@
 import test_tabs { BrowserTab, css, role, wait }
-import ./visitor { board, plaques, story, take_short_ride }
+import ./visitor { board, plaques, remove_rose, story, take_short_ride }
 
 with test_tabs
 
@@ -62,4 +62,18 @@ test "at the terminus, opening the nave counts as Stay, and the rose is kept jus
   expect tab.texts(css("[aria-level]")) == tree
   tab.click("Roses")
   expect plaques(tab) == ["Rose 1 2 versions"]
+}
+
+test "a rose is removed only once that's confirmed, and Escape closes just the question" {
+  set_time_limit(2m)
+  tab = board()
+  take_short_ride(tab)
+  tab.click("Roses")
+  tab.click("Remove Rose 1")
+  each(tab.click("Keep it"), tab.press("escape"))
+  expect plaques(tab) == ["Rose 1 2 versions"] and tab.is_focused("Remove Rose 1")
+  remove_rose(tab, 1)
+  expect plaques(tab) == []
+  tab.press("escape")
+  expect tab.is_visible("Ride again")
 }

@@ -36,6 +36,11 @@ pub fn plaques(tab: BrowserTab) -> List<Text> {
   if tab.count(css(".plaque")) == 0 { [] } else { tab.texts(css(".plaque")) }
 }
 
+pub fn remove_rose(tab: BrowserTab, number: Int) {
+  tab.click("Remove Rose {number}")
+  tab.click("Remove it")
+}
+
 // Where a spot of the bus's picture is on the canvas. The double-decker's is 1604 by 878, and the
 // four-decker's is 1004 by 1446.
 fn bus_pixel(box: BoundingBox, spot: Point) -> Point {
