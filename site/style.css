@@ -24,8 +24,8 @@ main {
 
 p { margin: 0 }
 
-canvas { display: block; width: 100%; height: 100%; touch-action: none; cursor: grab }
-canvas.holding { cursor: grabbing }
+#picture { display: block; width: 100%; height: 100%; touch-action: none; cursor: grab }
+#picture.holding { cursor: grabbing }
 
 /* The sill's height is fixed, so that the picture never jumps when the words change. */
 .sill {
@@ -98,7 +98,7 @@ main:not(.arrived) .tip { top: auto !important; bottom: 6rem !important; pointer
 .misheard .word { color: var(--gilt); font-style: italic; font-weight: bold }
 
 main.arrived { grid-template: minmax(0, 1fr) / minmax(0, 1fr) clamp(22rem, 32vw, 28rem) }
-.arrived canvas { cursor: pointer }
+.arrived #picture { cursor: pointer }
 
 .terminus {
   display: flex;
@@ -125,6 +125,42 @@ main.in-nave { grid-template: minmax(0, 1fr) / minmax(0, 1fr) }
 .in-nave #picture, .nave { grid-area: 1 / 1 }
 .nave { padding: 1rem max(0.75rem, 50vw - 38rem); overflow-y: auto; outline: none }
 .nave header { justify-content: space-between }
+.nave header button { box-shadow: 0 0 0 1px var(--gilt) }
+.nave canvas { display: block; width: 100%; aspect-ratio: 2 / 3 }
+.nave > canvas { width: min(12rem, 40dvh); margin: 2rem auto 0 }
+
+.nave ul {
+  display: grid;
+  grid-template-columns: repeat(auto-fit, min(11.25rem, 29vw, 40dvh));
+  gap: 0.75rem min(1.5rem, 2.5vw);
+  justify-content: center;
+  margin: 1rem 0 0;
+  padding: 0;
+  list-style: none;
+}
+
+.nave li { display: grid; align-content: start; margin: 0; text-align: center }
+.nave li .link { justify-self: center; padding: 0.3rem 0.75rem; color: #cdbb95; font-size: 0.85rem }
+
+/* It's cut like the nameplates on the bus. */
+.plaque {
+  display: flex;
+  flex-wrap: wrap;
+  gap: 0 0.5em;
+  justify-content: center;
+  padding: 0.1rem 0.25rem;
+  border: 2px solid var(--lead);
+  border-inline: 0.4rem solid var(--gilt);
+  background: var(--ivory);
+  box-shadow: inset 0 0 6px #6b4a1a80;
+  color: var(--lead);
+  font-size: 0.9rem;
+  line-height: 1.25;
+}
+
+@media (max-width: 500px), (max-height: 400px) {
+  .plaque { flex-direction: column; font-size: 0.8rem }
+}
 
 /* The panel goes under the rose wherever that leaves the rose more room. */
 @media (max-aspect-ratio: 1/1), (max-width: 559px), (max-width: 759px) and (max-aspect-ratio: 7/5) {

@@ -64,7 +64,7 @@ pub fn nave(kept: Nave, unstored: [KeptRose]) -> Text {
   }
 
   match kept.roses.filter(rose => unstored.has(rose)).map(rose => "{rose.number}") {
-    [] => "Twelve roses are kept, and a thirteenth pushes out the oldest."
+    [] => "The nave holds twelve roses, and a thirteenth pushes out the oldest."
     [number] => "This browser won’t store Rose {number}, so it will last only until a reload."
     numbers =>
       "This browser won’t store Roses {numbers.join(", ")}, so they will last only until a reload."

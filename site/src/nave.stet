@@ -1,10 +1,21 @@
 // The hall where the kept roses are shown.
+import browser
 import icons { Icon }
 import widgets/dialog
 import ./journey
 import ./keeping
 import ./narration
+import ./paint/lancet
+import ./paint/layer { Layer }
 import ./rules/nave { KeptRose }
+import ./rules/rose { assemble }
+import ./viewport { Viewport }
+
+// How many of its canvas's pixels there are to one unit of a window.
+const scale = 2.0
+
+// A rose is slow to lay out, so its window is glazed only once.
+var windows = Map<KeptRose, Layer>()
 
 pub view RosesButton() {
   <button id="roses" aria-disabled={not journey.can_leave} on.click={journey.open_nave()}>
@@ -17,9 +28,23 @@ pub view BackButton() {
 }
 
 pub view Nave() {
+  // There's a frame between windows, in which the page can answer.
+  task glaze {
+    restart on keeping.kept.roses
+
+    roses = copy keeping.kept.roses
+    @windows.retain((rose, _) => roses.has(rose))
+    for rose in roses {
+      if @windows.has(rose) { continue }
+      _ = await Window.next_frame()
+      @windows[rose] = lancet.window_of(assemble(rose.lineage), scale)
+    }
+  }
+
   <section class="nave" aria-label="The nave" tabindex="-1" autofocus>
     <header class="buttons"><h2>"The nave"</h2><BackButton/></header>
     <p class="hint" role="status">{narration.nave(keeping.kept, keeping.unstored)}</p>
+    if keeping.kept.roses.is_empty() { <Glass rose={none}/> }
     <ul>
       for rose in keeping.kept.roses { <Bay rose={rose}/> }
     </ul>
@@ -29,11 +54,32 @@ pub view Nave() {
 
 view Bay(rose: KeptRose) {
   <li>
+    <Glass rose={rose}/>
     <span class="plaque"><b>"Rose {rose.number}"</b>" {rose.lineage.versions.size} versions"</span>
     <button class="link" aria-label="Remove Rose {rose.number}" on.click={ask_to_remove(rose)}>
       "Remove"
     </button>
   </li>
+}
+
+view Glass(rose: KeptRose?) {
+  <canvas
+    aria-hidden="true"
+    width={lancet.area.width * scale}
+    height={lancet.area.height * scale}
+    on.mount={await hang(element, copy rose)}
+  ></canvas>
+}
+
+fn hang(canvas: HTMLCanvasElement, rose: KeptRose?) {
+  pen = canvas.get_context("2d") else return
+  layer.look_through(pen, Viewport { area: lancet.area, scale })
+  if rose is some(kept) {
+    await until @windows.has(kept)
+    @windows[kept].draw(pen)
+  } else {
+    lancet.window_of([], scale).draw(pen)
+  }
 }
 
 action ask_to_remove(rose: KeptRose) {

@@ -1,5 +1,7 @@
-import test_tabs { BrowserTab, css, role, wait }
-import ./visitor { board, plaques, remove_rose, story, take_short_ride }
+import test_tabs { BrowserTab, TestColor, css, role, wait }
+import ./rules/point { Point, origin }
+import ./rules/tune { advertisement }
+import ./visitor { board, glass_of, halo_of, plaques, remove_rose, story, take_short_ride, wheel }
 
 with test_tabs
 
@@ -76,4 +78,29 @@ test "a rose is removed only once that's confirmed, and Escape closes just the q
   expect plaques(tab) == []
   tab.press("escape")
   expect tab.is_visible("Ride again")
+}
+
+// Where a spot of a rose is in its small window, whose arch is 200 by 300.
+fn on_window(tab: BrowserTab, place: Int, spot: Point) -> TestColor {
+  canvas = css(".nave li:nth-child({place}) canvas")
+  pixel =
+    spot.times(84.0 / 556.0).plus(Point(100.0, 150.0)).times(tab.bounding_box(canvas).width / 200.0)
+  tab.color_at(canvas, pixel.x, pixel.y)
+}
+
+test "each small window shows its own rose, on the first visit and the next" {
+  set_time_limit(2m)
+  tab = board()
+  take_short_ride(tab)
+  tab.click("Ride again")
+  tab.click("Shuffle")
+  shuffled = halo_of(tab, 1)
+  take_short_ride(tab)
+  for _ in 0..2 {
+    tab.click("Roses")
+    wait(1s)
+    hearts = [1, 2].map(place => wheel(origin, 60.0).map(it => glass_of(on_window(tab, place, it))))
+    expect hearts == [shuffled, advertisement.map(pane => pane.glass)] and hearts[0] != hearts[1]
+    tab.click("Back")
+  }
 }

@@ -15,6 +15,7 @@ import ./tracery { Petal }
 
 const travel_ms = 1000
 const assembly_ms = rose_ms - travel_ms
+const silver = "#c4c6dc"
 
 pub type RoseScene {
   pub readonly viewport: Viewport,
@@ -43,13 +44,22 @@ pub fn RoseScene.paint(self, pen: Pen, age_ms: Int, ancestry: [Size], pulse: Pul
   @paint_wall(pen, age_ms)
   @paint_petals(pen, age_ms)
   leads = List.filled_by(@roundels.size, number => @lead_so_far(number, age_ms))
-  paint_leads(pen, leads, 16.0, 6.0, "#c4c6dc")
+  paint_leads(pen, leads, 16.0, 6.0, silver)
   paint_leads(pen, ancestry.map(number => leads[number]), 19.0, 9.0, gilt.lighter(28.0).css())
   for number, lead in reverse leads {
     placed(pen, lead[lead.size - 1], () => {
       @medallions[number].draw(pen)
       if ancestry.first() == number { paint_spotlight(pen, @roundels[number], pulse) }
     })
+  }
+}
+
+// The finished rose alone, for a picture that's painted just once.
+pub fn paint_still(pen: Pen, roundels: [Roundel], scale: F64) {
+  tracery.corolla(roundels, scale).draw(pen)
+  paint_leads(pen, roundels[1..].map(roundel => roundel.lead), 19.0, 9.0, silver)
+  for roundel in roundels {
+    placed(pen, roundel.center(), () => tracery.medallion(roundel, scale).draw(pen))
   }
 }
 
