@@ -53,6 +53,8 @@ p { margin: 0 }
 .three button { padding-inline: 0.6rem }
 @container (max-width: 22rem) { .three button:not(.primary) svg { display: none } }
 @container (max-width: 17.9rem) { .three button { padding-inline: 0.4rem; font-size: 0.9rem } .three svg { display: none } }
+.buttons .grows { flex: 1 }
+.buttons .back { margin-inline-start: auto; box-shadow: 0 0 0 1px var(--gilt) }
 .sun { display: flex; flex: 1; gap: 0.5rem; align-items: center; color: var(--gilt) }
 .sun input { flex: 1; min-width: 0 }
 
@@ -124,8 +126,6 @@ h2 { margin: 0; color: var(--gilt); font-size: 2rem; font-variant: small-caps; l
 main.in-nave { grid-template: minmax(0, 1fr) / minmax(0, 1fr) }
 .in-nave #picture, .nave { grid-area: 1 / 1 }
 .nave { padding: 1rem max(0.75rem, 50vw - 38rem); overflow-y: auto; outline: none }
-.nave header { justify-content: space-between }
-.nave header button { box-shadow: 0 0 0 1px var(--gilt) }
 .nave canvas { display: block; width: 100%; aspect-ratio: 2 / 3 }
 .nave > canvas { width: min(12rem, 40dvh); margin: 2rem auto 0 }
 
@@ -140,6 +140,8 @@ main.in-nave { grid-template: minmax(0, 1fr) / minmax(0, 1fr) }
 }
 
 .nave li { display: grid; align-content: start; margin: 0; text-align: center }
+.nave li .plain { display: block; padding: 0; background: none; text-align: center; cursor: pointer }
+.nave li .plain:hover canvas { filter: brightness(1.15) drop-shadow(0 0 8px #ffe9b088) }
 .nave li .link { justify-self: center; padding: 0.3rem 0.75rem; color: #cdbb95; font-size: 0.85rem }
 
 /* It's cut like the nameplates on the bus. */

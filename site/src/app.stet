@@ -26,7 +26,7 @@ claim never uses Storage.set except [keeping.keep, keeping.remove]
 view Page() {
   <main
     class="dark"
-    class.arrived={journey.is_at_terminus and not journey.is_in_nave}
+    class.arrived={journey.is_at_rose}
     class.in-nave={journey.is_in_nave}
     on.pointerup={sound.wake()}
     on.keyup={
@@ -37,7 +37,13 @@ view Page() {
   >
     <h1 class="sr-only">"The Jingle Takes the Bus"</h1>
     <Picture/>
-    if journey.is_in_nave { <Nave/> } else if journey.is_at_terminus { <Terminus/> } else { <Sill/> }
+    if journey.is_in_nave {
+      <Nave/>
+    } else if journey.is_at_rose {
+      <Terminus key={journey.steps_away}/>
+    } else {
+      <Sill/>
+    }
     <Tooltips placement={Placement { side: :top, align: :center }} popup_class="tip"/>
   </main>
 }

@@ -2,6 +2,7 @@
 import ./keeping
 import ./narration
 import ./rules/cabin { FrameMs }
+import ./rules/nave { KeptRose }
 import ./rules/plan { Plan }
 import ./rules/rhythm
 import ./rules/ride { Ride }
@@ -29,22 +30,32 @@ var chosen: Size? = none
 var is_lingering = false
 
 // Where the visitor has gone since they left the bus. Back returns to the place before.
-type Place = nave
+type Place = nave | rose(KeptRose, picked: Size)
 
 var trail = List<Place>()
 
-pub live is_away = not @trail.is_empty()
+pub live steps_away = @trail.size
+pub live is_away = @steps_away > 0
 pub live is_in_nave = @trail.last() == :nave
+pub live opened: KeptRose? = if @trail.last() is some(:rose(rose, _)) { rose } else { none }
+pub live is_at_rose = if @is_away { @opened is not none } else { @is_at_terminus }
 pub live can_leave = @stage == :depot or @has_shown_rose
 
 pub live stage = @ride.stage
 pub live is_at_terminus = @stage == :terminus
 pub live has_shown_rose = @ride.has_shown_rose()
 pub live can_ring = @stage is :depot | :moving and not @ride.is_stop_requested
-pub live lineage = @ride.cabin.lineage
+
+// The family tree that's on show.
+pub live lineage = @opened?.lineage else @ride.cabin.lineage
 
 // The version that's spelled out and sung.
-pub live featured = @chosen else @lineage.newest()
+pub live featured = if @trail.last() is some(:rose(_, picked)) {
+  picked
+} else {
+  @chosen else @lineage.newest()
+}
+
 pub live featured_tune = @lineage.versions[@featured].tune
 pub live story = narration.story(@lineage, @featured)
 pub live note = if @is_in_nave { none } else { rhythm.note_at(@now_ms - @song_start_ms) }
@@ -76,7 +87,7 @@ pub fn advance(plan: Plan, ms: FrameMs) {
   if @is_away { return }
   was_at_terminus = @is_at_terminus
   @ride.advance(plan, ms, is_sun_held: not @grips.is_empty())
-  if @is_at_terminus and not was_at_terminus { _ = keeping.keep(@lineage) }
+  if @is_at_terminus and not was_at_terminus { _ = keeping.keep(@ride.cabin.lineage) }
   if @seconds_to_next_ride is some(seconds) and seconds <= 0 { ride_again() }
 }
 
@@ -113,7 +124,12 @@ pub fn linger() {
 }
 
 pub fn choose(number: Size) {
-  @chosen = number
+  if @opened is some(rose) {
+    @trail[@trail.size - 1] = :rose(rose, number)
+  } else {
+    @chosen = number
+  }
+
   @song_start_ms = @now_ms
   linger()
 }
@@ -123,18 +139,23 @@ pub fn open_nave() {
   go_to(:nave)
 }
 
+pub fn open_rose(rose: KeptRose, picked: Size) { go_to(:rose(rose, picked)) }
+
 fn go_to(place: Place) {
   if not @can_leave { return }
   @ride.look_away()
   @grips.clear()
   linger()
   @trail.push(place)
+  @song_start_ms = @now_ms
 }
 
 pub fn go_back() {
-  _ = @trail.pop() else return
+  left = @trail.pop() else return
   @song_start_ms = @now_ms
-  Window.focus("roses")
+
+  // The focus returns to the button that led there.
+  Window.focus(if left is :rose(rose, _) { "rose-{rose.number}" } else { "roses" })
 }
 
 fn first_ride() -> Ride { Ride(Random.below(seed_count), advertisement) }

@@ -23,7 +23,13 @@ const away: List<Command<Shortcut>> = [Command { id: :go_back, label: "Go back",
 
 var listener = Listener()
 
-live commands = if journey.is_away { away + always } else if journey.is_at_terminus { always } else { aboard + always }
+live commands = if journey.is_away {
+  away + always
+} else if journey.is_at_terminus {
+  always
+} else {
+  aboard + always
+}
 
 pub fn press(event: KeyEvent) {
   shortcut = @listener.press(event, @commands) else return

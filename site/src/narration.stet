@@ -64,19 +64,19 @@ pub fn nave(kept: Nave, unstored: [KeptRose]) -> Text {
   }
 
   match kept.roses.filter(rose => unstored.has(rose)).map(rose => "{rose.number}") {
-    [] => "The nave holds twelve roses, and a thirteenth pushes out the oldest."
+    [] => "Press a rose to open it. The nave holds twelve, and a thirteenth pushes out the oldest."
     [number] => "This browser won’t store Rose {number}, so it will last only until a reload."
     numbers =>
       "This browser won’t store Roses {numbers.join(", ")}, so they will last only until a reload."
   }
 }
 
-// Describes the picture for somebody who can't see it.
-pub fn picture(ride: Ride) -> Text {
-  if ride.stage == :terminus {
-    return "A rose window of {ride.cabin.lineage.versions.size.with_noun("version", "versions")} of the jingle."
-  }
+// These describe the picture for somebody who can't see it.
+pub fn rose_picture(lineage: Lineage) -> Text {
+  "A rose window of {lineage.versions.size.with_noun("version", "versions")} of the jingle."
+}
 
+pub fn bus_picture(ride: Ride) -> Text {
   hummers = ride.cabin.seats.filter(seat => seat.version() is not none)
   "A stained glass bus at {whereabouts(ride)}. Humming: {hummers.map(seat => seat.passenger.name).join(", ")}."
 }

@@ -24,7 +24,9 @@ pub view RosesButton() {
 }
 
 pub view BackButton() {
-  <button on.click={journey.go_back()}><Icon name={icons.arrow_left}/>"Back"</button>
+  <button class="back" data-allow-double-press="" on.click={journey.go_back()}>
+    <Icon name={icons.arrow_left}/>"Back"
+  </button>
 }
 
 pub view Nave() {
@@ -54,8 +56,16 @@ pub view Nave() {
 
 view Bay(rose: KeptRose) {
   <li>
-    <Glass rose={rose}/>
-    <span class="plaque"><b>"Rose {rose.number}"</b>" {rose.lineage.versions.size} versions"</span>
+    <button
+      id="rose-{rose.number}"
+      class="plain"
+      on.click={journey.open_rose(rose, rose.lineage.newest())}
+    >
+      <Glass rose={copy rose}/>
+      <span class="plaque">
+        <b>"Rose {rose.number}"</b>" {rose.lineage.versions.size} versions"
+      </span>
+    </button>
     <button class="link" aria-label="Remove Rose {rose.number}" on.click={ask_to_remove(rose)}>
       "Remove"
     </button>
@@ -67,7 +77,7 @@ view Glass(rose: KeptRose?) {
     aria-hidden="true"
     width={lancet.area.width * scale}
     height={lancet.area.height * scale}
-    on.mount={await hang(element, copy rose)}
+    on.mount={await hang(element, rose)}
   ></canvas>
 }
 

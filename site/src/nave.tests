@@ -1,7 +1,10 @@
-import test_tabs { BrowserTab, TestColor, css, role, wait }
+import test_tabs { BrowserTab, TestColor, becomes_true, css, role, wait }
 import ./rules/point { Point, origin }
-import ./rules/tune { advertisement }
-import ./visitor { board, glass_of, halo_of, plaques, remove_rose, story, take_short_ride, wheel }
+import ./rules/tune { Glass, advertisement }
+import ./visitor {
+  board, glass_of, halo_of, on_rose, open_rose, pick, plaques, remove_rose, story, take_short_ride,
+  wheel,
+}
 
 with test_tabs
 
@@ -103,4 +106,52 @@ test "each small window shows its own rose, on the first visit and the next" {
     expect hearts == [shuffled, advertisement.map(pane => pane.glass)] and hearts[0] != hearts[1]
     tab.click("Back")
   }
+}
+
+test "each rose opens as itself, and what's picked there isn't picked at the terminus" {
+  set_time_limit(3m)
+  tab = board()
+  take_short_ride(tab)
+  first_story = story(tab)
+  tab.click("Ride again")
+  tab.click("Shuffle")
+  shuffled = halo_of(tab, 1)
+  take_short_ride(tab)
+  second_story = story(tab)
+  tab.click("Roses")
+  open_rose(tab, 1)
+  expect tab.texts(css("h2")) == ["Rose 1"] and story(tab) == first_story
+  expect heart(tab) == advertisement.map(pane => pane.glass)
+  expect not tab.is_visible(css(".countdown")) and not tab.is_visible("Ride again")
+  pick(tab, "Nadia")
+  expect story(tab) == "Nadia of the Milk is humming a mattress ad."
+  tab.press("escape")
+  expect tab.is_focused(css(".nave li:nth-child(2) .plain"))
+  tab.press("escape")
+  wait(250ms)
+  expect story(tab) == second_story and heart(tab) == shuffled
+}
+
+fn heart(tab: BrowserTab) -> List<Glass> {
+  wheel(origin, 60.0).map(spot => glass_of(on_rose(tab, spot)))
+}
+
+test "a rose that's opened from the depot can be saved, and leaves the waiting ride alone" {
+  set_time_limit(3m)
+  tab = board()
+  take_short_ride(tab)
+  tab.click("Ride again")
+  tab.type("Swing the sun", "39")
+  tab.click("Roses")
+  open_rose(tab, 1)
+  expect tab.is_disabled("Pane 1, Sleep: pink")
+  pick(tab, "Nadia")
+  for key in ["b", "right"] { tab.press_in("Back", key) }
+  tab.click("Save the rose")
+  expect becomes_true(1s, () => tab.downloads().size == 1)
+  wait(5s)
+  for _ in 0..2 { tab.click("Back") }
+  expect tab.value("Swing the sun") == "39" and tab.is_visible("Start the ride")
+  take_short_ride(tab)
+  expect tab.is_visible(role(:timer)) and story(tab).contains(" caught it from ")
 }

@@ -19,7 +19,7 @@ view PaneButton(at: PaneNumber) {
     class.sung={journey.sung_pane == at}
     class.misheard={@pane.misheard is not none}
     aria-label="Pane {at + 1}, {@word}: {@pane.glass.name}"
-    disabled={journey.stage != :depot}
+    disabled={journey.stage != :depot or journey.is_away}
     on.click={journey.raise_pane(at, 1)}
     on.keydown.up.prevent={journey.raise_pane(at, 1)}
     on.keydown.down.prevent={journey.raise_pane(at, -1)}

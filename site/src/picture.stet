@@ -11,7 +11,7 @@ import ./paint/rose_scene { RoseScene }
 import ./paint/tracery
 import ./rules/cabin { longest_frame_ms }
 import ./rules/point { Point }
-import ./rules/ride { first_singer }
+import ./rules/ride { first_singer, rose_ms }
 import ./rules/rose
 import ./rules/sun
 import ./viewport { Viewport }
@@ -30,7 +30,12 @@ live plan = viewport.plan_for(@pixels)
 live bus_view = viewport.of_bus(@pixels)
 live rose_view = viewport.of_rose(@pixels)
 live roundels = rose.assemble(journey.lineage)
-live description = narration.picture(journey.ride)
+
+live description = if journey.is_at_rose {
+  narration.rose_picture(journey.lineage)
+} else {
+  narration.bus_picture(journey.ride)
+}
 
 pub view Picture() {
   <canvas
@@ -48,8 +53,8 @@ pub view Picture() {
 }
 
 fn press(event: PointerEvent) {
-  if event.button != 0 { return }
-  if not journey.is_at_terminus {
+  if event.button != 0 or journey.is_in_nave { return }
+  if not journey.is_at_rose {
     press_bus(event)
   } else if rose.version_at(@roundels, @rose_view.spot(event)) is some(number) {
     journey.choose(number)
@@ -93,7 +98,7 @@ fn animate(canvas: HTMLCanvasElement) {
     if journey.is_at_terminus != was_at_terminus { continue }
     if journey.is_in_nave {
       paint_nave(pen, edit wall)
-    } else if journey.is_at_terminus {
+    } else if journey.is_at_rose {
       paint_rose(pen, edit flower)
     } else {
       flower = none
@@ -112,13 +117,16 @@ fn paint_bus(pen: Pen, edit glazed: BusScene?) {
 }
 
 fn paint_rose(pen: Pen, edit glazed: RoseScene?) {
-  if glazed is none or (glazed?.viewport != @rose_view and @has_settled) {
-    glazed = RoseScene(@roundels, @rose_view)
+  if glazed?.lineage != journey.lineage or (glazed?.viewport != @rose_view and @has_settled) {
+    glazed = RoseScene(journey.lineage, @roundels, @rose_view)
   }
 
   look_through(pen, @rose_view)
   ancestry = journey.lineage.ancestry(journey.featured)
-  if glazed is some(scene) { scene.paint(pen, journey.ride.stage_ms, ancestry, pulse()) }
+
+  // An opened rose has assembled already.
+  age_ms = if journey.is_away { rose_ms + journey.now_ms } else { journey.ride.stage_ms }
+  if glazed is some(scene) { scene.paint(pen, age_ms, ancestry, pulse()) }
 }
 
 fn paint_nave(pen: Pen, edit glazed: (Viewport, Layer)?) {

@@ -8,7 +8,7 @@ const middle_c = 261.63
 pub var is_on = true
 
 live sung_glass = journey.sung_pane.map(at => journey.featured_tune[at].glass)
-live newest = journey.lineage.newest()
+live newest = journey.ride.cabin.lineage.newest()
 
 // A browser allows sound only after a click or a key press, so each of those calls this.
 pub fn wake() { Speaker.wake() }
@@ -42,7 +42,7 @@ task hum {
 task chime {
   restart on @newest
 
-  version = journey.lineage.versions[@newest]
+  version = journey.ride.cabin.lineage.versions[@newest]
   at = version.source?.pane else return
   for octaves in 1..=2 {
     play(version.tune[at].glass.semitones + 12 * octaves, :sine, 0.06)

@@ -1,7 +1,7 @@
 import test_tabs { BrowserTab, TestColor, becomes_true, css, wait }
 import ./rules/tune { Glass }
 import ./speaker { Speaker, Tone }
-import ./visitor { board, glass_of, halo_of, point_at_bus, story }
+import ./visitor { board, glass_of, halo_of, open_rose, pick, point_at_bus, story, take_short_ride }
 
 with test_tabs
 with Speaker = SilentSpeaker {}
@@ -118,6 +118,26 @@ test "a catch chimes its new note, and its version is sung until another is pick
   expect_round(tab, pavels)
   tab.click("Ride again")
   expect_round(tab, original)
+}
+
+test "the nave is quiet, and an opened rose sings whoever is picked, with no chime" {
+  set_time_limit(3m)
+  tab = board()
+  take_short_ride(tab)
+  dereks = List
+    .filled_by(8, at => tab.name_of(css(".pane:nth-child({at + 1})")))
+    .filter_map(label => Glass.from_name(try label.cut_text(": ").1))
+  expect dereks.size == 8 and dereks != original
+  tab.reload()
+  tab.click("Roses")
+  before = Speaker.play.calls.size
+  wait(4s)
+  expect Speaker.play.calls.size == before
+  open_rose(tab, 1)
+  expect_round(tab, dereks)
+  pick(tab, "Nadia")
+  expect_round(tab, original)
+  expect Speaker.play.calls[before..].all(call => call.args.tone.hertz < 524.0)
 }
 
 test "nothing is played while the sound is off, not even the bell or the organ" {

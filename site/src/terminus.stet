@@ -1,43 +1,51 @@
-// The panel beside the rose.
+// The panel beside the rose, at the terminus or when a kept one is opened.
 import browser
 import icons { Icon }
 import extra/tree_view
 import ./journey
 import ./narration
-import ./nave { RosesButton }
+import ./nave { BackButton, RosesButton }
 import ./panes { Panes }
 import ./rules/lineage { Lineage }
 import ./sound { SoundButton }
 
 pub view Terminus() {
+  live title = journey.opened.map(rose => "Rose {rose.number}")
+
   <section
     class="terminus"
-    aria-label="The terminus"
+    aria-label={@title else "The terminus"}
     tabindex="-1"
     autofocus
     on.mount={await open_at_top(element)}
   >
     <header>
-      <h2>"All change"</h2>
+      <div class="buttons">
+        <h2>{@title else "All change"}</h2> if journey.is_away { <BackButton/> }
+      </div>
       <p class="hint">{narration.tally(journey.lineage)}</p>
     </header>
-    <Countdown/>
+    if not journey.is_away { <Countdown/> }
     <Panes/>
     <p class="story" role="status">{journey.story}</p>
     <FamilyTree/>
     <p class="hint">"Press a face to hear its version."</p>
     <div class="buttons">
-      <button
-        class="primary"
-        aria-disabled={not journey.has_shown_rose}
-        on.click={journey.ride_again()}
-      >
-        <Icon name={icons.bus}/>"Ride again"
+      if not journey.is_away {
+        <button
+          class="primary"
+          aria-disabled={not journey.has_shown_rose}
+          on.click={journey.ride_again()}
+        >
+          <Icon name={icons.bus}/>"Ride again"
+        </button>
+      }
+      <button class.grows={journey.is_away} on.click={await save_picture()}>
+        <Icon name={icons.download}/>"Save the rose"
       </button>
-      <button on.click={await save_picture()}><Icon name={icons.download}/>"Save the rose"</button>
       <SoundButton/>
     </div>
-    <div class="buttons"><RosesButton/></div>
+    if not journey.is_away { <div class="buttons"><RosesButton/></div> }
   </section>
 }
 
@@ -47,7 +55,7 @@ fn open_at_top(panel: HTMLElement) {
   panel.scroll_top = 0
 
   // A window can be too small for any layout, and a rose is never thrown away without warning.
-  if not is_in_view(document.element("p.countdown")) { journey.linger() }
+  if not journey.is_away and not is_in_view(document.element("p.countdown")) { journey.linger() }
 }
 
 // The visual viewport is the part of the window that's left after a pinch.
@@ -104,7 +112,7 @@ view Countdown() {
 
 fn save_picture() {
   journey.linger()
-  await until journey.has_shown_rose
+  await until journey.is_away or journey.has_shown_rose
   picture = await document.element("canvas#picture").blob("image/png") else return
   Files.download(File([picture], "jingle-rose.png"))
 }

@@ -5,8 +5,8 @@ import ./rules/rose { Roundel }
 import ./rules/tune { Glass }
 import ./twin { Twin }
 import ./visitor {
-  board, brightness, glass_of, halo_of, is_warning_in_view, notes, on_rose, point_at_bus,
-  rose_pixel, story, wheel,
+  board, brightness, glass_of, halo_of, is_warning_in_view, notes, on_rose, open_rose, plaques,
+  point_at_bus, rose_pixel, story, wheel,
 }
 
 with test_tabs
@@ -212,6 +212,32 @@ fn expect_petals_painted(tab: BrowserTab, roundels: [Roundel]) {
   expect seen.size == roundels.size - 1
 }
 
+fn expect_leads_painted(tab: BrowserTab, roundels: [Roundel]) {
+  for roundel in roundels {
+    parent = roundels[roundel.version.source?.parent else continue]
+    showing = roundel.lead.filter(spot => {
+      [parent, roundel].all(end => spot.distance(end.center()) > end.radius)
+    })
+
+    halfway = showing[showing.size / 2]
+    expect is_lead(tab, halfway.length(), halfway.angle().to_degrees())
+  }
+}
+
+// The tally, the caption, and each row of the family tree with its depth.
+fn panel_words(tab: BrowserTab) -> List<Text> {
+  rows = css("[aria-level]")
+  depths = List.filled_by(30, depth => tab.count(css("[aria-level='{depth}']")))
+  tab.texts(css("header p, .story")) + tab.texts(rows) + depths.map(count => "{count}")
+}
+
+// The color of each roundel's brow, and of its hair or hat.
+fn faces_on(tab: BrowserTab, roundels: [Roundel]) -> List<TestColor> {
+  roundels.flat_map(roundel => {
+    [-0.11, -0.33].map(up => on_rose(tab, roundel.center().plus(Point(0.0, up * roundel.radius))))
+  })
+}
+
 test "a well played ride's rose shows every version's panes, pearl, petals and lead" {
   set_time_limit(10m)
   var twin = Twin(:long)
@@ -226,16 +252,7 @@ test "a well played ride's rose shows every version's panes, pearl, petals and l
   // There are only twelve seats, so most of these singers have got off.
   expect tab.name_of(css("canvas")) == "A rose window of 29 versions of the jingle."
   roundels = rose.assemble(twin.ride.cabin.lineage)
-  for roundel in roundels {
-    parent = roundels[roundel.version.source?.parent else continue]
-    showing = roundel.lead.filter(spot => {
-      [parent, roundel].all(end => spot.distance(end.center()) > end.radius)
-    })
-
-    halfway = showing[showing.size / 2]
-    expect is_lead(tab, halfway.length(), halfway.angle().to_degrees())
-  }
-
+  expect_leads_painted(tab, roundels)
   expect_tunes_painted(tab, roundels)
   expect_petals_painted(tab, roundels)
 
@@ -251,6 +268,48 @@ test "a well played ride's rose shows every version's panes, pearl, petals and l
   tab.resize(390, 800, pixel_ratio: 2.0)
   wait(750ms)
   expect_tunes_painted(tab, roundels)
+}
+
+test "after a reload, a well played ride's rose is as it was at its terminus" {
+  set_time_limit(10m)
+  var twin = Twin(:long)
+  while not twin.ride.is_over() {
+    twin.ring_bell()
+    twin.advance(frames: if twin.ride.stage == :stopped { 1 } else { 4 })
+  }
+
+  tab = twin.tab
+  roundels = rose.assemble(twin.ride.cabin.lineage)
+  wait(7s)
+
+  // The family tree draws only the rows that are near the screen.
+  tab.resize(1280, 1800)
+  wait(750ms)
+  expect tab.count(css("[aria-level]")) == 29
+  expect becomes_true(4s, () => tab.count(css(".sung")) == 0)
+  (noted, faces) = (panel_words(tab), faces_on(tab, roundels))
+  tab.reload()
+  tab.click("Roses")
+  expect plaques(tab) == ["Rose 1 29 versions"]
+  open_rose(tab, 1)
+  wait(750ms)
+  expect_tunes_painted(tab, roundels)
+  expect panel_words(tab) == noted and faces_on(tab, roundels) == faces
+  expect_leads_painted(tab, roundels)
+  for roundel in roundels {
+    pixel = rose_pixel(tab, roundel.center())
+    tab.point_at(css("canvas"), pixel.x, pixel.y)
+    tab.pointer_down()
+    tab.pointer_up()
+    expect story(tab).starts_with("{roundel.version.singer.name} ")
+    expect notes(tab) == roundel.version.tune.map(pane => Text(pane.glass.note)).join(" ")
+  }
+
+  tab.click("Back")
+  expect plaques(tab) == ["Rose 1 29 versions"]
+  tab.click("Back")
+  expect tab.is_visible("Start the ride") and story(tab).ends_with("is humming a mattress ad.")
+  expect notes(tab) == "do′ sol la mi fa sol re do"
 }
 
 test "a version can be picked from the rose or from the family tree" {

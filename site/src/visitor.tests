@@ -36,6 +36,13 @@ pub fn plaques(tab: BrowserTab) -> List<Text> {
   if tab.count(css(".plaque")) == 0 { [] } else { tab.texts(css(".plaque")) }
 }
 
+pub fn open_rose(tab: BrowserTab, number: Int) {
+  tab.click(css(".plaque b", text: "Rose {number}"))
+  wait(250ms)
+}
+
+pub fn pick(tab: BrowserTab, name: Str) { tab.click(css("[aria-level]", showing: name)) }
+
 pub fn remove_rose(tab: BrowserTab, number: Int) {
   tab.click("Remove Rose {number}")
   tab.click("Remove it")

@@ -20,7 +20,10 @@ const opening = "M-90 140 V-20 C-90 -79 -46 -116 0 -139 C46 -116 90 -79 90 -20 V
 // With no roundels, it's an empty window that's waiting for its glass.
 pub fn window_of(roundels: [Roundel], scale: F64) -> Layer {
   Layer(area, scale, pen => {
-    paint_frame(pen, if roundels.is_empty() { tint.slate.darker(10.0) } else { Tint(228.0, 80.0, 30.0) })
+    paint_frame(
+      pen,
+      if roundels.is_empty() { tint.slate.darker(10.0) } else { Tint(228.0, 80.0, 30.0) },
+    )
     original = roundels.first() else return
     piece(pen, quatrefoil(Point(0.0, -110.0), 15.0), tint.of(original.version.singer.quirk.coat))
     piece(pen, circle(Point(0.0, -110.0), 4.0), ivory, lead: 1.4)

@@ -1,6 +1,7 @@
 // Paints one frame at the terminus. The versions assemble in the order that they were caught, each
 // traveling out from its parent along its lead while its petals unfurl.
 import browser
+import ../rules/lineage { Lineage }
 import ../rules/point { Point, origin, polar }
 import ../rules/ride { rose_ms }
 import ../rules/rose { Roundel }
@@ -18,6 +19,7 @@ const assembly_ms = rose_ms - travel_ms
 const silver = "#c4c6dc"
 
 pub type RoseScene {
+  pub readonly lineage: Lineage,
   pub readonly viewport: Viewport,
   roundels: List<Roundel>,
   petals: List<Petal>,
@@ -27,8 +29,9 @@ pub type RoseScene {
   medallions: List<Layer>,
 }
 
-pub fn RoseScene.new(roundels: [Roundel], viewport: Viewport) -> RoseScene {
+pub fn RoseScene.new(lineage: Lineage, roundels: [Roundel], viewport: Viewport) -> RoseScene {
   RoseScene {
+    lineage,
     viewport,
     roundels,
     petals: tracery.petals(roundels),
