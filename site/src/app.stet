@@ -15,7 +15,7 @@ import ./terminus { Terminus }
 with Speaker = WebAudio {}
 
 // A Ride's claims can't stop a handler from replacing the whole ride, and its family tree with it.
-claim never uses Ride.new except [journey.first_ride, Ride.next]
+claim never uses Ride.new except [journey.first_ride, Ride.next, Ride.take_on]
 
 claim never uses Speaker.play except [sound.play]
 

@@ -39,7 +39,7 @@ pub live is_away = @steps_away > 0
 pub live is_in_nave = @trail.last() == :nave
 pub live opened: KeptRose? = if @trail.last() is some(:rose(rose, _)) { rose } else { none }
 pub live is_at_rose = if @is_away { @opened is not none } else { @is_at_terminus }
-pub live can_leave = @stage == :depot or @has_shown_rose
+pub live can_leave = @ride.can_be_left()
 
 pub live stage = @ride.stage
 pub live is_at_terminus = @stage == :terminus

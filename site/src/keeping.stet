@@ -31,7 +31,8 @@ pub fn read_again() {
     // Even a rose that can't be read has used up its number.
     last_number = max(last_number, number)
     rose = json.try_decode<KeptRose>(Storage.get(:local, key) else continue) else continue
-    if key == key_of(rose.number) and not @unerased.has(rose) { found.push(rose) }
+    is_hidden = @unerased.has(rose) or @unstored.any(own => own.number == number)
+    if key == key_of(rose.number) and not is_hidden { found.push(rose) }
   }
 
   @kept = Nave(found, last_number)

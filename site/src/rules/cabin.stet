@@ -1,6 +1,6 @@
 // Who is aboard, who is humming, and how the tune passes between them.
 import ./light { Light }
-import ./lineage { Lineage }
+import ./lineage { Lineage, Provenance }
 import ./passenger { Passenger }
 import ./plan { SeatNumber, seat_count }
 import ./tune { Tune }
@@ -48,12 +48,17 @@ pub spec fn carries_on(before: Seat, after: Seat) -> Bool {
     and if before.mood is :humming(_) or after.mood is :humming(_) { after.mood == before.mood }
 }
 
-pub fn Cabin.new(passengers: [Passenger], first_singer: SeatNumber, opening: Tune) -> Cabin {
+pub fn Cabin.new(
+  passengers: [Passenger],
+  first_singer: SeatNumber,
+  opening: Tune,
+  provenance: Provenance? = none,
+) -> Cabin {
   require passengers.size == seat_count
 
   var seats = passengers.map(passenger => Seat { passenger })
   seats[first_singer].mood = :humming(0)
-  Cabin { seats, lineage: Lineage(passengers[first_singer], opening) }
+  Cabin { seats, lineage: Lineage(passengers[first_singer], opening, provenance: provenance) }
 }
 
 // Lets one frame's light fall on everybody.

@@ -1,17 +1,23 @@
 // The family tree of one ride's tunes.
 import json { Json }
 import ./passenger { Passenger }
-import ./tune { Glass, PaneNumber, Tune, differs_only_at, garble }
+import ./tune { Glass, PaneNumber, Tune, differs_only_at, garble, has_ad_words }
 
 // Which version this one was caught from, and which pane changed on the way.
 pub data Source { parent: Size, pane: PaneNumber }
 
 pub data Version { singer: Passenger, tune: Tune, source: Source? }
 
+// The version of a kept rose that a ride began from, and how many hops and rides had led to it.
+pub data Provenance { rose: Int, version: Size, hops: Size, rides: Size }
+  where rose >= 1 and rides >= 1
+
 // A version's number is its position in `versions`, which is the order that they were caught in.
-pub type Lineage { pub readonly versions: List<Version> }
+pub type Lineage { pub readonly versions: List<Version>, pub readonly provenance: Provenance? }
   claim @versions.size >= 1 and @versions[0].source is none
   claim every number in 1..@versions.size { is_true_child(@versions, number) }
+  // An opening has misheard words only if it was brought from a rose.
+  claim @provenance is not none or has_ad_words(@versions[0].tune)
 
 pub Lineage is Json
 
@@ -32,10 +38,12 @@ spec fn stain_for(heard: Tune, singer: Passenger) -> Glass {
   if heard.all(pane => pane.glass == quirk.coat) { quirk.scarf } else { quirk.coat }
 }
 
-pub fn Lineage.new(singer: Passenger, tune: Tune) -> Lineage {
+pub fn Lineage.new(singer: Passenger, tune: Tune, provenance: Provenance? = none) -> Lineage {
+  require provenance is not none or has_ad_words(tune)
   claim result.versions == [Version { singer, tune, source: none }]
+    and result.provenance == provenance
 
-  Lineage { versions: [Version { singer, tune, source: none }] }
+  Lineage { versions: [Version { singer, tune, source: none }], provenance }
 }
 
 // Adds the version that `singer` catches from version `parent`, and returns its number.
@@ -50,9 +58,10 @@ pub fn Lineage.pass_on(edit self, parent: Size, singer: Passenger) -> Size {
   @versions.size - 1
 }
 
-// Every version of the earlier tree is still here, unchanged.
+// Every version of the earlier tree is still here, unchanged, and it came from the same place.
 pub spec fn Lineage.extends(self, earlier: Lineage) -> Bool {
   earlier.versions.size <= @versions.size
+    and @provenance == earlier.provenance
     and every number in 0..earlier.versions.size { @versions[number] == earlier.versions[number] }
 }
 
@@ -84,3 +93,7 @@ pub fn Lineage.hops(self, number: Size) -> Int { @ancestry(number).size - 1 }
 pub fn Lineage.most_hops(self) -> Int {
   List.filled_by(@versions.size, number => @hops(number)).max() else 0
 }
+
+// These count the rides before this one too, back to the one that began with a new tune.
+pub fn Lineage.earlier_hops(self) -> Int { @provenance?.hops else 0 }
+pub fn Lineage.rides(self) -> Int { (@provenance?.rides else 0) + 1 }

@@ -67,3 +67,36 @@ test "a stored rose that breaks the rules of descent can't be read" {
   )
   expect json.try_decode<KeptRose>(text) is none
 }
+
+// A family tree whose opening is said to be the last of Rose 1's three versions.
+fn sequel(opening: Version, rose: Int = 1, version: Size = 2) -> Lineage {
+  provenance = Provenance { rose, version, hops: 2, rides: 1 }
+  var lineage = Lineage(opening.singer, opening.tune, provenance: provenance)
+  _ = lineage.pass_on(0, with_ticket(7, 0))
+  lineage
+}
+
+test "a rose that contradicts its source is left out, and one whose source has gone isn't" {
+  first = KeptRose { number: 1, lineage: line_of(2) }
+  taken = first.lineage.versions[2]
+  honest = KeptRose { number: 2, lineage: sequel(taken) }
+  expect numbers(Nave([first, honest], 0)) == [2, 1] and numbers(Nave([honest], 0)) == [2]
+  expect Nave([first], 0).source_of(honest.lineage) == first
+  forged = each(
+    sequel(taken, version: each(1, 3)),
+    sequel(Version { ..taken, tune: tune.with_ad_words(taken.tune) }),
+    sequel(Version { ..taken, singer: with_ticket(0, 9) }),
+  )
+  expect numbers(Nave([first, KeptRose { number: 2, lineage: forged }], 0)) == [1]
+  expect Nave([first], 0).source_of(forged) is none
+}
+
+test "a stored rose can't come from itself, or have misheard words from nowhere" {
+  lineage = sequel(line_of(2).versions[2])
+  expect json.try_decode<KeptRose>(json.fill(`{"number": 2, "lineage": ?}`, lineage)) is not none
+  text = each(
+    json.fill(`{"number": 1, "lineage": ?}`, lineage),
+    json.fill(`{"number": 2, "lineage": ?}`, Unchecked { versions: lineage.versions }),
+  )
+  expect json.try_decode<KeptRose>(text) is none
+}

@@ -64,6 +64,11 @@ pub fn with_ticket(seed: Int, ticket: Size) -> Passenger {
   }
 }
 
+// They have the same name, face, coat and shopping, whichever ride they're on.
+pub spec fn is_same_person(one: Passenger, other: Passenger) -> Bool {
+  one.name == other.name and one.looks == other.looks and one.quirk == other.quirk
+}
+
 // Commuters are named as saints are, as in "Maud of the Leek".
 pub fn Passenger.title(self) -> Text { "{@name} of the {tune.capitalized(@quirk.shopping.name)}" }
 

@@ -1,11 +1,13 @@
 // One ride, from the depot to the terminus.
 import ./cabin { Cabin, FrameMs, Seat, carries_on, obeys_light }
 import ./light { Light }
-import ./passenger { with_ticket }
+import ./lineage { Provenance }
+import ./nave { KeptRose, was_taken_from }
+import ./passenger { Passenger, is_same_person, with_ticket }
 import ./plan { Plan, SeatNumber, seat_count }
 import ./route
 import ./sun { Bearing, Sun }
-import ./tune { Tune }
+import ./tune { Pane, Tune, pane_count, with_ad_words }
 
 pub const first_singer = 1
 pub const stop_ms = 2200
@@ -21,6 +23,9 @@ const opening_bearing = 3000
 const stop_spacing_ms = 6000
 
 pub data Leaver { at: SeatNumber, seat: Seat }
+
+// A first singer who brings the opening from a kept rose.
+pub data Guest { singer: Passenger, provenance: Provenance }
 
 pub type Stage = depot | moving | stopped | arriving | terminus
 
@@ -76,24 +81,67 @@ pub type Ride {
     identical(@cabin, old @cabin)
   }
 
-pub fn Ride.new(seed: Int, opening: Tune) -> Ride {
-  passengers = List.filled_by(seat_count, ticket => with_ticket(seed, ticket))
-  Ride { seed, cabin: Cabin(passengers, first_singer, opening) }
+pub fn Ride.new(seed: Int, opening: Tune, guest: Guest? = none) -> Ride {
+  singer = Passenger { ..guest?.singer else with_ticket(seed, first_singer), ticket: first_singer }
+  var passengers = List.filled_by(seat_count, ticket => stranger_to(singer, seed, ticket))
+  passengers[first_singer] = singer
+  Ride { seed, cabin: Cabin(passengers, first_singer, opening, provenance: guest?.provenance) }
+}
+
+// A guest's namesake gives up their ticket to whoever would have had the guest's seat.
+fn stranger_to(singer: Passenger, seed: Int, ticket: Size) -> Passenger {
+  holder = with_ticket(seed, ticket)
+  if holder.name != singer.name {
+    holder
+  } else {
+    Passenger { ..with_ticket(seed, first_singer), ticket }
+  }
 }
 
 pub fn Ride.opening(self) -> Tune { @cabin.lineage.versions[0].tune }
+pub fn Ride.opening_singer(self) -> Passenger { @cabin.lineage.versions[0].singer }
 pub fn Ride.is_over(self) -> Bool { @stage is :arriving | :terminus }
 
 pub fn Ride.has_shown_rose(self) -> Bool { @stage == :terminus and @stage_ms >= rose_ms }
 
+// These are the times at which no version is still to come, and none is still to be shown.
+pub fn Ride.can_be_left(self) -> Bool { @stage == :depot or @has_shown_rose() }
+
 // The next ride has new passengers, and starts from the panes that the visitor chose for this one.
+// If those came from a rose, their singer brings them again.
 pub fn Ride.next(self) -> Ride? {
   // No ride gives way to another until its rose has had the time to assemble.
   claim (result is not none) == (@stage == :terminus and @stage_ms >= 4600)
   claim if result is some(next) { next.stage == :depot and next.opening() == @opening() }
   claim result?.seed != @seed
+  claim if result is some(next) {
+    next.cabin.lineage.provenance == @cabin.lineage.provenance
+      and (@cabin.lineage.provenance is none
+        or is_same_person(next.opening_singer(), @opening_singer()))
+  }
 
-  if @has_shown_rose() { Ride(@seed + 1, @opening()) } else { none }
+  if not @has_shown_rose() { return none }
+  guest =
+    @cabin.lineage.provenance.map(provenance => Guest { singer: @opening_singer(), provenance })
+  Ride(@seed + 1, @opening(), guest: guest)
+}
+
+// The ride that takes this one's place, and begins from a version of a kept rose.
+pub fn Ride.take_on(self, rose: KeptRose, number: Size) -> Ride? {
+  require number < rose.lineage.versions.size
+  claim (result is not none) == (@stage == :depot or (@stage == :terminus and @stage_ms >= 4600))
+  claim if result is some(next) {
+    next.stage == :depot
+      and next.cabin.lineage.provenance?.version == number
+      and was_taken_from(next.cabin.lineage, rose)
+  }
+
+  claim result?.seed != @seed
+
+  if not @can_be_left() { return none }
+  version = rose.lineage.versions[number]
+  guest = Guest { singer: version.singer, provenance: rose.provenance_of(number) }
+  Ride(@seed + 1, version.tune, guest: guest)
 }
 
 // No patches are thrown while people are changing seats, or once the ride is over.
@@ -110,7 +158,14 @@ pub fn Ride.light(self, plan: Plan) -> Light? {
 // The opening can only change at the depot, before it has any descendants.
 pub fn Ride.set_opening(edit self, opening: Tune) {
   claim if old @cabin.lineage.versions.size > 1 { identical(self, old self) }
-  claim if old @stage == :depot { @opening() == opening } else { identical(self, old self) }
+
+  // It has these colors and the ad's words, and comes from no rose.
+  claim if old @stage == :depot {
+    @cabin.lineage.provenance is none
+      and every at in 0..pane_count { @opening()[at] == Pane { glass: opening[at].glass } }
+  } else {
+    identical(self, old self)
+  }
 
   // It's a new tune, so whoever was listening starts afresh.
   claim if @stage == :depot {
@@ -118,7 +173,7 @@ pub fn Ride.set_opening(edit self, opening: Tune) {
   }
 
   if @stage != :depot { return }
-  @cabin = Cabin(@cabin.seats.map(seat => seat.passenger), first_singer, opening)
+  @cabin = Cabin(@cabin.seats.map(seat => seat.passenger), first_singer, with_ad_words(opening))
 }
 
 pub fn Ride.aim_sun(edit self, goal: Bearing) { @sun.goal = goal }
@@ -238,7 +293,7 @@ fn Ride.change_passengers(edit self) {
   @leavers.clear()
   for at in @cabin.next_to_leave() {
     @leavers.push(Leaver { at, seat: @cabin.seats[at].interrupted() })
-    @cabin.reseat(at, with_ticket(@seed, @next_ticket))
+    @cabin.reseat(at, stranger_to(@opening_singer(), @seed, @next_ticket))
     @next_ticket += 1
   }
 

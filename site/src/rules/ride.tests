@@ -1,3 +1,4 @@
+import ./nave { line_of }
 import ./tune { advertisement }
 
 fn run(edit ride: Ride, ms: Int, plan: Plan = :long) {
@@ -111,6 +112,59 @@ test "the next ride has new passengers" (seed: u16) {
   run(edit ride, 7000)
   next = ride.next() else panic("the rose has assembled")
   expect not next.cabin.seats.any(seat => ride.cabin.seats.has(seat))
+}
+
+fn rose_of(hops: Int, seed: Int = 0) -> KeptRose {
+  KeptRose { number: 1, lineage: line_of(hops, seed: seed) }
+}
+
+fn taken_on(rose: KeptRose, number: Size, seed: Int = 0) -> Ride {
+  Ride(seed, advertisement).take_on(rose, number) else panic("it's at the depot")
+}
+
+fn successor(take ride: Ride) -> Ride {
+  ride.finish()
+  run(edit ride, 7000)
+  ride.next() else panic("the rose has assembled")
+}
+
+test "whoever brings a version, none of the other 59 passengers has their name or each other's" {
+  set_time_limit(2m)
+
+  // This rose has a singer of every name.
+  rose = rose_of(63)
+  var ride = taken_on(rose, each(0..64)), seen = Set<Passenger>()
+  if each(false, true) { ride.set_opening(advertisement) }
+  while not ride.is_over() {
+    for seat in ride.cabin.seats { seen.add(seat.passenger) }
+    ride.ring_bell()
+    ride.advance(:long, 250)
+  }
+
+  var names = Set<Text>()
+  for passenger in seen { names.add(passenger.name) }
+  expect seen.size == 60 and names.size == 60
+}
+
+test "the next ride repeats the singer only while the tune still comes from a rose" {
+  rose = rose_of(4, seed: 9)
+  var ride = taken_on(rose, 3)
+  singer = rose.lineage.versions[3].singer
+  again = successor(ride)
+  expect again.cabin.lineage == ride.cabin.lineage and again.opening_singer().name == singer.name
+  expect again.cabin.seats.count(seat => ride.cabin.seats.has(seat)) == 1
+  ride.set_opening(ride.opening())
+  expect ride.opening_singer().name == singer.name and tune.has_ad_words(ride.opening())
+  expect successor(ride).opening_singer() == with_ticket(2, 1)
+}
+
+test "hops and rides add up along the line that was taken on, and not the longest" {
+  var lineage = copy taken_on(rose_of(4), 3).cabin.lineage
+  for parent in 0..2 { _ = lineage.pass_on(parent, with_ticket(5, parent)) }
+  second = KeptRose { number: 2, lineage }
+  (version, hops) = each((0, 3), (1, 4), (2, 5))
+  third = taken_on(second, version).cabin.lineage
+  expect third.provenance == Provenance { rose: 2, version, hops, rides: 2 } and third.rides() == 3
 }
 
 type Deed =

@@ -36,6 +36,17 @@ pub fn of(colors: [Glass; pane_count]) -> Tune {
   tune
 }
 
+pub fn has_ad_words(tune: Tune) -> Bool { tune.all(pane => pane.misheard is none) }
+
+// The same colors, with no word misheard.
+pub fn with_ad_words(tune: Tune) -> Tune {
+  claim every at in 0..pane_count { result[at] == Pane { glass: tune[at].glass } }
+
+  var plain = tune
+  for edit pane in plain { pane.misheard = none }
+  plain
+}
+
 // The color that's this many notes higher, going round from the top of the scale to the bottom.
 pub fn Glass.raised(self, notes: Int) -> Glass {
   Glass.all[(Int(self) + notes).floor_mod(Glass.all.size)]
