@@ -116,6 +116,7 @@ h2 { margin: 0; color: var(--gilt); font-size: 2rem; font-variant: small-caps; l
 /* This leaves room beside it for the Sound button's tooltip. */
 .terminus > .hint { align-self: start }
 .terminus .story { flex: none; min-height: 2.4em }
+.story .link { font: inherit; text-align: start; white-space: normal }
 .family { display: grid; flex: 1 0 9rem; grid-template: minmax(0, 1fr) / minmax(0, 1fr); min-height: 0 }
 
 /* A long line of descent is indented less, so that its last names still fit. */

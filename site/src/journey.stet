@@ -25,6 +25,9 @@ pub type Grip = picture(pointer: Int) | slider(pointer: Int) | key(code: Text)
 
 pub var grips = Set<Grip>()
 
+// This ride's rose, once it has been kept.
+var own_rose: KeptRose? = none
+
 // The version that the visitor has picked from the rose.
 var chosen: Size? = none
 var is_lingering = false
@@ -49,6 +52,13 @@ pub live can_ring = @stage is :depot | :moving and not @ride.is_stop_requested
 // The family tree that's on show.
 pub live lineage = @opened?.lineage else @ride.cabin.lineage
 
+// The rose that's on show, for as long as it's kept.
+pub live kept_rose =
+  keeping.kept.roses.first_where(rose => rose == (if @is_away { @opened } else { @own_rose }))
+
+// The kept rose that the opening was brought from.
+pub live source = keeping.kept.source_of(@lineage)
+
 // The version that's spelled out and sung.
 pub live featured = if @trail.last() is some(:rose(_, picked)) {
   picked
@@ -57,7 +67,7 @@ pub live featured = if @trail.last() is some(:rose(_, picked)) {
 }
 
 pub live featured_tune = @lineage.versions[@featured].tune
-pub live story = narration.story(@lineage, @featured)
+pub live story = narration.story(@lineage, @featured, @source is not none)
 pub live note = if @is_in_nave { none } else { rhythm.note_at(@now_ms - @song_start_ms) }
 pub live sung_pane = @note?.0
 
@@ -87,7 +97,7 @@ pub fn advance(plan: Plan, ms: FrameMs) {
   if @is_away { return }
   was_at_terminus = @is_at_terminus
   @ride.advance(plan, ms, is_sun_held: not @grips.is_empty())
-  if @is_at_terminus and not was_at_terminus { _ = keeping.keep(@ride.cabin.lineage) }
+  if @is_at_terminus and not was_at_terminus { @own_rose = keeping.keep(@ride.cabin.lineage) }
   if @seconds_to_next_ride is some(seconds) and seconds <= 0 { ride_again() }
 }
 
@@ -141,6 +151,10 @@ pub fn open_nave() {
 
 pub fn open_rose(rose: KeptRose, picked: Size) { go_to(:rose(rose, picked)) }
 
+pub fn open_source() {
+  open_rose(@source else return, @lineage.provenance?.version else return)
+}
+
 fn go_to(place: Place) {
   if not @can_leave { return }
   @ride.look_away()
@@ -155,13 +169,25 @@ pub fn go_back() {
   @song_start_ms = @now_ms
 
   // The focus returns to the button that led there.
-  Window.focus(if left is :rose(rose, _) { "rose-{rose.number}" } else { "roses" })
+  match left {
+    :nave => Window.focus("roses")
+    :rose(rose, _) if @is_in_nave => Window.focus("rose-{rose.number}")
+    :rose(_, _) => Window.focus("source")
+  }
 }
 
 fn first_ride() -> Ride { Ride(Random.below(seed_count), advertisement) }
 
-pub fn ride_again() {
-  @ride = @ride.next() else return
+pub fn ride_again() { board(@ride.next() else return) }
+
+pub fn take_on() {
+  board(@ride.take_on(@kept_rose else return, @featured) else return)
+}
+
+fn board(take next: Ride) {
+  @ride = next
+  @own_rose = none
+  @trail.clear()
   @chosen = none
   @is_lingering = false
   @song_start_ms = @now_ms

@@ -7,8 +7,13 @@ import ./rules/route
 import ./rules/tune { syllable }
 
 // Says where a version came from.
-pub fn story(lineage: Lineage, number: Size) -> Text {
+pub fn story(lineage: Lineage, number: Size, is_source_kept: Bool) -> Text {
   version = lineage.versions[number]
+  if number == 0 and lineage.provenance is some(provenance) {
+    remark = if is_source_kept { "" } else { ", which is no longer kept" }
+    return "{version.singer.name} brought it from Rose {provenance.rose}{remark}."
+  }
+
   source = version.source else return "{version.singer.title()} is humming a mattress ad."
   parent = lineage.versions[source.parent]
   was = syllable(parent.tune, source.pane)
@@ -54,7 +59,10 @@ pub fn tally(lineage: Lineage) -> Text {
   }
 
   hops = lineage.most_hops()
-  "One jingle got on, and {count} got off. The furthest is {hops.with_noun("hop", "hops")} from the original."
+  this_ride = "One jingle got on, and {count} got off. The furthest is {hops.with_noun("hop", "hops")} from the original."
+  if lineage.provenance is none { return this_ride }
+  in_all = lineage.earlier_hops() + hops
+  "{this_ride} That's {in_all.with_noun("hop", "hops")} in all, over {lineage.rides()} rides."
 }
 
 // `unstored` are the roses that the browser has refused.

@@ -21,11 +21,13 @@ test "the nave says how to make a rose, and keeps one only if somebody caught th
   expect tab.is_visible("Nobody caught the jingle. Dave will be disappointed.")
   expect tab.is_disabled("Roses")
   wait(4500ms)
+  expect not tab.is_visible("Take this one on")
   tab.click("Roses")
   expect plaques(tab) == []
   tab.click("Back")
   tab.click("Ride again")
   take_short_ride(tab)
+  expect tab.is_enabled("Take this one on")
   tab.click("Roses")
   expect plaques(tab) == ["Rose 1 2 versions"] and not tab.has_text(css(".nave"), "To make one")
   tab.reload()
@@ -80,7 +82,7 @@ test "a rose is removed only once that's confirmed, and Escape closes just the q
   remove_rose(tab, 1)
   expect plaques(tab) == []
   tab.press("escape")
-  expect tab.is_visible("Ride again")
+  expect tab.is_visible("Ride again") and not tab.is_visible("Take this one on")
 }
 
 // Where a spot of a rose is in its small window, whose arch is 200 by 300.

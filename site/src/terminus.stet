@@ -27,7 +27,7 @@ pub view Terminus() {
     </header>
     if not journey.is_away { <Countdown/> }
     <Panes/>
-    <p class="story" role="status">{journey.story}</p>
+    <Caption/>
     <FamilyTree/>
     <p class="hint">"Press a face to hear its version."</p>
     <div class="buttons">
@@ -45,7 +45,18 @@ pub view Terminus() {
       </button>
       <SoundButton/>
     </div>
-    if not journey.is_away { <div class="buttons"><RosesButton/></div> }
+    <div class="buttons">
+      if journey.kept_rose is not none {
+        <button
+          class={if journey.is_away { "primary" } else { "grows" }}
+          aria-disabled={not journey.can_leave}
+          on.click={journey.take_on()}
+        >
+          <Icon name={icons.music}/>"Take this one on"
+        </button>
+      }
+      if not journey.is_away { <RosesButton/> }
+    </div>
   </section>
 }
 
@@ -66,6 +77,23 @@ fn is_in_view(part: Element) -> Bool {
     and box.right <= seen.offset_left + seen.width
     and seen.offset_top <= box.top
     and box.bottom <= seen.offset_top + seen.height
+}
+
+view Caption() {
+  <p class="story" role="status">
+    if journey.featured == 0 and journey.source is not none {
+      <button
+        id="source"
+        class="link"
+        aria-disabled={not journey.can_leave}
+        on.click={journey.open_source()}
+      >
+        {journey.story}
+      </button>
+    } else {
+      {journey.story}
+    }
+  </p>
 }
 
 view FamilyTree() {

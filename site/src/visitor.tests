@@ -43,6 +43,11 @@ pub fn open_rose(tab: BrowserTab, number: Int) {
 
 pub fn pick(tab: BrowserTab, name: Str) { tab.click(css("[aria-level]", showing: name)) }
 
+pub fn take_on(tab: BrowserTab) {
+  tab.click("Take this one on")
+  wait(500ms)
+}
+
 pub fn remove_rose(tab: BrowserTab, number: Int) {
   tab.click("Remove Rose {number}")
   tab.click("Remove it")
