@@ -145,6 +145,9 @@ main.in-nave { grid-template: minmax(0, 1fr) / minmax(0, 1fr) }
 .nave li .plain:hover canvas { filter: brightness(1.15) drop-shadow(0 0 8px #ffe9b088) }
 .nave li .link { justify-self: center; padding: 0.3rem 0.75rem; color: #cdbb95; font-size: 0.85rem }
 
+dialog.confirm { border: 4px double var(--stone); background: var(--lead); color: var(--ivory) }
+dialog.confirm h2 { font-size: 1.5rem }
+
 /* It's cut like the nameplates on the bus. */
 .plaque {
   display: flex;

@@ -1,7 +1,7 @@
 import test_tabs { BoundingBox, BrowserTab, css, role, wait }
 import ./rules/point { Point }
 import ./viewport
-import ./visitor { board, is_warning_in_view }
+import ./visitor { board, is_warning_in_view, open_old_nave, open_rose, pick, take_on }
 
 with test_tabs
 
@@ -184,4 +184,60 @@ test "however small the window, a ride begins by itself just when its warning wa
   was_warned = is_warning_in_view(tab, F64(width), F64(height))
   wait(31s)
   expect tab.is_visible(css(".terminus")) == not was_warned
+}
+
+fn are_in_view(boxes: [BoundingBox], width: F64, height: F64) -> Bool {
+  boxes.all(box => {
+    box.x >= 0.0 and box.y >= 0.0 and box.x + box.width <= width and box.y + box.height <= height
+  })
+}
+
+test "with the longest tally, the warning is still in view, and on a phone so are the buttons" {
+  set_time_limit(5m)
+  tab = open_old_nave()
+  open_rose(tab, 1000)
+  take_on(tab)
+  tab.click("Start the ride")
+  wait(25s)
+  tab.click("Skip to the terminus")
+  wait(2500ms)
+  expect tab.has_text(css("header"), "That's 10,005 hops in all, over 990 rides.")
+  expect tab.is_disabled("Take this one on")
+  for width in [390, 1280] {
+    tab.resize(width, 800)
+    buttons = tab.bounding_boxes(css(".buttons button"))
+    expect buttons.size == 5 and are_in_view(buttons, F64(width), 800.0)
+  }
+
+  in_every_window(tab, (width, height) => {
+    expect is_warning_in_view(tab, width, height)
+    expect not tab.overflows_horizontally(css(".terminus"))
+  })
+}
+
+test "in every window, the nave and an opened rose fit across, and have Back in view" {
+  set_time_limit(5m)
+  tab = open_old_nave()
+  panel = each(css(".nave"), css(".terminus"))
+  if panel == css(".terminus") {
+    open_rose(tab, 1000)
+    pick(tab, "Cuthbert")
+  }
+
+  in_every_window(tab, (width, height) => {
+    expect are_in_view(tab.bounding_boxes(css("h2, .back, header p")), width, height)
+    expect not tab.overflows_horizontally(panel)
+    picture = tab.bounding_box(css("#picture"))
+    expect min(picture.width, picture.height) >= min(width, height) / 2.0
+  })
+}
+
+test "an opened rose's tooltip covers no words or control" {
+  set_time_limit(2m)
+  (width, height) = each((1280, 800), (390, 800), (844, 390))
+  tab = open_old_nave()
+  tab.resize(width, height)
+  open_rose(tab, 1000)
+  tab.hover("Sound")
+  expect_tips_clear(tab, 1)
 }

@@ -2,8 +2,8 @@
 import test_tabs { BrowserTab, TestColor, css, open_blank_tab, role, wait }
 import ./rules/point { origin }
 import ./visitor {
-  board, glass_of, halo_of, notes, on_bus, on_rose, open_rose, pick, plaques, remove_rose, story,
-  take_on, take_short_ride, wheel, words,
+  board, board_bus, glass_of, halo_of, notes, on_bus, on_rose, open_rose, pick, plaques,
+  remove_rose, story, take_on, take_short_ride, wheel, words,
 }
 
 with test_tabs
@@ -171,4 +171,68 @@ test "in a browser that stores nothing, a rose is in the nave and can be taken o
   (heir, heirs) = (singer_at(tab, 1), panes(tab))
   take_on(tab)
   expect story(tab) == "{heir} brought it from Rose 1." and panes(tab) == heirs
+}
+
+test "on a phone, it's all done by touch" {
+  set_time_limit(3m)
+  tab = board_bus(:tall)
+  take_short_ride(tab)
+  tab.tap("Take this one on")
+  wait(500ms)
+  take_short_ride(tab)
+  for target in ["Roses", css("#rose-2"), css("#picture"), "Aidan brought it from Rose 1."] {
+    tab.tap(target)
+    wait(500ms)
+  }
+
+  expect tab.texts(css("h2")) == ["Rose 1"] and story(tab).starts_with("Aidan caught it")
+  for target in ["Back", "Back", "Remove Rose 1", "Remove it"] {
+    tab.tap(target)
+    wait(500ms)
+  }
+
+  expect plaques(tab) == ["Rose 2 2 versions"]
+}
+
+// Tabs forward to a control, as somebody with no pointer has to.
+fn tab_to(tab: BrowserTab, target: Str) {
+  for _ in 0..16 {
+    if not tab.is_focused(target) { tab.press("tab") }
+  }
+
+  expect tab.is_focused(target)
+}
+
+fn enter(tab: BrowserTab, target: Str) {
+  tab_to(tab, target)
+  tab.press("enter")
+}
+
+test "it's all done by keyboard" {
+  set_time_limit(3m)
+  tab = board()
+  take_short_ride(tab)
+  enter(tab, "Take this one on")
+  take_short_ride(tab)
+  enter(tab, "Roses")
+  enter(tab, css("#rose-2"))
+  tab_to(tab, css("[role='tree']"))
+  for key in ["home", "enter", "shift+tab", "enter"] { tab.press(key) }
+  expect tab.texts(css("h2")) == ["Rose 1"] and story(tab).starts_with("Derek caught it")
+  for _ in 0..2 { tab.press("escape") }
+  enter(tab, "Remove Rose 1")
+  enter(tab, "Remove it")
+  expect plaques(tab) == ["Rose 2 2 versions"]
+  tab.press("escape")
+  expect tab.is_focused("Roses")
+}
+
+test "nothing breaks under random use, with roses to open and take on" {
+  set_time_limit(5m)
+  tab = board()
+  take_short_ride(tab)
+  take_on(tab)
+  take_short_ride(tab)
+  tab.click("Roses")
+  tab.run_random_steps(40)
 }

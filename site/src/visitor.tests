@@ -1,8 +1,12 @@
 // What a visitor does and sees, for the page tests.
+import json
 import test_tabs { BoundingBox, BrowserTab, TestColor, becomes_true, css, open_tab, role, wait }
+import ./rules/lineage { Lineage, Provenance }
+import ./rules/nave { KeptRose }
+import ./rules/passenger { Passenger, with_ticket }
 import ./rules/plan { Plan }
 import ./rules/point { Point }
-import ./rules/tune { Glass }
+import ./rules/tune { Glass, advertisement }
 
 // Opens the page at four frames a second, the fewest at which the ride keeps its full speed.
 pub fn board() -> BrowserTab {
@@ -29,6 +33,21 @@ pub fn take_short_ride(tab: BrowserTab) {
   expect becomes_true(3s, () => tab.is_visible("Skip to the terminus"))
   tab.click("Skip to the terminus")
   wait(7s)
+}
+
+// Opens a full nave, whose roses have had so many rides that their words are as long as they get.
+pub fn open_old_nave() -> BrowserTab {
+  tab = board()
+  for number in 989..=1000 {
+    provenance = Provenance { rose: 988, version: 0, hops: 10_000, rides: 988 }
+    singer = Passenger { ..with_ticket(number, 0), name: "Cuthbert" }
+    var lineage = Lineage(singer, advertisement, provenance: provenance)
+    _ = lineage.pass_on(0, Passenger { ..with_ticket(number, 1), name: "Dunstan" })
+    tab.store(:local, "rose/{number}", json.encode(KeptRose { number, lineage }))
+  }
+
+  tab.click("Roses")
+  tab
 }
 
 // What the nave's plaques say.
