@@ -17,6 +17,8 @@ with Speaker = WebAudio {}
 // A Ride's claims can't stop a handler from replacing the whole ride, and its family tree with it.
 claim never uses Ride.new except [journey.first_ride, Ride.next, Ride.take_on]
 
+claim never uses Ride.advance except [journey.advance]
+
 claim never uses Speaker.play except [sound.play]
 
 // A rose is removed only once the visitor has confirmed it, and nothing else writes to storage.

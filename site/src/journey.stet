@@ -93,6 +93,9 @@ task loosen_grips {
 }
 
 pub fn advance(plan: Plan, ms: FrameMs) {
+  // Only Ride.advance can pass the tune on, so nobody catches it while the bus is out of sight.
+  claim if not old @trail.is_empty() { Ride.advance never called and keeping.keep never called }
+
   @now_ms += ms
   if @is_away { return }
   was_at_terminus = @is_at_terminus
@@ -156,6 +159,10 @@ pub fn open_source() {
 }
 
 fn go_to(place: Place) {
+  claim if @trail.size > old @trail.size {
+    every seat in @ride.cabin.seats { seat.mood is not :listening(_, _) }
+  }
+
   if not @can_leave { return }
   @ride.look_away()
   @grips.clear()

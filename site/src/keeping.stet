@@ -16,12 +16,10 @@ var unerased = List<KeptRose>()
 
 live other_tabs = storage.watch(prefix, on.outside_change: read_again())
 
-task read_at_first { read_again() }
-
 fn key_of(number: Int) -> Text { "{prefix}{number}" }
 fn number_in(text: Str?) -> Size? { Size.of(try (try text).to_int()) }
 
-// A tab that has been frozen hasn't heard the others, so this comes before every change too.
+// This comes before every visit and every change, since a frozen tab doesn't hear the others.
 pub fn read_again() {
   var found = copy @unstored
   var last_number = max(@kept.last_number, number_in(Storage.get(:local, last_number_key)) else 0)

@@ -11,6 +11,10 @@ pub data KeptRose { key number: Int, lineage: Lineage }
 
 pub KeptRose is Json { is_saved = true }
 
+pub proof fn reads_back(rose: KeptRose) {
+  claim json.try_decode<KeptRose>(json.encode(rose)) == rose
+}
+
 pub fn KeptRose.provenance_of(self, version: Size) -> Provenance {
   hops = @lineage.earlier_hops() + @lineage.hops(version)
   Provenance { rose: @number, version, hops, rides: @lineage.rides() }
