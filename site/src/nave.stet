@@ -30,7 +30,7 @@ pub view BackButton() {
 }
 
 pub view Nave() {
-  // There's a frame between windows, in which the page can answer.
+  // Each window waits until a frame has been shown, so that the page answers between them.
   task glaze {
     restart on keeping.kept.roses
 
@@ -39,6 +39,7 @@ pub view Nave() {
     for rose in roses {
       if @windows.has(rose) { continue }
       _ = await Window.next_frame()
+      await sleep(1ms)
       @windows[rose] = lancet.window_of(assemble(rose.lineage), scale)
     }
   }
