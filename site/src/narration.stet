@@ -34,6 +34,8 @@ pub fn slip(lineage: Lineage, number: Size) -> Text {
 
 pub fn hint(ride: Ride) -> Text {
   match ride.stage {
+    :depot if ride.cabin.lineage.provenance is not none =>
+      "Drag the sun until the colors rest on somebody. Pressing a pane starts a new tune."
     :depot =>
       "Press the panes to set the tune. Then drag the sun until the colors rest on somebody."
     :stopped => "Four get off, and four fresh pairs of ears get on."

@@ -11,6 +11,12 @@ with test_tabs
 const short_tally = "One jingle got on, and 2 got off. The furthest is 1 hop from the original."
 const ad_words = "Sleep like a saint at Mat tress Dave’s"
 
+const brought_hint =
+  "Drag the sun until the colors rest on somebody. Pressing a pane starts a new tune."
+
+const new_tune_hint =
+  "Press the panes to set the tune. Then drag the sun until the colors rest on somebody."
+
 fn tally(tab: BrowserTab) -> Text { tab.texts(css("header p")).join(" ") }
 fn hummers(tab: BrowserTab) -> Text { tab.name_of(css("canvas")).cut_text("Humming: ").1 else "" }
 
@@ -107,6 +113,24 @@ test "shuffling makes a new tune too" {
   take_on(tab)
   tab.click("Shuffle")
   expect words(tab) == ad_words and story(tab) == "Derek of the Cake is humming a mattress ad."
+}
+
+test "the depot's hint warns that a pane starts a new tune, while the opening comes from a rose" {
+  set_time_limit(3m)
+  tab = board()
+  expect tab.texts(css(".hint")) == [new_tune_hint]
+  take_short_ride(tab)
+  take_on(tab)
+  expect story(tab) == "Derek brought it from Rose 1." and tab.texts(css(".hint")) == [brought_hint]
+  tab.click("Start the ride")
+  expect not tab.is_visible(brought_hint)
+  tab.click("Skip to the terminus")
+  wait(7s)
+  tab.click("Ride again")
+  expect tab.texts(css(".hint")) == [brought_hint]
+  wait(500ms)
+  tab.click(each(css(".pane:first-child"), "Shuffle"))
+  expect tab.texts(css(".hint")) == [new_tune_hint]
 }
 
 test "a double click takes a version on, and disturbs nothing at the depot" {
