@@ -42,9 +42,15 @@ pub spec fn was_taken_from(lineage: Lineage, rose: KeptRose) -> Bool {
 }
 
 // `last_number` is the highest that has been given out, whether or not its rose is still here.
-pub type Nave { pub readonly roses: List<KeptRose>, pub readonly last_number: Int }
+// `pins` has the numbers of the pinned roses. A pin is no part of its rose, which never changes.
+pub type Nave {
+  pub readonly roses: List<KeptRose>,
+  pub readonly pins: Set<Int>,
+  pub readonly last_number: Int,
+}
   claim @roses.size <= 12 and @last_number >= 0
   claim every rose in @roses { rose.number <= @last_number }
+  claim every number in @pins { number <= @last_number }
   // The newest comes first, and no two share a number.
   claim every later in 0..@roses.size {
     every at in 0..later { @roses[at].number > @roses[later].number }
@@ -55,9 +61,9 @@ pub type Nave { pub readonly roses: List<KeptRose>, pub readonly last_number: In
       and every rose in @roses { rose.number > old @last_number or (old @roses).has(rose) }
   }
 
-// The nave that has the newest of these roses, which may be in any order. One that contradicts the
-// rose that it's said to come from is left out.
-pub fn Nave.new(found: [KeptRose], last_number: Int) -> Nave {
+// The nave that has the pinned ones of these roses, which may be in any order, and the newest of
+// the rest. One that contradicts the rose that it's said to come from is left out.
+pub fn Nave.new(found: [KeptRose], last_number: Int, pins: Set<Int> = Set()) -> Nave {
   require last_number >= 0
   claim result.last_number >= last_number
   claim every rose in result.roses { found.has(rose) }
@@ -74,36 +80,87 @@ pub fn Nave.new(found: [KeptRose], last_number: Int) -> Nave {
       rose.lineage.provenance?.rose != other.number or other.is_source_of(rose.lineage)
     })
 
-    if roses.size < most_roses and is_true and not is_repeat { roses.push(rose) }
+    if is_repeat or not is_true { continue }
+    if roses.size < most_roses or (pins.has(rose.number) and push_out(edit roses, pins)) {
+      roses.push(rose)
+    }
   }
 
-  Nave { last_number: max(last_number, roses.first()?.number else 0), roses }
+  Nave {
+    last_number: max(last_number, roses.first()?.number else 0),
+    pins: pins.filter(number => roses.any(rose => rose.number == number)),
+    roses,
+  }
+}
+
+// Takes out the oldest rose that isn't pinned, if there is one.
+fn push_out(edit roses: List<KeptRose>, pins: Set<Int>) -> Bool {
+  oldest = roses.find_last_where(rose => not pins.has(rose.number)) else return false
+  _ = roses.remove(oldest)
+  true
+}
+
+pub fn Nave.is_pinned(self, rose: KeptRose) -> Bool { @pins.has(rose.number) }
+
+// Whether another rose can be kept. Only pins that tabs have set unknown to each other can fill
+// the nave, since `pin` always leaves room.
+pub fn Nave.has_room(self) -> Bool {
+  @roses.size < most_roses or @roses.any(rose => not @is_pinned(rose))
 }
 
 // Keeps a ride's rose, if anybody caught the tune.
 pub fn Nave.keep(edit self, lineage: Lineage) -> KeptRose? {
   require (lineage.provenance?.rose else 0) <= @last_number
-  claim (result is none) == (lineage.versions.size == 1)
+  claim (result is none) == (lineage.versions.size == 1 or not old @has_room())
   claim match result {
     some(rose) => rose.lineage == lineage
       and rose.number == old @last_number + 1
-      and @roses == [rose] + (old @roses)[..min(old @roses.size, 11)]
+      and not @is_pinned(rose)
+      and @roses[0] == rose
+      and are_those_that_stay(@roses[1..], old self)
     none => identical(self, old self)
   }
 
   if lineage.versions.size == 1 { return none }
+  if @roses.size == most_roses and not push_out(edit @roses, @pins) { return none }
   rose = KeptRose { number: @last_number + 1, lineage }
   @last_number = rose.number
-  @roses.truncate(most_roses - 1)
   @roses.insert(0, rose)
   rose
+}
+
+// They all stay, except that a full nave loses the oldest that isn't pinned.
+spec fn are_those_that_stay(staying: [KeptRose], before: Nave) -> Bool {
+  roses = before.roses
+  if roses.size < 12 { return staying == roses }
+  any gone in 0..12 {
+    staying == roses[..gone] + roses[gone + 1..]
+      and not before.pins.has(roses[gone].number)
+      and every rose in roses {
+        rose.number >= roses[gone].number or before.pins.has(rose.number)
+      }
+  }
 }
 
 pub fn Nave.remove(edit self, number: Int) {
   claim @roses == (old @roses).filter(rose => rose.number != number)
 
   @roses.retain(rose => rose.number != number)
+  @pins.swap_remove(number)
 }
+
+// The last unpinned rose of a full nave can't be pinned, since the next ride's needs its place.
+pub fn Nave.can_pin(self, number: Int) -> Bool {
+  @roses.any(rose => rose.number == number)
+    and (@roses.size < most_roses
+      or @roses.any(other => other.number != number and not @is_pinned(other)))
+}
+
+pub fn Nave.pin(edit self, number: Int) {
+  if @can_pin(number) { @pins.add(number) }
+}
+
+pub fn Nave.unpin(edit self, number: Int) { @pins.swap_remove(number) }
 
 // The rose that a family tree's opening was taken from, if that's still kept.
 pub fn Nave.source_of(self, lineage: Lineage) -> KeptRose? {

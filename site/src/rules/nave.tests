@@ -35,6 +35,49 @@ test "the newest twelve are found, in whatever order they were stored" (stored: 
   expect nave.last_number == max(all.max() else 0, 7)
 }
 
+fn full_nave() -> Nave {
+  Nave(List.filled_by(12, at => KeptRose { number: at + 1, lineage: line_of(1) }), 0)
+}
+
+test "the oldest rose that isn't pinned goes, and an unpinned one takes its turn again" {
+  var nave = full_nave()
+  for number in [1, 3] { nave.pin(number) }
+  for _ in 0..2 { _ = nave.keep(line_of(1)) }
+  nave.unpin(1)
+  expect numbers(nave) == [14, 13, 12, 11, 10, 9, 8, 7, 6, 5, 3, 1] and nave.pins.keys() == [3]
+  _ = nave.keep(line_of(1))
+  expect numbers(nave) == [15, 14, 13, 12, 11, 10, 9, 8, 7, 6, 5, 3]
+}
+
+test "a twelfth pin is refused, so that the next rose has a place" {
+  var nave = full_nave()
+  for number in 1..=12 { nave.pin(number) }
+  expect nave.pins.size == 11 and not nave.pins.has(12)
+  expect nave.keep(line_of(1))?.number == 13
+  expect numbers(nave) == [13, 11, 10, 9, 8, 7, 6, 5, 4, 3, 2, 1]
+  each(nave.unpin(5), nave.remove(5))
+  nave.pin(13)
+  expect nave.pins.has(13)
+}
+
+test "if twelve are found pinned all the same, none of them is pushed out" {
+  var nave = Nave(full_nave().roses, 0, pins: Set.of(numbers(full_nave())))
+  expect nave.keep(line_of(1)) is none and nave.roses == full_nave().roses
+}
+
+test "pinned roses are found however old, beside the newest of the rest" (pinned: List<u8>) {
+  pins = Set.of(pinned.map(number => Int(number) % 32)[..min(pinned.size, 12)])
+  found = List.filled_by(30, at => KeptRose { number: at * 7 % 30 + 1, lineage: line_of(1) })
+  var expected = pins.keys().filter(number => 1 <= number <= 30)
+  nave = Nave(found, 0, pins: pins)
+  expect nave.pins.keys().sorted() == expected.sorted()
+  for number in reverse 1..=30 {
+    if expected.size < 12 and not expected.has(number) { expected.push(number) }
+  }
+
+  expect numbers(nave) == expected.sorted().reversed()
+}
+
 test "a rose reads back as it was stored" (seed: u16) {
   rose = KeptRose { number: 3, lineage: line_of(each(1, 59), seed: seed) }
   expect json.try_decode<KeptRose>(json.encode(rose)) == rose
