@@ -141,9 +141,31 @@ main.in-nave { grid-template: minmax(0, 1fr) / minmax(0, 1fr) }
 }
 
 .nave li { display: grid; align-content: start; margin: 0; text-align: center }
-.nave li .plain { display: block; padding: 0; background: none; text-align: center; cursor: pointer }
+.nave li .plain { position: relative; display: block; padding: 0; background: none; text-align: center; cursor: pointer }
 .nave li .plain:hover canvas { filter: brightness(1.15) drop-shadow(0 0 8px #ffe9b088) }
-.nave li .link { justify-self: center; padding: 0.3rem 0.75rem; color: #cdbb95; font-size: 0.85rem }
+.nave li .link { padding: 0.3rem min(0.75rem, 0.8vw); color: #cdbb95; font-size: 0.85rem }
+.nave li .hint { font-size: 0.8rem }
+.choices { display: flex; flex-wrap: wrap; justify-content: center }
+/* It's as wide as Unpin, so that Remove never moves under a finger. */
+.choices .pin { box-sizing: content-box; min-width: 2.8em; justify-content: center }
+
+/* It stands in the corner beside the arch, where it hides none of the rose. */
+.candle {
+  position: absolute;
+  top: 0;
+  right: 0;
+  width: 14%;
+  height: auto;
+  stroke: var(--lead);
+  stroke-width: 1.5;
+  stroke-linejoin: round;
+  filter: drop-shadow(0 -0.15rem 0.35rem #ffc24d);
+}
+
+.candle .brass { fill: var(--gilt) }
+.candle .wax { fill: var(--ivory) }
+.candle .flame { fill: #ffa726 }
+.candle .heart { fill: #fffbe0; stroke: none }
 
 dialog.confirm { border: 4px double var(--stone); background: var(--lead); color: var(--ivory) }
 dialog.confirm h2 { font-size: 1.5rem }

@@ -23,7 +23,7 @@ claim never uses Speaker.play except [sound.play]
 
 // A rose is removed only once the visitor has confirmed it, and nothing else writes to storage.
 claim before keeping.remove(_) { dialog.confirm returned true }
-claim never uses Storage.set except [keeping.keep, keeping.remove]
+claim never uses Storage.set except [keeping.keep, keeping.remove, keeping.pin, keeping.unpin]
 
 view Page() {
   <main

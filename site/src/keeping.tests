@@ -5,18 +5,18 @@ import ./visitor { board, plaques, remove_rose, take_short_ride }
 
 with test_tabs
 
-fn numbers(tab: BrowserTab) -> List<Int> {
+pub fn numbers(tab: BrowserTab) -> List<Int> {
   plaques(tab).filter_map(plaque => plaque.split(' ').list()[1].to_int())
 }
 
-fn numbers_after_reload(tab: BrowserTab) -> List<Int> {
+pub fn numbers_after_reload(tab: BrowserTab) -> List<Int> {
   tab.reload()
   tab.click("Roses")
   numbers(tab)
 }
 
 // Goes from the nave, by way of the depot, on a short ride and back to the nave.
-fn make_rose(tab: BrowserTab) {
+pub fn make_rose(tab: BrowserTab) {
   tab.click("Back")
   if tab.is_visible("Ride again") { tab.click("Ride again") }
   take_short_ride(tab)
@@ -24,7 +24,7 @@ fn make_rose(tab: BrowserTab) {
 }
 
 // Opens the nave, with this many roses already stored.
-fn nave_of(count: Int) -> BrowserTab {
+pub fn nave_of(count: Int) -> BrowserTab {
   tab = board()
   for number in 1..=count {
     var lineage = Lineage(with_ticket(number, 0), advertisement)

@@ -74,7 +74,7 @@ pub fn nave(kept: Nave, unstored: [KeptRose]) -> Text {
   }
 
   match kept.roses.filter(rose => unstored.has(rose)).map(rose => "{rose.number}") {
-    [] => "Press a rose to open it. The nave holds twelve, and a thirteenth pushes out the oldest."
+    [] => "Press a rose to open it. The nave holds twelve, and a thirteenth pushes out the oldest that isn’t pinned."
     [number] => "This browser won’t store Rose {number}, so it will last only until a reload."
     numbers =>
       "This browser won’t store Roses {numbers.join(", ")}, so they will last only until a reload."

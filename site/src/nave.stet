@@ -56,6 +56,10 @@ pub view Nave() {
 }
 
 view Bay(rose: KeptRose) {
+  live is_pinned = keeping.kept.is_pinned(rose)
+  live is_last_place = not @is_pinned and not keeping.kept.can_pin(rose.number)
+  live verb = if @is_pinned { "Unpin" } else { "Pin" }
+
   <li>
     <button
       id="rose-{rose.number}"
@@ -63,14 +67,41 @@ view Bay(rose: KeptRose) {
       on.click={journey.open_rose(rose, rose.lineage.newest())}
     >
       <Glass rose={copy rose}/>
+      if @is_pinned { <Candle/> }
       <span class="plaque">
         <b>"Rose {rose.number}"</b>" {rose.lineage.versions.size} versions"
       </span>
     </button>
-    <button class="link" aria-label="Remove Rose {rose.number}" on.click={ask_to_remove(rose)}>
-      "Remove"
-    </button>
+    <div class="choices">
+      <button
+        class="link pin"
+        aria-label="{@verb} Rose {rose.number}"
+        aria-disabled={@is_last_place}
+        aria-describedby={if @is_last_place { "last-place" } else { none }}
+        on.click={if @is_pinned { keeping.unpin(rose) } else { keeping.pin(rose) }}
+      >
+        {@verb}
+      </button>
+      <button class="link" aria-label="Remove Rose {rose.number}" on.click={ask_to_remove(rose)}>
+        "Remove"
+      </button>
+    </div>
+    if @is_last_place {
+      <p id="last-place" class="hint">
+        "The next rose needs a place. Unpin another to pin this one."
+      </p>
+    }
   </li>
+}
+
+// It's leaded like the window that it stands before.
+view Candle() {
+  <svg class="candle" viewBox="0 0 24 60" role="img" aria-label="Pinned">
+    <path class="brass" d="M2 48 H22 Q21 53 15 54 L19 59 H5 L9 54 Q3 53 2 48 Z"/>
+    <path class="wax" d="M7 25 L17 23 V48 H7 Z"/>
+    <path class="flame" d="M12 1 C14 8 19 11 18 16 C17 24 7 24 6 16 C5 11 11 8 12 1 Z"/>
+    <ellipse class="heart" cx="12" cy="16" rx="2.4" ry="4"/>
+  </svg>
 }
 
 view Glass(rose: KeptRose?) {
@@ -96,9 +127,10 @@ fn hang(canvas: HTMLCanvasElement, rose: KeptRose?) {
 action ask_to_remove(rose: KeptRose) {
   skip if running
 
+  warning = if keeping.kept.is_pinned(rose) { "It’s pinned. " } else { "" }
   is_sure = await dialog.confirm(
     "Remove Rose {rose.number}?",
-    detail: "Its {rose.lineage.versions.size} versions will be gone for good.",
+    detail: "{warning}Its {rose.lineage.versions.size} versions will be gone for good.",
     accept: "Remove it",
     decline: "Keep it",
     is_destructive: true,

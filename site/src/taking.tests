@@ -11,17 +11,17 @@ with test_tabs
 const short_tally = "One jingle got on, and 2 got off. The furthest is 1 hop from the original."
 const ad_words = "Sleep like a saint at Mat tress Dave’s"
 
-const brought_hint =
+pub const brought_hint =
   "Drag the sun until the colors rest on somebody. Pressing a pane starts a new tune."
 
-const new_tune_hint =
+pub const new_tune_hint =
   "Press the panes to set the tune. Then drag the sun until the colors rest on somebody."
 
-fn tally(tab: BrowserTab) -> Text { tab.texts(css("header p")).join(" ") }
+pub fn tally(tab: BrowserTab) -> Text { tab.texts(css("header p")).join(" ") }
 fn hummers(tab: BrowserTab) -> Text { tab.name_of(css("canvas")).cut_text("Humming: ").1 else "" }
 
 // Each pane's color and word.
-fn panes(tab: BrowserTab) -> List<Text> {
+pub fn panes(tab: BrowserTab) -> List<Text> {
   List.filled_by(8, at => tab.name_of(css(".pane:nth-child({at + 1})")))
 }
 
@@ -243,7 +243,7 @@ fn tab_to(tab: BrowserTab, target: Str) {
   expect tab.is_focused(target)
 }
 
-fn enter(tab: BrowserTab, target: Str) {
+pub fn enter(tab: BrowserTab, target: Str) {
   tab_to(tab, target)
   tab.press("enter")
 }

@@ -1,0 +1,154 @@
+// Pinning a rose, so that no new one pushes it out.
+import test_tabs { BrowserTab, css, role, wait }
+import ./keeping { make_rose, nave_of, numbers, numbers_after_reload }
+import ./taking { brought_hint, new_tune_hint, panes, tally }
+import ./visitor { board, open_rose, remove_rose, story, take_on, take_short_ride }
+
+with test_tabs
+
+const help = "Press a rose to open it. The nave holds twelve, and a thirteenth pushes out the oldest that isn’t pinned."
+
+// The roses that have a candle. Just those offer Unpin, and the rest offer Pin.
+fn pinned(tab: BrowserTab) -> List<Int> {
+  lit = numbers(tab).filter(number => tab.is_visible(css("#rose-{number} .candle")))
+  verbs = numbers(tab).map(number => Text(if lit.has(number) { "Unpin" } else { "Pin" }))
+  expect tab.texts(css(".pin")) == verbs
+  lit
+}
+
+fn pin(tab: BrowserTab, roses: [Int]) {
+  for number in roses { tab.click("Pin Rose {number}") }
+}
+
+fn down(from: Int, to: Int) -> List<Int> { List.filled_by(from - to + 1, at => from - at) }
+
+fn notice(tab: BrowserTab) -> Text { tab.texts(css(".nave > .hint")).join(" ") }
+
+fn rose_on_show(tab: BrowserTab) -> List<Text> {
+  [tally(tab)] + panes(tab) + tab.texts(css("[aria-level]"))
+}
+
+test "a pin marks its rose alone, outlasts a reload, and alters no rose" {
+  set_time_limit(3m)
+  tab = board()
+  take_short_ride(tab)
+  noted = rose_on_show(tab)
+  tab.click("Roses")
+  for _ in 0..2 { make_rose(tab) }
+  stored = [1, 2, 3].map(number => tab.stored(:local, "rose/{number}"))
+  expect pinned(tab) == [] and notice(tab) == help
+  pin(tab, [1])
+  expect pinned(tab) == [1] and numbers(tab) == [3, 2, 1] and notice(tab) == help
+  expect numbers_after_reload(tab) == [3, 2, 1] and pinned(tab) == [1]
+  open_rose(tab, 1)
+  expect rose_on_show(tab) == noted
+  expect [1, 2, 3].map(number => tab.stored(:local, "rose/{number}")) == stored
+}
+
+test "the oldest rose that isn't pinned goes, and one that's unpinned waits for its turn" {
+  set_time_limit(10m)
+  tab = nave_of(0)
+  for _ in 0..12 { make_rose(tab) }
+  pin(tab, [1, 3])
+  for _ in 0..2 { make_rose(tab) }
+  expect numbers(tab) == down(14, 5) + [3, 1] and pinned(tab) == [3, 1]
+  expect numbers_after_reload(tab) == down(14, 5) + [3, 1] and pinned(tab) == [3, 1]
+  tab.click("Unpin Rose 1")
+  expect numbers(tab) == down(14, 5) + [3, 1] and pinned(tab) == [3]
+  expect numbers_after_reload(tab) == down(14, 5) + [3, 1] and pinned(tab) == [3]
+  make_rose(tab)
+  expect numbers(tab) == down(15, 5) + [3] and pinned(tab) == [3]
+}
+
+test "a pin that's set in another tab during a ride is heeded at its terminus" {
+  set_time_limit(5m)
+  tab = nave_of(12)
+  tab.click("Back")
+  tab.type("Swing the sun", "39")
+  wait(1500ms)
+  other = board()
+  other.click("Roses")
+  pin(other, [1])
+  tab.click("Skip to the terminus")
+  wait(7s)
+  tab.click("Roses")
+  for either in [tab, other] {
+    expect numbers(either) == down(13, 3) + [1] and pinned(either) == [1]
+  }
+
+  tab.click("Unpin Rose 1")
+  pin(other, [4])
+  expect pinned(tab) == [4] and pinned(other) == [4]
+}
+
+test "a pin is heeded even by a tab that was frozen as it was set" {
+  set_time_limit(3m)
+  tab = nave_of(12)
+  tab.store(:local, "rose/pin/1", "pinned", is_heard: false)
+  make_rose(tab)
+  expect numbers(tab) == down(13, 3) + [1] and pinned(tab) == [1]
+}
+
+test "a pinned rose can be removed, by a question that says it's pinned, and its pin goes too" {
+  set_time_limit(3m)
+  tab = nave_of(0)
+  make_rose(tab)
+  tab.click("Remove Rose 1")
+  expect tab.is_visible("Its 2 versions will be gone for good.")
+  tab.click("Keep it")
+  wait(500ms)
+  pin(tab, [1])
+  tab.click("Remove Rose 1")
+  expect tab.is_visible("Remove Rose 1?")
+  expect tab.is_visible("It’s pinned. Its 2 versions will be gone for good.")
+  tab.click("Keep it")
+  expect pinned(tab) == [1]
+  remove_rose(tab, 1)
+  expect numbers(tab) == [] and tab.stored_keys(:local) == ["rose/last"]
+  make_rose(tab)
+  expect numbers(tab) == [2] and pinned(tab) == []
+}
+
+test "a pin that has outlived its rose and the count doesn't pass to a new rose" {
+  set_time_limit(3m)
+  tab = nave_of(0)
+  tab.store(:local, "rose/pin/1", "pinned")
+  make_rose(tab)
+  expect numbers_after_reload(tab) == [2] and pinned(tab) == []
+}
+
+test "a rose that's just been pinned can be taken on from its terminus" {
+  set_time_limit(3m)
+  tab = nave_of(0)
+  make_rose(tab)
+  pin(tab, [1])
+  tab.click("Back")
+  take_on(tab)
+  expect story(tab) == "Derek brought it from Rose 1." and tab.is_visible(brought_hint)
+  tab.click(css(".pane:first-child"))
+  expect tab.is_visible(new_tune_hint)
+}
+
+test "the last unpinned rose of a full nave says why it can't be pinned, and makes way" {
+  set_time_limit(3m)
+  reason = "The next rose needs a place. Unpin another to pin this one."
+  tab = nave_of(12)
+  pin(tab, down(10, 1))
+  expect not tab.is_visible(reason)
+  pin(tab, [12])
+  expect tab.is_disabled("Pin Rose 11") and tab.is_visible(reason)
+  make_rose(tab)
+  expect numbers(tab) == [13, 12] + down(10, 1) and pinned(tab) == [12] + down(10, 1)
+  tab.click("Unpin Rose 5")
+  pin(tab, [13])
+  expect pinned(tab) == [13, 12] + down(10, 6) + down(4, 1) and tab.is_disabled("Pin Rose 5")
+}
+
+test "two tabs can't pin twelve between them, even if one hasn't heard the other" {
+  set_time_limit(3m)
+  tab = nave_of(12)
+  pin(tab, down(10, 1))
+  tab.store(:local, "rose/pin/11", "pinned", is_heard: false)
+  pin(tab, [12])
+  expect pinned(tab) == down(11, 1) and tab.stored(:local, "rose/pin/12") is none
+}
