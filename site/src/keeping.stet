@@ -15,6 +15,9 @@ pub var kept = Nave([], 0)
 pub var unstored = List<KeptRose>()
 var unerased = List<KeptRose>()
 
+// For each pin that isn't stored, its rose's number, and the last number as the pin was set.
+pub var unstored_pins = Map<Int, Int>()
+
 live other_tabs = storage.watch(prefix, on.outside_change: read_again())
 
 fn key_of(number: Int) -> Text { "{prefix}{number}" }
@@ -23,21 +26,40 @@ fn number_in(text: Str?) -> Size? { Size.of(try (try text).to_int()) }
 
 // This comes before every visit and every change, since a frozen tab doesn't hear the others.
 pub fn read_again() {
-  var found = copy @unstored
+  var stored = List<KeptRose>()
   var last_number = max(@kept.last_number, number_in(Storage.get(:local, last_number_key)) else 0)
-  keys = Storage.keys(:local)
-  for key in keys {
+  for key in Storage.keys(:local) {
     number = number_in(key.strip_prefix(pin_prefix) else key.strip_prefix(prefix)) else continue
 
     // Even a rose that can't be read has used up its number, and so has a pin that's left behind.
     last_number = max(last_number, number)
     rose = json.try_decode<KeptRose>(Storage.get(:local, key) else continue) else continue
-    is_hidden = @unerased.has(rose) or @unstored.any(own => own.number == number)
-    if key == key_of(rose.number) and not is_hidden { found.push(rose) }
+    if key == key_of(rose.number) and not @unstored.any(own => own.number == number) {
+      stored.push(rose)
+    }
   }
 
-  pins = Set.of(found.map(rose => rose.number).filter(number => keys.has(pin_key_of(number))))
-  @kept = Nave(found, last_number, pins: pins)
+  hold_pinned(stored, last_number)
+  var pins = Set.of(stored.map(rose => rose.number).filter(number => is_pin_stored(number)))
+  @unstored_pins.retain((number, _) => not pins.has(number))
+  pins.extend(@unstored_pins.keys())
+  @kept = Nave(@unstored + stored.filter(rose => not @unerased.has(rose)), last_number, pins: pins)
+}
+
+fn is_pin_stored(number: Int) -> Bool { Storage.get(:local, pin_key_of(number)) is not none }
+
+// Another tab can't see a pin that isn't stored, and may push its rose out, so this tab holds on to
+// that rose. If there's been no new rose since the pin, it can only have been removed by hand.
+fn hold_pinned(stored: [KeptRose], last_number: Int) {
+  for rose in @kept.roses {
+    last_when_pinned = @unstored_pins.get(rose.number) else continue
+    if stored.has(rose) or @unstored.has(rose) { continue }
+    if last_number > last_when_pinned {
+      @unstored.push(rose)
+    } else {
+      _ = @unstored_pins.swap_remove(rose.number)
+    }
+  }
 }
 
 pub fn keep(lineage: Lineage) -> KeptRose? {
@@ -62,15 +84,19 @@ pub fn remove(rose: KeptRose) {
   // Its key may have been the last record that its number is used.
   store_last_number()
   if not @kept.roses.has(rose) { return }
+  if @kept.is_pinned(rose) { _ = erase_pin(rose) }
   @kept.remove(rose.number)
   forget(rose)
 }
 
 pub fn pin(rose: KeptRose) {
   read_again()
-  if not @kept.roses.has(rose) or not @kept.can_pin(rose.number) { return }
+  if not @kept.roses.has(rose) or @kept.is_pinned(rose) or not @kept.can_pin(rose.number) { return }
   @kept.pin(rose.number)
-  _ = Storage.set(:local, pin_key_of(rose.number), "pinned")
+
+  // Another tab may give an unstored rose's number to one of its own, which mustn't get the pin.
+  is_stored = not @unstored.has(rose) and Storage.set(:local, pin_key_of(rose.number), "pinned")
+  if not is_stored { @unstored_pins[rose.number] = @kept.last_number }
 }
 
 pub fn unpin(rose: KeptRose) {
@@ -78,7 +104,10 @@ pub fn unpin(rose: KeptRose) {
   if erase_pin(rose) { @kept.unpin(rose.number) }
 }
 
-fn erase_pin(rose: KeptRose) -> Bool { Storage.set(:local, pin_key_of(rose.number), none) }
+fn erase_pin(rose: KeptRose) -> Bool {
+  @unstored_pins.swap_remove(rose.number) is not none
+    or Storage.set(:local, pin_key_of(rose.number), none)
+}
 
 fn store_last_number() {
   _ = Storage.set(:local, last_number_key, "{@kept.last_number}")
@@ -87,9 +116,7 @@ fn store_last_number() {
 fn forget(rose: KeptRose, may_erase: Bool = true) {
   if @unstored.has(rose) {
     @unstored.retain(other => other != rose)
-  } else if may_erase and Storage.set(:local, key_of(rose.number), none) {
-    _ = erase_pin(rose)
-  } else {
+  } else if not (may_erase and Storage.set(:local, key_of(rose.number), none)) {
     @unerased.push(rose)
   }
 }

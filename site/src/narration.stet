@@ -67,18 +67,31 @@ pub fn tally(lineage: Lineage) -> Text {
   "{this_ride} That's {in_all.with_noun("hop", "hops")} in all, over {lineage.rides()} rides."
 }
 
-// `unstored` are the roses that the browser has refused.
-pub fn nave(kept: Nave, unstored: [KeptRose]) -> Text {
+// `unstored` are the roses that the browser has refused, and `unstored_pins` the numbers of those
+// whose pins it has.
+pub fn nave(kept: Nave, unstored: [KeptRose], unstored_pins: [Int]) -> Text {
   if kept.roses.is_empty() {
     return "No roses yet. To make one, rest the sun’s colors on a passenger until they catch the tune, and ride on to the terminus."
   }
 
-  match kept.roses.filter(rose => unstored.has(rose)).map(rose => "{rose.number}") {
-    [] => "Press a rose to open it. The nave holds twelve, and a thirteenth pushes out the oldest that isn’t pinned."
-    [number] => "This browser won’t store Rose {number}, so it will last only until a reload."
-    numbers =>
-      "This browser won’t store Roses {numbers.join(", ")}, so they will last only until a reload."
+  numbers = kept.roses.map(rose => rose.number)
+  var warnings = [
+    refusal(kept.roses.filter(rose => unstored.has(rose)).map(rose => rose.number), "Rose", "Roses"),
+    refusal(numbers.filter(it => unstored_pins.has(it)), "the pin on Rose", "the pins on Roses"),
+  ].filter_map(warning => warning)
+  if not kept.has_room() {
+    warnings.push("All twelve are pinned, so no new rose can be kept until one is unpinned.")
   }
+
+  if not warnings.is_empty() { return warnings.join(" ") }
+  "Press a rose to open it. The nave holds twelve, and a thirteenth pushes out the oldest that isn’t pinned."
+}
+
+fn refusal(numbers: [Int], one: Str, several: Str) -> Text? {
+  if numbers.is_empty() { return none }
+  (noun, pronoun) = if numbers.size == 1 { (one, "it") } else { (several, "they") }
+  list = numbers.map(number => "{number}").join(", ")
+  "This browser won’t store {noun} {list}, so {pronoun} will last only until a reload."
 }
 
 // These describe the picture for somebody who can't see it.

@@ -152,3 +152,93 @@ test "two tabs can't pin twelve between them, even if one hasn't heard the other
   pin(tab, [12])
   expect pinned(tab) == down(11, 1) and tab.stored(:local, "rose/pin/12") is none
 }
+
+test "if twelve are found pinned all the same, they all stay, and the nave says what that costs" {
+  set_time_limit(3m)
+  tab = nave_of(12)
+  for number in 1..=12 { tab.store(:local, "rose/pin/{number}", "pinned") }
+  expect notice(tab) == "All twelve are pinned, so no new rose can be kept until one is unpinned."
+  make_rose(tab)
+  expect numbers_after_reload(tab) == down(12, 1) and pinned(tab) == down(12, 1)
+}
+
+test "a pin that the browser won't store lasts until a reload, and the nave says so" {
+  set_time_limit(3m)
+  tab = nave_of(0)
+  make_rose(tab)
+  tab.set_storage_full(true)
+  pin(tab, [1])
+  for _ in 0..2 {
+    expect pinned(tab) == [1]
+    expect notice(tab)
+      == "This browser won’t store the pin on Rose 1, so it will last only until a reload."
+    for target in ["Back", "Roses"] { tab.click(target) }
+  }
+
+  expect numbers_after_reload(tab) == [1] and pinned(tab) == [] and notice(tab) == help
+}
+
+test "with full storage, pins still guard their roses, and can be taken off" {
+  set_time_limit(3m)
+  tab = nave_of(12)
+  pin(tab, [2])
+  tab.set_storage_full(true)
+  pin(tab, [1])
+  make_rose(tab)
+  pin(tab, [13])
+  expect numbers(tab) == down(13, 4) + [2, 1] and pinned(tab) == [13, 2, 1]
+  expect notice(tab)
+    == "This browser won’t store Rose 13, so it will last only until a reload. This browser won’t store the pins on Roses 13, 1, so they will last only until a reload."
+  for number in [1, 2] { tab.click("Unpin Rose {number}") }
+  expect numbers(tab) == down(13, 4) + [2, 1] and pinned(tab) == [13]
+  remove_rose(tab, 13)
+  expect notice(tab) == help
+  expect numbers_after_reload(tab) == down(12, 1) and pinned(tab) == []
+}
+
+test "the pin of a rose that isn't stored isn't stored either, even once there's room" {
+  set_time_limit(3m)
+  tab = nave_of(0)
+  tab.set_storage_full(true)
+  make_rose(tab)
+  tab.set_storage_full(false)
+  pin(tab, [1])
+  expect pinned(tab) == [1] and tab.stored_keys(:local) == []
+}
+
+// Both naves are full, and Rose 1 has a pin that only the first tab knows of.
+fn tabs_with_unstored_pin() -> (BrowserTab, BrowserTab) {
+  tab = nave_of(12)
+  tab.set_storage_full(true)
+  pin(tab, [1])
+  tab.set_storage_full(false)
+  other = board()
+  other.click("Roses")
+  expect pinned(tab) == [1] and pinned(other) == []
+  (tab, other)
+}
+
+test "a rose whose pin isn't stored stays in its own tab when another tab pushes it out" {
+  set_time_limit(3m)
+  (tab, other) = tabs_with_unstored_pin()
+  make_rose(other)
+  expect numbers(other) == down(13, 2)
+  expect numbers(tab) == down(13, 3) + [1] and pinned(tab) == [1]
+  expect notice(tab).starts_with("This browser won’t store Rose 1, so it will last only until")
+}
+
+test "a rose whose pin isn't stored can be removed in another tab" {
+  set_time_limit(3m)
+  (tab, other) = tabs_with_unstored_pin()
+  remove_rose(other, 1)
+  expect numbers(tab) == down(12, 2) and notice(tab) == help
+}
+
+test "a pin that isn't stored is shared once another tab stores it" {
+  set_time_limit(3m)
+  (tab, other) = tabs_with_unstored_pin()
+  pin(other, [1])
+  expect pinned(tab) == [1] and notice(tab) == help
+  other.click("Unpin Rose 1")
+  expect pinned(tab) == []
+}
