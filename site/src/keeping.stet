@@ -3,7 +3,7 @@
 import json
 import storage
 import ./rules/lineage { Lineage }
-import ./rules/nave { KeptRose, Nave }
+import ./rules/nave { KeptRose, Nave, most_roses }
 
 const prefix = "rose/"
 const pin_prefix = "rose/pin/"
@@ -25,7 +25,8 @@ fn pin_key_of(number: Int) -> Text { "{pin_prefix}{number}" }
 fn number_in(text: Str?) -> Size? { Size.of(try (try text).to_int()) }
 
 // This comes before every visit and every change, since a frozen tab doesn't hear the others.
-pub fn read_again() {
+// It returns the roses that it found, including any that have no place.
+pub fn read_again() -> ignorable List<KeptRose> {
   var stored = List<KeptRose>()
   var last_number = max(@kept.last_number, number_in(Storage.get(:local, last_number_key)) else 0)
   for key in Storage.keys(:local) {
@@ -43,7 +44,10 @@ pub fn read_again() {
   var pins = Set.of(stored.map(rose => rose.number).filter(number => is_pin_stored(number)))
   @unstored_pins.retain((number, _) => not pins.has(number))
   pins.extend(@unstored_pins.keys())
-  @kept = Nave(@unstored + stored.filter(rose => not @unerased.has(rose)), last_number, pins: pins)
+  @unerased.retain(rose => stored.has(rose) and not pins.has(rose.number))
+  found = @unstored + stored.filter(rose => not @unerased.has(rose))
+  @kept = Nave(found, last_number, pins: pins)
+  found
 }
 
 fn is_pin_stored(number: Int) -> Bool { Storage.get(:local, pin_key_of(number)) is not none }
@@ -75,6 +79,10 @@ pub fn keep(lineage: Lineage) -> KeptRose? {
     forget(oldest, may_erase: is_stored)
   }
 
+  // But no more than twelve are left stored, or unpinning one could give its place to another.
+  stored_count = @kept.roses.size - @unstored.size + @unerased.size
+  if is_stored and stored_count > most_roses { forget(@unerased.remove(0)) }
+
   rose
 }
 
@@ -100,8 +108,14 @@ pub fn pin(rose: KeptRose) {
 }
 
 pub fn unpin(rose: KeptRose) {
-  read_again()
-  if erase_pin(rose) { @kept.unpin(rose.number) }
+  found = read_again()
+  if not @kept.is_pinned(rose) or not erase_pin(rose) { return }
+  @kept.unpin(rose.number)
+
+  // A newer rose that was pushed out in its stead doesn't come back to take its place.
+  for other in found.filter(it => it.number > rose.number and not @kept.roses.has(it)) {
+    forget(other, may_erase: false)
+  }
 }
 
 fn erase_pin(rose: KeptRose) -> Bool {

@@ -242,3 +242,34 @@ test "a pin that isn't stored is shared once another tab stores it" {
   other.click("Unpin Rose 1")
   expect pinned(tab) == []
 }
+
+test "a rose that an unstored one pushed out comes back if another tab pins it" {
+  set_time_limit(3m)
+  tab = nave_of(12)
+  tab.set_storage_full(true)
+  make_rose(tab)
+  tab.set_storage_full(false)
+  expect numbers(tab) == down(13, 2)
+  tab.store(:local, "rose/pin/1", "pinned")
+  expect numbers(tab) == down(13, 3) + [1] and pinned(tab) == [1]
+
+  // Rose 2 is still stored, but doesn't take the place of one that's unpinned.
+  tab.click("Unpin Rose 1")
+  for target in ["Back", "Roses"] { tab.click(target) }
+  expect numbers(tab) == down(13, 3) + [1] and pinned(tab) == []
+  expect numbers_after_reload(tab) == down(12, 1)
+}
+
+test "unpinning removes nothing, even after a stored rose has replaced an unstored one" {
+  set_time_limit(3m)
+  tab = nave_of(12)
+  pin(tab, down(11, 1))
+  for is_full in [true, false] {
+    tab.set_storage_full(is_full)
+    make_rose(tab)
+  }
+
+  tab.click("Unpin Rose 1")
+  expect numbers(tab) == [14] + down(11, 1)
+  expect numbers_after_reload(tab) == [14] + down(11, 1) and pinned(tab) == down(11, 2)
+}
