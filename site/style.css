@@ -143,11 +143,11 @@ main.in-nave { grid-template: minmax(0, 1fr) / minmax(0, 1fr) }
 .nave li { display: grid; align-content: start; margin: 0; text-align: center }
 .nave li .plain { position: relative; display: block; padding: 0; background: none; text-align: center; cursor: pointer }
 .nave li .plain:hover canvas { filter: brightness(1.15) drop-shadow(0 0 8px #ffe9b088) }
-.nave li .link { padding: 0.3rem min(0.75rem, 0.8vw); color: #cdbb95; font-size: 0.85rem }
+.nave li .link { flex: auto; justify-content: center; padding: 0.3rem 0; color: #cdbb95; font-size: 0.85rem }
 .nave li .hint { font-size: 0.8rem }
-.choices { display: flex; flex-wrap: wrap; justify-content: center }
+.choices { display: flex; flex-wrap: wrap; gap: 0 0.25rem; justify-self: center; width: min(100%, 9rem) }
 /* It's as wide as Unpin, so that Remove never moves under a finger. */
-.choices .pin { box-sizing: content-box; min-width: 2.8em; justify-content: center }
+.nave li .pin { flex-basis: 2.8em }
 
 /* It stands in the corner beside the arch, where it hides none of the rose. */
 .candle {
@@ -188,6 +188,7 @@ dialog.confirm h2 { font-size: 1.5rem }
 
 @media (max-width: 500px), (max-height: 400px) {
   .plaque { flex-direction: column; font-size: 0.8rem }
+  .nave li .link { font-size: 0.8rem }
 }
 
 /* The panel goes under the rose wherever that leaves the rose more room. */

@@ -1,7 +1,7 @@
 // Pinning a rose, so that no new one pushes it out.
-import test_tabs { BrowserTab, css, role, wait }
+import test_tabs { BrowserTab, css, wait }
 import ./keeping { make_rose, nave_of, numbers, numbers_after_reload }
-import ./taking { brought_hint, new_tune_hint, panes, tally }
+import ./taking { brought_hint, enter, new_tune_hint, panes, tally }
 import ./visitor { board, open_rose, remove_rose, story, take_on, take_short_ride }
 
 with test_tabs
@@ -127,6 +127,27 @@ test "a rose that's just been pinned can be taken on from its terminus" {
   expect story(tab) == "Derek brought it from Rose 1." and tab.is_visible(brought_hint)
   tab.click(css(".pane:first-child"))
   expect tab.is_visible(new_tune_hint)
+}
+
+test "on a small phone, a rose is pinned by touch and unpinned by keyboard, and keeps the focus" {
+  set_time_limit(3m)
+  tab = nave_of(3)
+  tab.resize(320, 568)
+  remove_box = tab.bounding_box("Remove Rose 2")
+  tab.tap("Pin Rose 2")
+  expect pinned(tab) == [2] and tab.is_focused("Unpin Rose 2")
+  expect tab.bounding_box("Remove Rose 2") == remove_box
+  buttons = tab.bounding_boxes(css("button"))
+  for at, button in buttons {
+    expect not buttons[..at].any(other => other.overlaps(button))
+  }
+
+  expect not tab.overflows_horizontally(css("html"))
+    and not tab.overflows_horizontally(css(".nave"))
+  tab.press(each("enter", "space"))
+  expect pinned(tab) == [] and tab.is_focused("Pin Rose 2")
+  enter(tab, "Pin Rose 1")
+  expect pinned(tab) == [1] and tab.is_focused("Unpin Rose 1")
 }
 
 test "the last unpinned rose of a full nave says why it can't be pinned, and makes way" {

@@ -122,6 +122,19 @@ test "in every window, the bus and all its controls are in view together" {
   set_time_limit(5m)
   tab = board()
   if each(false, true) { tab.click("Start the ride") }
+  expect_bus_in_every_window(tab)
+}
+
+test "in every window, that holds with the words of a tune that was brought from a rose" {
+  set_time_limit(5m)
+  tab = open_old_nave()
+  open_rose(tab, 1000)
+  take_on(tab)
+  expect tab.has_text(css(".hint"), "Pressing a pane starts a new tune.")
+  expect_bus_in_every_window(tab)
+}
+
+fn expect_bus_in_every_window(tab: BrowserTab) {
   in_every_window(tab, (width, height) => {
     parts = tab.bounding_boxes(css("canvas, .narration, .panes, input, .buttons button"))
     for at, part in parts {
@@ -229,6 +242,24 @@ test "in every window, the nave and an opened rose fit across, and have Back in 
     expect not tab.overflows_horizontally(panel)
     picture = tab.bounding_box(css("#picture"))
     expect min(picture.width, picture.height) >= min(width, height) / 2.0
+  })
+}
+
+test "in every window, each rose's Pin is beside its Remove, and no button overlaps another" {
+  set_time_limit(5m)
+  tab = open_old_nave()
+  tab.set_storage_full(true)
+  for number in 989..=999 { tab.click("Pin Rose {number}") }
+  in_every_window(tab, (_, _) => {
+    buttons = tab.bounding_boxes(css("button"))
+    for at, button in buttons {
+      expect not buttons[..at].any(other => other.overlaps(button))
+    }
+
+    choices = tab.bounding_boxes(css(".choices button"))
+    expect choices.size == 24 and choices.all(box => box.width >= 24.0 and box.height >= 24.0)
+    expect choices.chunks(2).all(pair => pair[0].y == pair[1].y)
+    expect not tab.overflows_horizontally(css(".nave"))
   })
 }
 
