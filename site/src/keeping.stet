@@ -98,6 +98,8 @@ pub fn remove(rose: KeptRose) {
 }
 
 pub fn pin(rose: KeptRose) {
+  claim before Storage.set(_, key, _) { key == pin_key_of(rose.number) }
+
   read_again()
   if not @kept.roses.has(rose) or @kept.is_pinned(rose) or not @kept.can_pin(rose.number) { return }
   @kept.pin(rose.number)
@@ -108,6 +110,8 @@ pub fn pin(rose: KeptRose) {
 }
 
 pub fn unpin(rose: KeptRose) {
+  claim before Storage.set(_, key, _) { key == pin_key_of(rose.number) }
+
   found = read_again()
   if not @kept.is_pinned(rose) or not erase_pin(rose) { return }
   @kept.unpin(rose.number)

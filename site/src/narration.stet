@@ -76,7 +76,11 @@ pub fn nave(kept: Nave, unstored: [KeptRose], unstored_pins: [Int]) -> Text {
 
   numbers = kept.roses.map(rose => rose.number)
   var warnings = [
-    refusal(kept.roses.filter(rose => unstored.has(rose)).map(rose => rose.number), "Rose", "Roses"),
+    refusal(
+      kept.roses.filter(rose => unstored.has(rose)).map(rose => rose.number),
+      "Rose",
+      "Roses",
+    ),
     refusal(numbers.filter(it => unstored_pins.has(it)), "the pin on Rose", "the pins on Roses"),
   ].filter_map(warning => warning)
   if not kept.has_room() {

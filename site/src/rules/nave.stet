@@ -60,6 +60,16 @@ pub type Nave {
     @last_number >= old @last_number
       and every rose in @roses { rose.number > old @last_number or (old @roses).has(rose) }
   }
+  // A pinned rose leaves only when it's removed.
+  claim every pub method except [remove] {
+    every rose in old @roses {
+      if (old @pins).has(rose.number) { @roses.has(rose) }
+    }
+  }
+  // However the visitor pins, the next ride's rose still has a place.
+  claim every pub method {
+    if old @has_room() { @has_room() }
+  }
 
 // The nave that has the pinned ones of these roses, which may be in any order, and the newest of
 // the rest. One that contradicts the rose that it's said to come from is left out.
@@ -73,8 +83,35 @@ pub fn Nave.new(found: [KeptRose], last_number: Int, pins: Set<Int> = Set()) -> 
     }
   }
 
+  claim every rose in result.roses { result.pins.has(rose.number) == pins.has(rose.number) }
+
+  // A pinned rose that's true to its source is crowded out only by twelve other pinned ones.
+  claim every rose in found {
+    if pins.has(rose.number) and is_true_among(rose, found) {
+      (any kept in result.roses { kept.number == rose.number }) or not result.has_room()
+    }
+  }
+
   var roses = List<KeptRose>()
-  for rose in found.sorted_by(it => -it.number) {
+  newest_first = found.sorted_by(it => -it.number)
+  for at, rose in newest_first {
+    invariant roses.size <= 12
+    invariant every kept in roses { found.has(kept) and is_true_among(kept, found) }
+    invariant every later in 0..roses.size {
+      every earlier in 0..later { roses[earlier].number > roses[later].number }
+    }
+
+    invariant every kept in roses {
+      every next in newest_first[at..] { next.number <= kept.number }
+    }
+
+    invariant every seen in newest_first[..at] {
+      if pins.has(seen.number) and is_true_among(seen, found) {
+        (any kept in roses { kept.number == seen.number })
+          or (roses.size == 12 and every kept in roses { pins.has(kept.number) })
+      }
+    }
+
     is_repeat = roses.last() is some(newer) and newer.number <= rose.number
     is_true = found.all(other => {
       rose.lineage.provenance?.rose != other.number or other.is_source_of(rose.lineage)
@@ -93,6 +130,12 @@ pub fn Nave.new(found: [KeptRose], last_number: Int, pins: Set<Int> = Set()) -> 
   }
 }
 
+spec fn is_true_among(rose: KeptRose, found: [KeptRose]) -> Bool {
+  every other in found {
+    if rose.lineage.provenance?.rose == other.number { was_taken_from(rose.lineage, other) }
+  }
+}
+
 // Takes out the oldest rose that isn't pinned, if there is one.
 fn push_out(edit roses: List<KeptRose>, pins: Set<Int>) -> Bool {
   oldest = roses.find_last_where(rose => not pins.has(rose.number)) else return false
@@ -105,6 +148,8 @@ pub fn Nave.is_pinned(self, rose: KeptRose) -> Bool { @pins.has(rose.number) }
 // Whether another rose can be kept. Only pins that tabs have set unknown to each other can fill
 // the nave, since `pin` always leaves room.
 pub fn Nave.has_room(self) -> Bool {
+  claim result != (@roses.size == 12 and every rose in @roses { @pins.has(rose.number) })
+
   @roses.size < most_roses or @roses.any(rose => not @is_pinned(rose))
 }
 
@@ -115,11 +160,13 @@ pub fn Nave.keep(edit self, lineage: Lineage) -> KeptRose? {
   claim match result {
     some(rose) => rose.lineage == lineage
       and rose.number == old @last_number + 1
-      and not @is_pinned(rose)
+      and not @pins.has(rose.number)
       and @roses[0] == rose
       and are_those_that_stay(@roses[1..], old self)
     none => identical(self, old self)
   }
+
+  claim identical(@pins, old @pins)
 
   if lineage.versions.size == 1 { return none }
   if @roses.size == most_roses and not push_out(edit @roses, @pins) { return none }
@@ -144,6 +191,9 @@ spec fn are_those_that_stay(staying: [KeptRose], before: Nave) -> Bool {
 
 pub fn Nave.remove(edit self, number: Int) {
   claim @roses == (old @roses).filter(rose => rose.number != number)
+  claim every other: Int {
+    @pins.has(other) == (other != number and (old @pins).has(other))
+  }
 
   @roses.retain(rose => rose.number != number)
   @pins.swap_remove(number)
@@ -157,10 +207,28 @@ pub fn Nave.can_pin(self, number: Int) -> Bool {
 }
 
 pub fn Nave.pin(edit self, number: Int) {
+  claim identical(self, Nave { ..old self, pins: @pins })
+  claim every other: Int {
+    other == number or @pins.has(other) == (old @pins).has(other)
+  }
+
+  claim every rose in @roses {
+    if rose.number == number and not @pins.has(number) {
+      @roses.size == 12 and every other in @roses { other == rose or @pins.has(other.number) }
+    }
+  }
+
   if @can_pin(number) { @pins.add(number) }
 }
 
-pub fn Nave.unpin(edit self, number: Int) { @pins.swap_remove(number) }
+pub fn Nave.unpin(edit self, number: Int) {
+  claim identical(self, Nave { ..old self, pins: @pins })
+  claim every other: Int {
+    @pins.has(other) == (other != number and (old @pins).has(other))
+  }
+
+  @pins.swap_remove(number)
+}
 
 // The rose that a family tree's opening was taken from, if that's still kept.
 pub fn Nave.source_of(self, lineage: Lineage) -> KeptRose? {
