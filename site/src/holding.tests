@@ -1,6 +1,7 @@
 // Holding the sun still against the corners.
-import test_tabs { BrowserTab, css, wait }
-import ./visitor { board, on_bus }
+import test_tabs { BrowserTab, becomes_true, css, wait }
+import ./rules/plan { Plan }
+import ./visitor { board, board_bus, on_bus }
 
 with test_tabs
 
@@ -86,4 +87,25 @@ test "a key that's let go in another tab doesn't hold the sun for good" {
   tab.hide()
   tab.show()
   expect not stays_overhead(tab)
+}
+
+fn notch(tab: BrowserTab) -> Int {
+  tab.value(slider).to_int() else panic("a slider has a number")
+}
+
+test "a slider that's let go at the terminus leaves the next ride's sun to the corners" {
+  set_time_limit(5m)
+  (plan, hand) = each((Plan.long, Hand.mouse_on_slider), (Plan.tall, Hand.finger_on_slider))
+  tab = board_bus(plan)
+  tab.click("Start the ride")
+  wait(70s)
+  grab(tab, hand)
+  expect becomes_true(5s, () => tab.is_visible("All change"))
+  let_go(tab, hand)
+  wait(5s)
+  tab.click("Ride again")
+  wait(500ms)
+  tab.click("Start the ride")
+  expect becomes_true(5s, () => notch(tab) < 15)
+  expect becomes_true(7s, () => notch(tab) > 40)
 }
