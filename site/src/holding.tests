@@ -109,3 +109,51 @@ test "a slider that's let go at the terminus leaves the next ride's sun to the c
   expect becomes_true(5s, () => notch(tab) < 15)
   expect becomes_true(7s, () => notch(tab) > 40)
 }
+
+// Where the sun can be let go once the ride is over, in order.
+type Screen = arrival | terminus | nave | next_depot
+
+// It's done by keyboard, since the pointer may be in use.
+fn go_on_to(tab: BrowserTab, screen: Screen) {
+  match screen {
+    :arrival => tab.press_in("Skip to the terminus", "enter")
+    :terminus => wait(7s)
+    :nave => tab.press_in("Roses", "enter")
+    :next_depot => {
+      if tab.is_visible("Back") { tab.press("escape") }
+      tab.press_in("Ride again", "enter")
+    }
+  }
+}
+
+fn do_corners_swing_sun(tab: BrowserTab) -> Bool {
+  tab.press_in("Start the ride", "enter")
+  becomes_true(2s, () => notch(tab) < 25)
+}
+
+test "however the sun was held, and wherever it's let go, the next ride's corners swing it" {
+  set_time_limit(5m)
+  hands: List<Hand> = each([:finger_on_slider, :finger(2)], [:mouse_on_slider, :key])
+  last = Screen.all[each(0..Screen.all.size)]
+  tab = board()
+  tab.click("Start the ride")
+  for hand in hands { grab(tab, hand) }
+  for screen in Screen.all {
+    // A visit to the nave lets go of everything, so the other cases leave it out.
+    if screen != :nave or last == :nave { go_on_to(tab, screen) }
+    if screen != last { continue }
+    for hand in hands { let_go(tab, hand) }
+  }
+
+  expect do_corners_swing_sun(tab)
+}
+
+test "a hand that stays down holds the next ride's sun, unless its slider has gone" {
+  set_time_limit(3m)
+  hand = each(Hand.finger_on_slider, Hand.finger(1), Hand.key)
+  tab = board()
+  tab.click("Start the ride")
+  grab(tab, hand)
+  for screen in [Screen.arrival, :terminus, :next_depot] { go_on_to(tab, screen) }
+  expect do_corners_swing_sun(tab) == (hand == :finger_on_slider)
+}

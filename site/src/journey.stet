@@ -25,6 +25,9 @@ pub type Grip = picture(pointer: Int) | slider(pointer: Int) | key(code: Text)
 
 pub var grips = Set<Grip>()
 
+// Nobody can be holding a slider that isn't on the screen.
+tested claim if @is_away or @is_at_terminus { not @grips.any(grip => grip is :slider(_)) }
+
 // This ride's rose, once it has been kept.
 var own_rose: KeptRose? = none
 
