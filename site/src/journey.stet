@@ -103,8 +103,15 @@ pub fn advance(plan: Plan, ms: FrameMs) {
   if @is_away { return }
   was_at_terminus = @is_at_terminus
   @ride.advance(plan, ms, is_sun_held: not @grips.is_empty())
-  if @is_at_terminus and not was_at_terminus { @own_rose = keeping.keep(@ride.cabin.lineage) }
+  if @is_at_terminus and not was_at_terminus { arrive() }
   if @seconds_to_next_ride is some(seconds) and seconds <= 0 { ride_again() }
+}
+
+fn arrive() {
+  @own_rose = keeping.keep(@ride.cabin.lineage)
+
+  // The slider leaves the screen now, so it will never hear that it's been let go.
+  @grips.retain(grip => grip is not :slider(_))
 }
 
 pub fn depart() { @ride.depart() }
