@@ -1,7 +1,10 @@
 // A double press on a button that leads to the depot, whose second half lands there.
-import test_tabs { BrowserTab, css, open_blank_tab, wait }
+import test_tabs { BoundingBox, BrowserTab, css, open_blank_tab, wait }
+import ./paint/coachwork
+import ./rules/plan { Plan }
 import ./rules/point { Point }
-import ./visitor { board, open_rose, story, take_short_ride }
+import ./rules/ride { first_singer }
+import ./visitor { board, bus_pixel, notes, open_rose, story, take_short_ride }
 
 with test_tabs
 
@@ -21,24 +24,20 @@ fn board_with(pointer: Pointer) -> BrowserTab {
   tab
 }
 
-fn middle_of(tab: BrowserTab, target: Str) -> Point {
-  box = tab.bounding_box(target)
-  Point(box.x + box.width / 2.0, box.y + box.height / 2.0)
-}
+fn middle(box: BoundingBox) -> Point { Point(box.x + box.width / 2.0, box.y + box.height / 2.0) }
+fn middle_of(tab: BrowserTab, target: Str) -> Point { middle(tab.bounding_box(target)) }
 
 // Presses a spot of the window, whatever is there.
-fn press_at(tab: BrowserTab, pointer: Pointer, spot: Point) {
-  match pointer {
-    :mouse => {
-      tab.point_at(css("html"), spot.x, spot.y)
-      tab.pointer_down()
-      tab.pointer_up()
-    }
-    :finger => {
-      tab.finger_down(css("html"), spot.x, spot.y)
-      tab.finger_up()
-    }
+fn press_at(tab: BrowserTab, pointer: Pointer, spot: Point, held_for: Duration = 0ms) {
+  if pointer == :finger {
+    tab.finger_down(css("html"), spot.x, spot.y)
+  } else {
+    tab.point_at(css("html"), spot.x, spot.y)
+    tab.pointer_down()
   }
+
+  if held_for > 0ms { wait(held_for) }
+  if pointer == :finger { tab.finger_up() } else { tab.pointer_up() }
 }
 
 fn press_twice(tab: BrowserTab, pointer: Pointer, spot: Point, gap: Duration) {
@@ -79,4 +78,58 @@ test "a double click on Ride again leaves the bus waiting, and a later press wor
   wait(500ms)
   press_at(tab, :mouse, Point(box.x + 8.0 + 0.39 * (box.width - 16.0), box.y + box.height / 2.0))
   expect tab.value(slider) == "39"
+}
+
+// Every control at the depot, and on the picture the sky, the first singer's halo and the bell.
+fn spots_at_depot(tab: BrowserTab, pointer: Pointer) -> List<Point> {
+  plan = if pointer == :mouse { Plan.long } else { :tall }
+  halo = plan.face(first_singer).plus(Point(56.0, 14.0))
+  picture = tab.bounding_box(css("canvas"))
+  tab.bounding_boxes(css("button, input")).map(middle)
+    + [Point(800.0, 40.0), halo, coachwork.vestibule(plan, 0)].map(spot => bus_pixel(picture, spot))
+}
+
+fn depot(tab: BrowserTab) -> List<Text> {
+  [story(tab), notes(tab), tab.value(slider), tab.attribute("Sound", "aria-pressed") else ""]
+    + tab.texts(css(".controls button"))
+}
+
+test "for 300 milliseconds after either button, no press does anything at the depot" {
+  set_time_limit(5m)
+  pointer = each(Pointer.mouse, Pointer.finger)
+  tab = board_with(pointer)
+  spots = spots_at_depot(tab, pointer)
+  for button in ["Ride again", "Take this one on"] {
+    take_short_ride(tab)
+    press_at(tab, pointer, middle_of(tab, button))
+    before = depot(tab)
+    wait(300ms)
+    for spot in spots {
+      press_at(tab, pointer, spot)
+      expect depot(tab) == before
+    }
+
+    // What counts is when a press begins.
+    press_at(
+      tab,
+      pointer,
+      middle_of(tab, if pointer == :mouse { "Shuffle" } else { slider }),
+      held_for: 200ms,
+    )
+    expect depot(tab) == before
+    press_at(tab, pointer, middle_of(tab, "Pane 1, Sleep: pink"))
+    expect notes(tab) != before[1]
+  }
+}
+
+test "a double press on the nave's Back leaves the depot alone, and a press elsewhere counts" {
+  set_time_limit(2m)
+  pointer = each(Pointer.mouse, Pointer.finger)
+  tab = board_with(pointer)
+  tab.click("Roses")
+  wait(500ms)
+  press_twice(tab, pointer, middle_of(tab, "Back"), 120ms)
+  expect is_waiting_at_depot(tab)
+  press_at(tab, pointer, middle_of(tab, "Start the ride"))
+  expect tab.is_visible("Ring the bell")
 }

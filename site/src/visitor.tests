@@ -74,7 +74,7 @@ pub fn remove_rose(tab: BrowserTab, number: Int) {
 
 // Where a spot of the bus's picture is on the canvas. The double-decker's is 1604 by 878, and the
 // four-decker's is 1004 by 1446.
-fn bus_pixel(box: BoundingBox, spot: Point) -> Point {
+pub fn bus_pixel(box: BoundingBox, spot: Point) -> Point {
   size = if box.width > box.height { Point(1604.0, 878.0) } else { Point(1004.0, 1446.0) }
   scale = min(box.width / size.x, box.height / size.y)
   Point(box.width, box.height).times(0.5).plus(spot.minus(size.times(0.5)).times(scale))
