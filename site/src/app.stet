@@ -7,6 +7,7 @@ import ./keys
 import ./nave { Nave }
 import ./picture { Picture }
 import ./rules/ride { Ride }
+import ./second_press
 import ./sill { Sill }
 import ./sound
 import ./speaker { Speaker, WebAudio }
@@ -30,6 +31,7 @@ view Page() {
     class="dark"
     class.arrived={journey.is_at_rose}
     class.in-nave={journey.is_in_nave}
+    on.pointerdown={second_press.notice(event)}
     on.pointerup={sound.wake()}
     on.keyup={
       sound.wake()

@@ -9,10 +9,14 @@ import ./paint/lancet
 import ./paint/layer { Layer }
 import ./rules/nave { KeptRose }
 import ./rules/rose { assemble }
+import ./second_press
 import ./viewport { Viewport }
 
 // How many of its canvas's pixels there are to one unit of a window.
 const scale = 2.0
+
+// How far apart the halves of a double tap can land.
+const double_tap_pixels = 40.0
 
 // A rose is slow to lay out, so its window is glazed only once.
 var windows = Map<KeptRose, Layer>()
@@ -24,7 +28,14 @@ pub view RosesButton() {
 }
 
 pub view BackButton() {
-  <button class="back" data-allow-double-press="" on.click={journey.go_back()}>
+  <button
+    class="back"
+    data-allow-double-press=""
+    on.click={
+      second_press.drop_after(event, reach: double_tap_pixels)
+      journey.go_back()
+    }
+  >
     <Icon name={icons.arrow_left}/>"Back"
   </button>
 }

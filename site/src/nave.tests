@@ -98,6 +98,7 @@ test "each small window shows its own rose, on the first visit and the next" {
   tab = board()
   take_short_ride(tab)
   tab.click("Ride again")
+  wait(500ms)
   tab.click("Shuffle")
   shuffled = halo_of(tab, 1)
   take_short_ride(tab)
@@ -116,6 +117,7 @@ test "each rose opens as itself, and what's picked there isn't picked at the ter
   take_short_ride(tab)
   first_story = story(tab)
   tab.click("Ride again")
+  wait(500ms)
   tab.click("Shuffle")
   shuffled = halo_of(tab, 1)
   take_short_ride(tab)
@@ -143,6 +145,7 @@ test "a rose that's opened from the depot can be saved, and leaves the waiting r
   tab = board()
   take_short_ride(tab)
   tab.click("Ride again")
+  wait(500ms)
   tab.type("Swing the sun", "39")
   tab.click("Roses")
   open_rose(tab, 1)

@@ -14,6 +14,7 @@ import ./rules/point { Point }
 import ./rules/ride { first_singer, rose_ms }
 import ./rules/rose
 import ./rules/sun
+import ./second_press
 import ./viewport { Viewport }
 
 // A sliver of a canvas would show an endless sky, which would take as long to glaze.
@@ -62,6 +63,7 @@ fn press(event: PointerEvent) {
 }
 
 fn press_bus(event: PointerEvent) {
+  if second_press.is_dropped(event) { return }
   spot = @bus_view.spot(event)
   if journey.stage == :depot and halo.pane_at(spot.minus(@plan.face(first_singer))) is some(at) {
     journey.raise_pane(at, 1)

@@ -117,7 +117,7 @@ test "for 300 milliseconds after either button, no press does anything at the de
       held_for: 200ms,
     )
     expect depot(tab) == before
-    press_at(tab, pointer, middle_of(tab, "Pane 1, Sleep: pink"))
+    press_at(tab, pointer, middle_of(tab, css(".pane:first-child")))
     expect notes(tab) != before[1]
   }
 }

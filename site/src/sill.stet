@@ -5,6 +5,7 @@ import ./narration
 import ./nave { RosesButton }
 import ./panes { Panes }
 import ./rules/sun { arch_steps }
+import ./second_press
 import ./sound { SoundButton }
 
 const steps_per_notch = arch_steps / 100
@@ -12,7 +13,7 @@ const steps_per_notch = arch_steps / 100
 pub view Sill() {
   live hint = narration.hint(journey.ride)
 
-  <section class="sill" aria-label="Controls" tabindex="-1">
+  <section class="sill" aria-label="Controls" tabindex="-1" on.mount={second_press.guard_controls()}>
     <div class="narration">
       <p class="story" role="status">{journey.story}</p>
       <p class="hint">{@hint}</p>

@@ -101,6 +101,7 @@ test "a pane that's changed and set back makes a new tune, whose singer stays fo
   expect tally(tab) == short_tally and singer_at(tab, 0) == "Derek"
   tab.click("Ride again")
   expect notes(tab) == dereks_notes and hummers(tab) != "Derek."
+  wait(500ms)
   tab.click("Roses")
   open_rose(tab, 1)
   expect panes(tab) == dereks and tally(tab) == short_tally

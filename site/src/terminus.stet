@@ -7,6 +7,7 @@ import ./narration
 import ./nave { BackButton, RosesButton }
 import ./panes { Panes }
 import ./rules/lineage { Lineage }
+import ./second_press
 import ./sound { SoundButton }
 
 pub view Terminus() {
@@ -35,7 +36,10 @@ pub view Terminus() {
         <button
           class="primary"
           aria-disabled={not journey.has_shown_rose}
-          on.click={journey.ride_again()}
+          on.click={
+            second_press.drop_after(event)
+            journey.ride_again()
+          }
         >
           <Icon name={icons.bus}/>"Ride again"
         </button>
@@ -50,7 +54,10 @@ pub view Terminus() {
         <button
           class={if journey.is_away { "primary" } else { "grows" }}
           aria-disabled={not journey.can_leave}
-          on.click={journey.take_on()}
+          on.click={
+            second_press.drop_after(event)
+            journey.take_on()
+          }
         >
           <Icon name={icons.music}/>"Take this one on"
         </button>

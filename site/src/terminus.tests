@@ -351,6 +351,7 @@ test "another ride begins after half a minute, unless the visitor stays" {
   tab.click("Stay")
   wait(26s)
   tab.click("Ride again")
+  wait(500ms)
   tab.click("Start the ride")
   skip_to_rose(tab)
   expect tab.is_visible("Next ride in 25 s.")
