@@ -65,7 +65,7 @@ export async function openPage(moreFlags, prepare) {
 
   async function until(expression) {
     const deadline = Date.now() + 60_000
-    while (!(await ask(`Boolean(${expression})`))) {
+    while (!(await ask(`(async () => Boolean(${expression}))()`))) {
       assert(Date.now() < deadline, `it never came true that ${expression}`)
       await sleep(50)
     }
