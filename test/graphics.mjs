@@ -19,6 +19,8 @@ function takeOver() {
 
   window.twoFrames = () => new Promise((resolve) => nextFrame(() => nextFrame(resolve)))
   window.$ = (selector) => document.querySelector(selector)
+  window.button = (words) =>
+    [...document.querySelectorAll("button")].find((it) => it.innerText.includes(words))
 
   const digest = async (png) => {
     const bytes = await crypto.subtle.digest("SHA-256", await png.arrayBuffer())
@@ -30,7 +32,22 @@ function takeOver() {
   window.look = async () => (await Promise.all((await pictures()).map(digest))).join()
 
   window.restarts = 0
-  addEventListener("contextrestored", ({ target }) => (restarts += target.id === "picture"), true)
+  addEventListener("contextrestored", ({ target }) => {
+    if (target.id !== "picture") return
+    restarts += 1
+    owedMs = 0
+  }, true)
+
+  // A restart wipes the canvases that aren't on the screen too, and it may wipe only those.
+  const pens = []
+  const getContext = HTMLCanvasElement.prototype.getContext
+  HTMLCanvasElement.prototype.getContext = function (...options) {
+    pens.push(getContext.apply(this, options))
+    return pens.at(-1)
+  }
+  window.wipeUnseenCanvases = () => {
+    for (const pen of pens.splice(0)) if (!pen.canvas.isConnected) pen.reset()
+  }
 
   window.saved = []
   URL.createObjectURL = (png) => {
@@ -50,9 +67,8 @@ async function pass(ms) {
 }
 
 async function press(words) {
-  const button = `[...document.querySelectorAll("button")].find((it) => it.innerText.includes("${words}"))`
-  await until(button)
-  await ask(`${button}.click(), twoFrames()`)
+  await until(`button("${words}")`)
+  await ask(`button("${words}").click(), twoFrames()`)
 }
 
 async function slideSun(notch) {
@@ -60,8 +76,11 @@ async function slideSun(notch) {
   await ask(`$("input").dispatchEvent(new Event("input", { bubbles: true }))`)
 }
 
-async function restartGraphics() {
+// `meanwhile` is run in the page as soon as the picture is lost. Any time that it has made
+// due stops passing once the picture is restored.
+async function restartGraphics(meanwhile = "") {
   const before = await ask("restarts")
+  await ask(`$("#picture").addEventListener("contextlost", () => {${meanwhile}}, { once: true })`)
   await send("Browser.crashGpuProcess")
   await until(`restarts > ${before}`)
 }
@@ -81,34 +100,73 @@ async function expectSaved(noted) {
   assert.equal(await ask("saved.pop()"), noted, "the saved picture isn't the rose")
 }
 
+async function expectToSurviveRestart() {
+  await pass(500)
+  const noted = await note()
+  await restartGraphics()
+  await expectAsNoted(noted)
+  return noted
+}
+
+// The same, for a screen that's out of sight as the graphics restart.
+async function expectToSurviveRestartFrom(away, back) {
+  for (const button of [away, back]) await press(button)
+  const noted = await note()
+  await press(away)
+  await restartGraphics()
+  await press(back)
+  await expectAsNoted(noted)
+}
+
+// Three quarters of a second of light doesn't pass the tune on, however often it's interrupted.
+async function expectFreshSecondAfter(interrupt) {
+  await pass(750)
+  await interrupt()
+  await pass(750)
+  assert(!(await hasCaught()), "somebody caught the tune without a whole second of visible light")
+}
+
 try {
   await send("Browser.setDownloadBehavior", { behavior: "deny" })
   await until("window.$?.('#picture')")
   await ask("twoFrames()")
+
+  await expectToSurviveRestart()
+  await expectToSurviveRestartFrom("Roses", "Back")
+  await press("Roses")
+  await expectToSurviveRestart()
+  await press("Back")
   await pass(500)
 
-  const depot = await note()
-  await restartGraphics()
-  await expectAsNoted(depot)
   await slideSun(39)
-  await pass(1250)
+  await expectFreshSecondAfter(() => restartGraphics("owedMs = 60_000"))
+  await slideSun(30)
+  await pass(500)
+  await slideSun(39)
+  await expectFreshSecondAfter(() => ask("wipeUnseenCanvases(), twoFrames()"))
+  await pass(500)
   assert(await hasCaught(), "nobody catches the tune after a restart")
 
   await press("Skip")
   await pass(7000)
   await press("Roses")
+  await expectToSurviveRestart()
+  await expectToSurviveRestartFrom("Back", "Roses")
+  await press("Rose 1")
+  await expectToSurviveRestart()
+  for (const button of ["Back", "Back"]) await press(button)
   await pass(500)
-  const nave = await note()
-  await press("Back")
-  await pass(500)
-  const terminus = await note()
-  await restartGraphics()
-  await expectAsNoted(terminus)
+  await expectToSurviveRestartFrom("Roses", "Back")
+
+  const rose = await expectToSurviveRestart()
   await press("Save the rose")
-  await expectSaved(terminus)
-  await press("Roses")
-  await pass(500)
-  await expectAsNoted(nave)
+  await expectSaved(rose)
+  await restartGraphics(`button("Save the rose").click()`)
+  await expectSaved(rose)
+
+  await press("Ride again")
+  await press("Start the ride")
+  await expectToSurviveRestart()
 } finally {
   await close()
 }

@@ -20,6 +20,8 @@ claim never uses Ride.new except [journey.first_ride, Ride.next, Ride.take_on]
 
 claim never uses Ride.advance except [journey.advance]
 
+claim never uses journey.advance except [picture.animate]
+
 claim never uses Speaker.play except [sound.play]
 
 // A rose is removed only once the visitor has confirmed it, and nothing else writes to storage.

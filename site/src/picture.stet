@@ -85,6 +85,8 @@ fn release(event: PointerEvent) { journey.release_sun(:picture(event.id)) }
 
 // The ride only moves on when a frame is painted, so nothing is caught while the tab is hidden.
 fn animate(canvas: HTMLCanvasElement) {
+  claim before journey.advance(_, _) { last layer.can_draw(_) returned true }
+
   pen = canvas.get_context("2d", alpha: false) else return
   var bus: BusScene? = none, flower: RoseScene? = none, wall: (Viewport, Layer)? = none
   var last_frame = (await Window.next_frame()).round()

@@ -13,7 +13,12 @@ const steps_per_notch = arch_steps / 100
 pub view Sill() {
   live hint = narration.hint(journey.ride)
 
-  <section class="sill" aria-label="Controls" tabindex="-1" on.mount={second_press.guard_controls()}>
+  <section
+    class="sill"
+    aria-label="Controls"
+    tabindex="-1"
+    on.mount={second_press.guard_controls()}
+  >
     <div class="narration">
       <p class="story" role="status">{journey.story}</p>
       <p class="hint">{@hint}</p>

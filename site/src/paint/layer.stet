@@ -27,6 +27,12 @@ pub fn Layer.draw(self, pen: Pen) {
   pen.draw_image(@canvas, @area.left, @area.top, @area.width, @area.height)
 }
 
+// It's false while the browser restarts its graphics. One that can't be asked never says so.
+pub fn can_draw(pen: Pen) -> Bool {
+  is_lost = pen.is_context_lost() catch _ { false }
+  not is_lost
+}
+
 // Paints with the origin moved to `spot`, and then puts the pen back as it was.
 pub fn placed(pen: Pen, spot: Point, paint: fn()) {
   pen.save()
