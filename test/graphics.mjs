@@ -49,10 +49,23 @@ function takeOver() {
     for (const pen of pens.splice(0)) if (!pen.canvas.isConnected) pen.reset()
   }
 
-  window.saved = []
   URL.createObjectURL = (png) => {
-    digest(png).then((it) => saved.push(it))
+    window.saved = png
     return "blob:nothing"
+  }
+
+  const pixelsOf = async (png) => {
+    const image = await createImageBitmap(png)
+    const pen = new OffscreenCanvas(image.width, image.height).getContext("2d")
+    pen.drawImage(image, 0, 0)
+    return pen.getImageData(0, 0, image.width, image.height).data
+  }
+
+  // The most that any pixel's color differs between the download and the picture, out of 255.
+  window.savedDiffersBy = async () => {
+    const [ours, theirs] = await Promise.all([(await pictures())[0], saved].map(pixelsOf))
+    window.saved = null
+    return ours.reduce((most, it, at) => Math.max(most, Math.abs(it - theirs[at])), 0)
   }
 }
 
@@ -95,9 +108,10 @@ async function note() {
 
 const expectAsNoted = (noted) => until(`(await look()) === "${noted}"`)
 
-async function expectSaved(noted) {
-  await until("saved.length > 0")
-  assert.equal(await ask("saved.pop()"), noted, "the saved picture isn't the rose")
+async function expectSaved(noted, leeway) {
+  await expectAsNoted(noted)
+  await until("window.saved")
+  assert((await ask("savedDiffersBy()")) <= leeway, "the saved picture isn't the rose")
 }
 
 async function expectToSurviveRestart() {
@@ -160,12 +174,17 @@ try {
 
   const rose = await expectToSurviveRestart()
   await press("Save the rose")
-  await expectSaved(rose)
+  await expectSaved(rose, 0)
+
+  // This saves the first frame back. A trace of the frame before shows at the wall's seams.
   await restartGraphics(`button("Save the rose").click()`)
-  await expectSaved(rose)
+  await expectSaved(rose, 4)
 
   await press("Ride again")
   await press("Start the ride")
+
+  // From here the patch stays off everybody, since a listener would rightly look different after.
+  await slideSun(100)
   await expectToSurviveRestart()
 } finally {
   await close()

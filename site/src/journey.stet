@@ -80,10 +80,10 @@ pub live seconds_to_next_ride: Int? = if not @is_at_terminus or @is_lingering {
   (layover_ms - @ride.stage_ms).ceil_div(1000)
 }
 
-task look_away {
+task mind_hidden_tab {
   loop {
     await Window.wait_for(["visibilitychange"])
-    @ride.look_away()
+    look_away()
   }
 }
 
@@ -114,6 +114,7 @@ fn arrive() {
   @grips.retain(grip => grip is not :slider(_))
 }
 
+pub fn look_away() { @ride.look_away() }
 pub fn depart() { @ride.depart() }
 pub fn finish() { @ride.finish() }
 pub fn aim_sun(goal: Bearing) { @ride.aim_sun(goal) }

@@ -41,18 +41,17 @@ pub view BackButton() {
 }
 
 pub view Nave() {
+  live unglazed = keeping.kept.roses.first_where(rose => not @windows.has(rose))
+
   // Each window waits until a frame has been shown, so that the page answers between them.
   task glaze {
-    restart on keeping.kept.roses
+    restart on keeping.kept.roses, @unglazed
 
-    roses = copy keeping.kept.roses
-    @windows.retain((rose, _) => roses.has(rose))
-    for rose in roses {
-      if @windows.has(rose) { continue }
-      _ = await Window.next_frame()
-      await sleep(1ms)
-      @windows[rose] = lancet.window_of(assemble(rose.lineage), scale)
-    }
+    @windows.retain((rose, _) => keeping.kept.roses.has(rose))
+    rose = copy @unglazed else return
+    _ = await Window.next_frame()
+    await sleep(1ms)
+    @windows[rose] = lancet.window_of(assemble(rose.lineage), scale)
   }
 
   <section class="nave" aria-label="The nave" tabindex="-1" autofocus>
@@ -126,15 +125,25 @@ view Glass(rose: KeptRose?) {
   ></canvas>
 }
 
+// A restart of the browser's graphics wipes both this canvas and the window that's drawn on it.
 fn hang(canvas: HTMLCanvasElement, rose: KeptRose?) {
   pen = canvas.get_context("2d") else return
-  layer.look_through(pen, Viewport { area: lancet.area, scale })
-  if rose is some(kept) {
-    await until @windows.has(kept)
-    @windows[kept].draw(pen)
-  } else {
-    lancet.window_of([], scale).draw(pen)
+  loop {
+    glass = await window_for(rose)
+    layer.look_through(pen, Viewport { area: lancet.area, scale })
+    if layer.paints_whole(() => glass.draw(pen)) {
+      _ = await canvas.next_contextrestored()
+    } else {
+      if rose is some(kept) { _ = @windows.swap_remove(kept) }
+      _ = await Window.next_frame()
+    }
   }
+}
+
+fn window_for(rose: KeptRose?) -> Layer {
+  kept = rose else return lancet.window_of([], scale)
+  await until @windows.has(kept)
+  @windows[kept]
 }
 
 action ask_to_remove(rose: KeptRose) {

@@ -83,31 +83,45 @@ fn move(event: PointerEvent) {
 
 fn release(event: PointerEvent) { journey.release_sun(:picture(event.id)) }
 
-// The ride only moves on when a frame is painted, so nothing is caught while the tab is hidden.
+// What has been glazed for each screen.
+data Glasswork { bus: BusScene? = none, flower: RoseScene? = none, wall: (Viewport, Layer)? = none }
+
+// The ride only moves on when a frame is painted, so nothing is caught while the tab is hidden or
+// the browser can't draw.
 fn animate(canvas: HTMLCanvasElement) {
   claim before journey.advance(_, _) { last layer.can_draw(_) returned true }
 
   pen = canvas.get_context("2d", alpha: false) else return
-  var bus: BusScene? = none, flower: RoseScene? = none, wall: (Viewport, Layer)? = none
+  var glasswork = Glasswork {}
   var last_frame = (await Window.next_frame()).round()
   loop {
     now = (await Window.next_frame()).round()
+    frame_ms = (now - last_frame).to_int_clamped(low: 0, high: longest_frame_ms)
+    last_frame = now
+    if layer.is_wiped(pen) { journey.look_away() }
+    if not layer.can_draw(pen) { continue }
     resize(canvas)
     was_at_terminus = journey.is_at_terminus
-    frame_ms = (now - last_frame).to_int_clamped(low: 0, high: longest_frame_ms)
     journey.advance(@plan, frame_ms)
-    last_frame = now
 
     // The page is about to change its layout, and the canvas its size.
     if journey.is_at_terminus != was_at_terminus { continue }
-    if journey.is_in_nave {
-      paint_nave(pen, edit wall)
-    } else if journey.is_at_rose {
-      paint_rose(pen, edit flower)
-    } else {
-      flower = none
-      paint_bus(pen, edit bus)
+    if not layer.paints_whole(() => paint(pen, edit glasswork)) {
+      journey.look_away()
+      glasswork = Glasswork {}
+      paint(pen, edit glasswork)
     }
+  }
+}
+
+fn paint(pen: Pen, edit glasswork: Glasswork) {
+  if journey.is_in_nave {
+    paint_nave(pen, edit glasswork.wall)
+  } else if journey.is_at_rose {
+    paint_rose(pen, edit glasswork.flower)
+  } else {
+    glasswork.flower = none
+    paint_bus(pen, edit glasswork.bus)
   }
 }
 

@@ -5,6 +5,7 @@ import extra/tree_view
 import ./journey
 import ./narration
 import ./nave { BackButton, RosesButton }
+import ./paint/layer
 import ./panes { Panes }
 import ./rules/lineage { Lineage }
 import ./second_press
@@ -148,6 +149,16 @@ view Countdown() {
 fn save_picture() {
   journey.linger()
   await until journey.is_away or journey.has_shown_rose
-  picture = await document.element("canvas#picture").blob("image/png") else return
+  canvas = document.element("canvas#picture")
+  pen = canvas.get_context("2d") else return
+
+  // After the browser has restarted its graphics, the rose has to be painted again first.
+  wanted = copy journey.lineage
+  while layer.is_wiped(pen) {
+    _ = await Window.next_frame()
+    if not journey.is_at_rose or journey.lineage != wanted { return }
+  }
+
+  picture = await canvas.blob("image/png") else return
   Files.download(File([picture], "jingle-rose.png"))
 }

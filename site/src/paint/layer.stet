@@ -5,14 +5,18 @@ import ../viewport { Area, Viewport }
 
 pub type Pen = CanvasRenderingContext2D
 
-pub type Layer { canvas: HTMLCanvasElement, pub readonly area: Area }
+pub type Layer { canvas: HTMLCanvasElement, own_pen: Pen?, pub readonly area: Area }
+
+// How often a layer has been drawn after the browser wiped it.
+var blanks_drawn = 0
 
 // `scale` is how many pixels there are to one unit of the picture.
 pub fn Layer.new(area: Area, scale: F64, paint: fn(Pen)) -> Layer {
   canvas = document.create_element("canvas")
   canvas.width = max((area.width * scale).round(), 1.0)
   canvas.height = max((area.height * scale).round(), 1.0)
-  if canvas.get_context("2d") is some(pen) {
+  own_pen = canvas.get_context("2d")
+  if own_pen is some(pen) {
     pen.scale(F64(canvas.width) / area.width, F64(canvas.height) / area.height)
     pen.translate(-area.left, -area.top)
     pen.line_join = :round
@@ -20,17 +24,28 @@ pub fn Layer.new(area: Area, scale: F64, paint: fn(Pen)) -> Layer {
     paint(pen)
   }
 
-  Layer { canvas, area }
+  Layer { canvas, own_pen, area }
 }
 
 pub fn Layer.draw(self, pen: Pen) {
+  if @own_pen is some(own) and is_wiped(own) { layer.blanks_drawn += 1 }
   pen.draw_image(@canvas, @area.left, @area.top, @area.width, @area.height)
 }
 
-// It's false while the browser restarts its graphics. One that can't be asked never says so.
+// It's false while the browser restarts its graphics. Some browsers can't be asked.
 pub fn can_draw(pen: Pen) -> Bool {
   is_lost = pen.is_context_lost() catch _ { false }
   not is_lost
+}
+
+// A restart wipes every canvas, and resets its pen. Any pen that has painted here has round joins.
+pub fn is_wiped(pen: Pen) -> Bool { not can_draw(pen) or pen.line_join != :round }
+
+// Paints, and returns false if that drew a layer which has been wiped, and has to be made again.
+pub fn paints_whole(paint: fn()) -> Bool {
+  before = @blanks_drawn
+  paint()
+  @blanks_drawn == before
 }
 
 // Paints with the origin moved to `spot`, and then puts the pen back as it was.
