@@ -24,6 +24,10 @@ fn down(from: Int, to: Int) -> List<Int> { List.filled_by(from - to + 1, at => f
 
 fn notice(tab: BrowserTab) -> Text { tab.texts(css(".nave > .hint")).join(" ") }
 
+fn lost_pin(number: Int) -> Text {
+  "Rose {number} lost its pin, because only eleven can be pinned: the next rose needs a place."
+}
+
 fn rose_on_show(tab: BrowserTab) -> List<Text> {
   [tally(tab)] + panes(tab) + tab.texts(css("[aria-level]"))
 }
@@ -174,13 +178,43 @@ test "two tabs can't pin twelve between them, even if one hasn't heard the other
   expect pinned(tab) == down(11, 1) and tab.stored(:local, "rose/pin/12") is none
 }
 
-test "if twelve are found pinned all the same, they all stay, and the nave says what that costs" {
+test "if twelve pins are found stored, the newest rose's gives way, and stays off" {
   set_time_limit(3m)
   tab = nave_of(12)
-  for number in 1..=12 { tab.store(:local, "rose/pin/{number}", "pinned") }
-  expect notice(tab) == "All twelve are pinned, so no new rose can be kept until one is unpinned."
+  for number in 1..=12 {
+    tab.store(:local, "rose/pin/{number}", "pinned", is_heard: false)
+  }
+
+  expect numbers_after_reload(tab) == down(12, 1) and pinned(tab) == down(11, 1)
+  expect notice(tab) == lost_pin(12)
+  tab.click("Unpin Rose 1")
+  for target in ["Back", "Roses"] { tab.click(target) }
+  expect pinned(tab) == down(11, 2)
+  pin(tab, [1])
   make_rose(tab)
-  expect numbers_after_reload(tab) == down(12, 1) and pinned(tab) == down(12, 1)
+  expect numbers(tab) == [13] + down(11, 1) and pinned(tab) == down(11, 1)
+}
+
+test "a pin that isn't stored gives way to another tab's eleventh, and the next rose is kept" {
+  set_time_limit(3m)
+  tab = nave_of(12)
+  pin(tab, down(10, 1))
+  tab.set_storage_full(true)
+  pin(tab, [11])
+  tab.set_storage_full(false)
+  other = board()
+  other.click("Roses")
+  pin(other, [12])
+  for either in [tab, other] { expect pinned(either) == [12] + down(10, 1) }
+  expect notice(tab) == lost_pin(11) and notice(other) == help
+  tab.click("Back")
+  take_short_ride(tab)
+  expect tab.is_enabled("Take this one on")
+  tab.click("Roses")
+  for either in [tab, other] { expect numbers(either) == [13, 12] + down(10, 1) }
+  for either in [tab, other] {
+    expect numbers_after_reload(either) == [13, 12] + down(10, 1)
+  }
 }
 
 test "a pin that the browser won't store lasts until a reload, and the nave says so" {
