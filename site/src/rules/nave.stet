@@ -66,10 +66,8 @@ pub type Nave {
       if (old @pins).has(rose.number) { @roses.has(rose) }
     }
   }
-  // However the visitor pins, the next ride's rose still has a place.
-  claim every pub method {
-    if old @has_room() { @has_room() }
-  }
+  // At most eleven roses are pinned, so the next ride's always has a place.
+  claim @roses.size < 12 or any rose in @roses { not @pins.has(rose.number) }
 
 // The nave that has the pinned ones of these roses, which may be in any order, and the newest of
 // the rest. One that contradicts the rose that it's said to come from is left out.
@@ -89,6 +87,13 @@ pub fn Nave.new(found: [KeptRose], last_number: Int, pins: Set<Int> = Set()) -> 
   claim every rose in found {
     if pins.has(rose.number) and is_true_among(rose, found) {
       (any kept in result.roses { kept.number == rose.number }) or not result.has_room()
+    }
+  }
+
+  // No pins can crowd out the newest rose, so one that's just been kept is found again.
+  claim every rose in found {
+    if is_true_among(rose, found) and every other in found { other.number <= rose.number } {
+      any kept in result.roses { kept.number == rose.number }
     }
   }
 
@@ -156,7 +161,7 @@ pub fn Nave.has_room(self) -> Bool {
 // Keeps a ride's rose, if anybody caught the tune.
 pub fn Nave.keep(edit self, lineage: Lineage) -> KeptRose? {
   require (lineage.provenance?.rose else 0) <= @last_number
-  claim (result is none) == (lineage.versions.size == 1 or not old @has_room())
+  claim (result is none) == (lineage.versions.size == 1)
   claim match result {
     some(rose) => rose.lineage == lineage
       and rose.number == old @last_number + 1
