@@ -26,7 +26,14 @@ claim never uses Speaker.play except [sound.play]
 
 // A rose is removed only once the visitor has confirmed it, and nothing else writes to storage.
 claim before keeping.remove(_) { dialog.confirm returned true }
-claim never uses Storage.set except [keeping.keep, keeping.remove, keeping.pin, keeping.unpin]
+
+claim never uses Storage.set except [
+  keeping.keep,
+  keeping.remove,
+  keeping.pin,
+  keeping.unpin,
+  keeping.erase_lost_pins,
+]
 
 view Page() {
   <main

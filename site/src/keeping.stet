@@ -18,6 +18,9 @@ var unerased = List<KeptRose>()
 // For each pin that isn't stored, its rose's number, and the last number as the pin was set.
 pub var unstored_pins = Map<Int, Int>()
 
+// The roses whose pins this tab has seen give way, until they're pinned again or removed.
+pub var lost_pins = Set<Int>()
+
 live other_tabs = storage.watch(prefix, on.outside_change: read_again())
 
 fn key_of(number: Int) -> Text { "{prefix}{number}" }
@@ -46,8 +49,24 @@ pub fn read_again() -> ignorable List<KeptRose> {
   pins.extend(@unstored_pins.keys())
   @unerased.retain(rose => stored.has(rose) and not pins.has(rose.number))
   found = @unstored + stored.filter(rose => not @unerased.has(rose))
-  @kept = Nave(found, last_number, pins: pins)
+  fresh = Nave(found, last_number, pins: pins, unstored: Set.of(@unstored_pins.keys()))
+  erase_lost_pins(fresh)
+  @kept = fresh
   found
+}
+
+// A pin that has given way stays off, even once there's room for it again.
+fn erase_lost_pins(fresh: Nave) {
+  for number in fresh.lost_pins { _ = erase_pin(number) }
+  @lost_pins.extend(fresh.lost_pins)
+  @lost_pins.retain(number => not fresh.pins.has(number))
+
+  // A rose that this tab held on to for its pin's sake may now be too old for a place.
+  @unstored.retain(rose => fresh.roses.has(rose) or not fresh.lost_pins.has(rose.number))
+}
+
+spec fn is_lost_pin(key: Str, fresh: Nave) -> Bool {
+  any number in fresh.lost_pins { key == pin_key_of(number) }
 }
 
 fn is_pin_stored(number: Int) -> Bool { Storage.get(:local, pin_key_of(number)) is not none }
@@ -92,17 +111,22 @@ pub fn remove(rose: KeptRose) {
   // Its key may have been the last record that its number is used.
   store_last_number()
   if not @kept.roses.has(rose) { return }
-  if @kept.is_pinned(rose) { _ = erase_pin(rose) }
+  if @kept.is_pinned(rose) { _ = erase_pin(rose.number) }
   @kept.remove(rose.number)
+  @lost_pins.swap_remove(rose.number)
   forget(rose)
 }
 
 pub fn pin(rose: KeptRose) {
-  claim before Storage.set(_, key, _) { key == pin_key_of(rose.number) }
+  claim before Storage.set(_, key, value) {
+    key == pin_key_of(rose.number)
+      or (value is none and last Nave.new returned fresh and is_lost_pin(key, fresh))
+  }
 
   read_again()
   if not @kept.roses.has(rose) or @kept.is_pinned(rose) or not @kept.can_pin(rose.number) { return }
   @kept.pin(rose.number)
+  @lost_pins.swap_remove(rose.number)
 
   // Another tab may give an unstored rose's number to one of its own, which mustn't get the pin.
   is_stored = not @unstored.has(rose) and Storage.set(:local, pin_key_of(rose.number), "pinned")
@@ -110,10 +134,13 @@ pub fn pin(rose: KeptRose) {
 }
 
 pub fn unpin(rose: KeptRose) {
-  claim before Storage.set(_, key, _) { key == pin_key_of(rose.number) }
+  claim before Storage.set(_, key, value) {
+    key == pin_key_of(rose.number)
+      or (value is none and last Nave.new returned fresh and is_lost_pin(key, fresh))
+  }
 
   found = read_again()
-  if not @kept.is_pinned(rose) or not erase_pin(rose) { return }
+  if not @kept.is_pinned(rose) or not erase_pin(rose.number) { return }
   @kept.unpin(rose.number)
 
   // A newer rose that was pushed out in its stead doesn't come back to take its place.
@@ -122,9 +149,8 @@ pub fn unpin(rose: KeptRose) {
   }
 }
 
-fn erase_pin(rose: KeptRose) -> Bool {
-  @unstored_pins.swap_remove(rose.number) is not none
-    or Storage.set(:local, pin_key_of(rose.number), none)
+fn erase_pin(number: Int) -> Bool {
+  @unstored_pins.swap_remove(number) is not none or Storage.set(:local, pin_key_of(number), none)
 }
 
 fn store_last_number() {

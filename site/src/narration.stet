@@ -68,14 +68,15 @@ pub fn tally(lineage: Lineage) -> Text {
 }
 
 // `unstored` are the roses that the browser has refused, and `unstored_pins` the numbers of those
-// whose pins it has.
-pub fn nave(kept: Nave, unstored: [KeptRose], unstored_pins: [Int]) -> Text {
+// whose pins it has. `lost_pins` are the numbers of those whose pins have given way.
+pub fn nave(kept: Nave, unstored: [KeptRose], unstored_pins: [Int], lost_pins: [Int]) -> Text {
   if kept.roses.is_empty() {
     return "No roses yet. To make one, rest the sun’s colors on a passenger until they catch the tune, and ride on to the terminus."
   }
 
   numbers = kept.roses.map(rose => rose.number)
-  var warnings = [
+  warnings = [
+    giving_way(lost_pins.sorted().reversed()),
     refusal(
       kept.roses.filter(rose => unstored.has(rose)).map(rose => rose.number),
       "Rose",
@@ -83,12 +84,15 @@ pub fn nave(kept: Nave, unstored: [KeptRose], unstored_pins: [Int]) -> Text {
     ),
     refusal(numbers.filter(it => unstored_pins.has(it)), "the pin on Rose", "the pins on Roses"),
   ].filter_map(warning => warning)
-  if not kept.has_room() {
-    warnings.push("All twelve are pinned, so no new rose can be kept until one is unpinned.")
-  }
-
   if not warnings.is_empty() { return warnings.join(" ") }
   "Press a rose to open it. The nave holds twelve, and a thirteenth pushes out the oldest that isn’t pinned."
+}
+
+fn giving_way(numbers: [Int]) -> Text? {
+  if numbers.is_empty() { return none }
+  (noun, pins) = if numbers.size == 1 { ("Rose", "its pin") } else { ("Roses", "their pins") }
+  list = numbers.map(number => "{number}").join(", ")
+  "{noun} {list} lost {pins}, because only eleven can be pinned: the next rose needs a place."
 }
 
 fn refusal(numbers: [Int], one: Str, several: Str) -> Text? {

@@ -57,7 +57,12 @@ pub view Nave() {
   <section class="nave" aria-label="The nave" tabindex="-1" autofocus>
     <header class="buttons"><h2>"The nave"</h2><BackButton/></header>
     <p class="hint" role="status">
-      {narration.nave(keeping.kept, keeping.unstored, keeping.unstored_pins.keys())}
+      {narration.nave(
+        keeping.kept,
+        keeping.unstored,
+        keeping.unstored_pins.keys(),
+        keeping.lost_pins.keys(),
+      )}
     </p>
     if keeping.kept.roses.is_empty() { <Glass rose={none}/> }
     <ul>

@@ -217,6 +217,29 @@ test "a pin that isn't stored gives way to another tab's eleventh, and the next 
   }
 }
 
+test "pins that are first found at the terminus give way there, and the nave says so later" {
+  set_time_limit(3m)
+  tab = nave_of(13)
+  for number in 1..=13 {
+    tab.store(:local, "rose/pin/{number}", "pinned", is_heard: false)
+  }
+
+  make_rose(tab)
+  expect numbers(tab) == [14] + down(11, 1) and pinned(tab) == down(11, 1)
+  expect notice(tab).starts_with("Roses 13, 12 lost their pins, because only eleven can be pinned")
+  expect numbers_after_reload(tab) == [14] + down(11, 1) and notice(tab) == help
+}
+
+test "the nave stops saying that a rose lost its pin once it's pinned again or removed" {
+  set_time_limit(3m)
+  tab = nave_of(12)
+  for number in 1..=12 { tab.store(:local, "rose/pin/{number}", "pinned") }
+  tab.click("Unpin Rose 1")
+  expect notice(tab) == lost_pin(12)
+  each(pin(tab, [12]), tab.store(:local, "rose/pin/12", "pinned"), remove_rose(tab, 12))
+  expect notice(tab) == help
+}
+
 test "a pin that the browser won't store lasts until a reload, and the nave says so" {
   set_time_limit(3m)
   tab = nave_of(0)
@@ -280,6 +303,16 @@ test "a rose whose pin isn't stored stays in its own tab when another tab pushes
   expect numbers(other) == down(13, 2)
   expect numbers(tab) == down(13, 3) + [1] and pinned(tab) == [1]
   expect notice(tab).starts_with("This browser won’t store Rose 1, so it will last only until")
+}
+
+test "such a rose goes for good if its pin then gives way" {
+  set_time_limit(3m)
+  (tab, other) = tabs_with_unstored_pin()
+  make_rose(other)
+  pin(other, down(12, 2))
+  expect numbers(tab) == down(13, 2) and notice(tab) == lost_pin(1)
+  remove_rose(tab, 13)
+  expect numbers(tab) == down(12, 2)
 }
 
 test "a rose whose pin isn't stored can be removed in another tab" {

@@ -4,6 +4,7 @@ import ./lineage { Lineage, Provenance }
 import ./passenger { Passenger, is_same_person }
 
 pub const most_roses = 12
+const most_pins = most_roses - 1
 
 // A stored rose can't be read unless it meets this condition, and its family tree's claims.
 pub data KeptRose { key number: Int, lineage: Lineage }
@@ -43,9 +44,11 @@ pub spec fn was_taken_from(lineage: Lineage, rose: KeptRose) -> Bool {
 
 // `last_number` is the highest that has been given out, whether or not its rose is still here.
 // `pins` has the numbers of the pinned roses. A pin is no part of its rose, which never changes.
+// `lost_pins` are those that gave way as this list was made.
 pub type Nave {
   pub readonly roses: List<KeptRose>,
   pub readonly pins: Set<Int>,
+  pub readonly lost_pins: List<Int>,
   pub readonly last_number: Int,
 }
   claim @roses.size <= 12 and @last_number >= 0
@@ -70,8 +73,15 @@ pub type Nave {
   claim @roses.size < 12 or any rose in @roses { not @pins.has(rose.number) }
 
 // The nave that has the pinned ones of these roses, which may be in any order, and the newest of
-// the rest. One that contradicts the rose that it's said to come from is left out.
-pub fn Nave.new(found: [KeptRose], last_number: Int, pins: Set<Int> = Set()) -> Nave {
+// the rest. One that contradicts the rose that it's said to come from is left out. Tabs can set
+// more than eleven pins unknown to each other, and then some give way. `unstored` says which of
+// the pins the browser has refused.
+pub fn Nave.new(
+  found: [KeptRose],
+  last_number: Int,
+  pins: Set<Int> = Set(),
+  unstored: Set<Int> = Set(),
+) -> Nave {
   require last_number >= 0
   claim result.last_number >= last_number
   claim every rose in result.roses { found.has(rose) }
@@ -81,12 +91,26 @@ pub fn Nave.new(found: [KeptRose], last_number: Int, pins: Set<Int> = Set()) -> 
     }
   }
 
-  claim every rose in result.roses { result.pins.has(rose.number) == pins.has(rose.number) }
+  claim every rose in result.roses {
+    result.pins.has(rose.number)
+      == (pins.has(rose.number) and not result.lost_pins.has(rose.number))
+  }
 
-  // A pinned rose that's true to its source is crowded out only by twelve other pinned ones.
+  // A pinned rose that's true to its source is kept, unless its pin has given way.
   claim every rose in found {
     if pins.has(rose.number) and is_true_among(rose, found) {
-      (any kept in result.roses { kept.number == rose.number }) or not result.has_room()
+      (any kept in result.roses { kept.number == rose.number }) or result.lost_pins.has(rose.number)
+    }
+  }
+
+  // Pins give way only until eleven are left.
+  claim result.lost_pins.is_empty()
+    or result.roses.count(rose => result.pins.has(rose.number)) == 11
+
+  // Those that aren't stored give way first, and among equals, the newest rose's does.
+  claim every lost in result.lost_pins {
+    pins.has(lost) and every held in result.pins {
+      if unstored.has(lost) == unstored.has(held) { lost > held } else { unstored.has(lost) }
     }
   }
 
@@ -97,23 +121,122 @@ pub fn Nave.new(found: [KeptRose], last_number: Int, pins: Set<Int> = Set()) -> 
     }
   }
 
+  all = true_ones(found)
+  (held, lost_pins) = give_way(all, pins, unstored)
+  roses = newest_and_pinned(all, held)
+  Nave { last_number: max(last_number, roses.first()?.number else 0), pins: held, lost_pins, roses }
+}
+
+// The pins on these roses that hold, and those that give way.
+fn give_way(roses: [KeptRose], pins: Set<Int>, unstored: Set<Int>) -> (Set<Int>, List<Int>) {
+  proved require is_newest_first(roses)
+  claim is_shared_out(roses, pins, unstored, result.0, result.1)
+  claim pinned_count(roses, result.0) <= 11
+  claim result.1.is_empty() or pinned_count(roses, result.0) == 11
+
+  var held = pins.filter(number => roses.any(rose => rose.number == number)), lost = List<Int>()
+  while pinned_count(roses, held) > most_pins {
+    invariant is_shared_out(roses, pins, unstored, held, lost)
+    invariant lost.is_empty() or pinned_count(roses, held) >= 11
+
+    at = roses.find_where(rose => held.has(rose.number) and unstored.has(rose.number))
+      else roses.find_where(rose => held.has(rose.number))
+      else break
+    spec before = held
+    held.swap_remove(roses[at].number)
+    lost.push(roses[at].number)
+    proof count_differs_at(
+      roses,
+      at,
+      rose => before.has(rose.number),
+      rose => held.has(rose.number),
+    )
+  }
+
+  (held, lost)
+}
+
+spec fn is_shared_out(
+  roses: [KeptRose],
+  pins: Set<Int>,
+  unstored: Set<Int>,
+  held: Set<Int>,
+  lost: [Int],
+) -> Bool {
+  (every rose in roses {
+    held.has(rose.number) == (pins.has(rose.number) and not lost.has(rose.number))
+  })
+    and (every number in held {
+      any rose in roses { rose.number == number }
+    })
+    and every loser in lost {
+      pins.has(loser) and every holder in held {
+        if unstored.has(loser) == unstored.has(holder) {
+          loser > holder
+        } else {
+          unstored.has(loser)
+        }
+      }
+    }
+}
+
+fn pinned_count(roses: [KeptRose], pins: Set<Int>) -> Int {
+  roses.count(rose => pins.has(rose.number))
+}
+
+spec fn is_newest_first(roses: [KeptRose]) -> Bool {
+  every later in 0..roses.size {
+    every earlier in 0..later { roses[earlier].number > roses[later].number }
+  }
+}
+
+// Takes out the oldest roses that aren't pinned, until twelve are left.
+fn newest_and_pinned(all: [KeptRose], pins: Set<Int>) -> List<KeptRose> {
+  proved require is_newest_first(all) and pinned_count(all, pins) <= 11
+  claim result.size <= 12 and are_kept_of(result, all, pins)
+
+  var roses: List<KeptRose> = all
+  while roses.size > most_roses {
+    invariant are_kept_of(roses, all, pins)
+
+    _ = roses.remove(roses.find_last_where(rose => not pins.has(rose.number)) else break)
+  }
+
+  roses
+}
+
+spec fn are_kept_of(roses: [KeptRose], all: [KeptRose], pins: Set<Int>) -> Bool {
+  is_newest_first(roses)
+    and roses.first() == all.first()
+    and pinned_count(roses, pins) == pinned_count(all, pins)
+    and (every rose in roses { all.has(rose) })
+    and every rose in all {
+      if pins.has(rose.number) { roses.has(rose) }
+    }
+}
+
+// The roses that are true to their sources, newest first, with one for each number.
+fn true_ones(found: [KeptRose]) -> List<KeptRose> {
+  claim every kept in result { found.has(kept) and is_true_among(kept, found) }
+  claim is_newest_first(result)
+  claim every rose in found {
+    if is_true_among(rose, found) {
+      any kept in result { kept.number == rose.number }
+    }
+  }
+
   var roses = List<KeptRose>()
   newest_first = found.sorted_by(it => -it.number)
   for at, rose in newest_first {
-    invariant roses.size <= 12
     invariant every kept in roses { found.has(kept) and is_true_among(kept, found) }
-    invariant every later in 0..roses.size {
-      every earlier in 0..later { roses[earlier].number > roses[later].number }
-    }
-
+    invariant is_newest_first(roses)
     invariant every kept in roses {
       every next in newest_first[at..] { next.number <= kept.number }
     }
 
     invariant every seen in newest_first[..at] {
-      if pins.has(seen.number) and is_true_among(seen, found) {
-        (any kept in roses { kept.number == seen.number })
-          or (roses.size == 12 and every kept in roses { pins.has(kept.number) })
+      if is_true_among(seen, found) {
+        any kept in roses { kept.number == seen.number }
       }
     }
 
@@ -122,17 +245,10 @@ pub fn Nave.new(found: [KeptRose], last_number: Int, pins: Set<Int> = Set()) -> 
       rose.lineage.provenance?.rose != other.number or other.is_source_of(rose.lineage)
     })
 
-    if is_repeat or not is_true { continue }
-    if roses.size < most_roses or (pins.has(rose.number) and push_out(edit roses, pins)) {
-      roses.push(rose)
-    }
+    if is_true and not is_repeat { roses.push(rose) }
   }
 
-  Nave {
-    last_number: max(last_number, roses.first()?.number else 0),
-    pins: pins.filter(number => roses.any(rose => rose.number == number)),
-    roses,
-  }
+  roses
 }
 
 spec fn is_true_among(rose: KeptRose, found: [KeptRose]) -> Bool {
@@ -141,22 +257,7 @@ spec fn is_true_among(rose: KeptRose, found: [KeptRose]) -> Bool {
   }
 }
 
-// Takes out the oldest rose that isn't pinned, if there is one.
-fn push_out(edit roses: List<KeptRose>, pins: Set<Int>) -> Bool {
-  oldest = roses.find_last_where(rose => not pins.has(rose.number)) else return false
-  _ = roses.remove(oldest)
-  true
-}
-
 pub fn Nave.is_pinned(self, rose: KeptRose) -> Bool { @pins.has(rose.number) }
-
-// Whether another rose can be kept. Only pins that tabs have set unknown to each other can fill
-// the nave, since `pin` always leaves room.
-pub fn Nave.has_room(self) -> Bool {
-  claim result != (@roses.size == 12 and every rose in @roses { @pins.has(rose.number) })
-
-  @roses.size < most_roses or @roses.any(rose => not @is_pinned(rose))
-}
 
 // Keeps a ride's rose, if anybody caught the tune.
 pub fn Nave.keep(edit self, lineage: Lineage) -> KeptRose? {
@@ -174,7 +275,8 @@ pub fn Nave.keep(edit self, lineage: Lineage) -> KeptRose? {
   claim identical(@pins, old @pins)
 
   if lineage.versions.size == 1 { return none }
-  if @roses.size == most_roses and not push_out(edit @roses, @pins) { return none }
+  oldest = @roses.find_last_where(it => not @is_pinned(it))
+  if @roses.size == most_roses and oldest is some(at) { _ = @roses.remove(at) }
   rose = KeptRose { number: @last_number + 1, lineage }
   @last_number = rose.number
   @roses.insert(0, rose)

@@ -60,22 +60,48 @@ test "a twelfth pin is refused, so that the next rose has a place" {
   expect nave.pins.has(13)
 }
 
-test "if twelve are found pinned all the same, none of them is pushed out" {
-  var nave = Nave(full_nave().roses, 0, pins: Set.of(numbers(full_nave())))
-  expect nave.keep(line_of(1)) is none and nave.roses == full_nave().roses
+type Pin = off | stored | unstored
+
+// The ticket's words, taken one pin at a time. Rose 1's pin comes first in `pins`.
+fn after_giving_way(take pins: List<Pin>) -> List<Pin> {
+  while pins.count(pin => pin != :off) > 11 {
+    kind = if pins.has(:unstored) { Pin.unstored } else { :stored }
+    pins[pins.find_last_where(pin => pin == kind) else panic("over eleven are left")] = :off
+  }
+
+  pins
 }
 
-test "pinned roses are found however old, beside the newest of the rest" (pinned: List<u8>) {
-  pins = Set.of(pinned.map(number => Int(number) % 32)[..min(pinned.size, 12)])
+fn numbers_with(pins: [Pin], is_wanted: fn(Pin) -> Bool) -> List<Int> {
+  List.filled_by(pins.size, at => at + 1).filter(number => is_wanted(pins[number - 1]))
+}
+
+test "eleven pins at most hold their roses, however old, beside the newest of the rest" (
+  drawn: List<(u8, Pin)>,
+) {
+  // It starts from none pinned and from fourteen, so as to try both sides of eleven.
+  already = each(0, 14)
+  var pins = List.filled_by(30, at => if at < already { Pin.stored } else { :off })
+  for (at, pin) in drawn { pins[Int(at) % 30] = pin }
+  pinned = numbers_with(pins, pin => pin != :off)
   found = List.filled_by(30, at => KeptRose { number: at * 7 % 30 + 1, lineage: line_of(1) })
-  var expected = pins.keys().filter(number => 1 <= number <= 30)
-  nave = Nave(found, 0, pins: pins)
-  expect nave.pins.keys().sorted() == expected.sorted()
+
+  // Two more pins have outlived their roses, and count for nothing.
+  var nave = Nave(
+    found,
+    0,
+    pins: Set.of(pinned + [0, 31]),
+    unstored: Set.of(numbers_with(pins, pin => pin == :unstored)),
+  )
+  var expected = numbers_with(after_giving_way(pins), pin => pin != :off)
+  expect nave.pins.keys().sorted() == expected
+  expect nave.lost_pins.sorted() == pinned.filter(number => not expected.has(number))
   for number in reverse 1..=30 {
     if expected.size < 12 and not expected.has(number) { expected.push(number) }
   }
 
   expect numbers(nave) == expected.sorted().reversed()
+  expect nave.keep(line_of(1))?.number == 31
 }
 
 test "a rose reads back as it was stored" (seed: u16) {
