@@ -1,5 +1,9 @@
+import json
 import test_tabs { BrowserTab, TestColor, becomes_true, css, wait }
-import ./rules/tune { Glass }
+import ./rules/lineage { Lineage }
+import ./rules/nave { KeptRose }
+import ./rules/passenger { Passenger, with_ticket }
+import ./rules/tune { Glass, advertisement }
 import ./speaker { Speaker, Tone }
 import ./visitor { board, glass_of, halo_of, open_rose, pick, point_at_bus, story, take_short_ride }
 
@@ -167,6 +171,36 @@ test "turning the sound off cuts short what's sounding, on the bus and at the te
   expect Speaker.hush.calls.is_empty()
   each(tab.press("m"), tab.click("Sound"))
   expect Speaker.hush.calls.size == 1
+}
+
+fn is_sound_on(tab: BrowserTab) -> Bool { tab.attribute("Sound", "aria-pressed") == "true" }
+
+// The row that's picked, and the one that the keys are on.
+fn place_in_tree(tab: BrowserTab) -> List<Text> {
+  current = tab.attribute(css("[role='tree']"), "aria-activedescendant") else ""
+  tab.texts(css("[aria-selected='true']")) + tab.texts(css("[id='{current}']"))
+}
+
+// Opens a rose in which Nadia passed the tune to Mavis.
+fn open_rose_with_mavis(tab: BrowserTab) {
+  var lineage = Lineage(Passenger { ..with_ticket(1, 0), name: "Nadia" }, advertisement)
+  _ = lineage.pass_on(0, Passenger { ..with_ticket(1, 1), name: "Mavis" })
+  tab.store(:local, "rose/1", json.encode(KeptRose { number: 1, lineage }))
+  tab.click("Roses")
+  open_rose(tab, 1)
+}
+
+test "M turns the sound off and on in the family tree, and moves nothing there" {
+  set_time_limit(2m)
+  tab = board()
+  each(take_short_ride(tab), open_rose_with_mavis(tab))
+  pick(tab, "Nadia")
+  for is_on in [false, true] {
+    tab.press("m")
+    expect is_sound_on(tab) == is_on and sung_during(() => wait(2s)).is_empty() != is_on
+    expect place_in_tree(tab) == ["Nadia the original", "Nadia the original"]
+    expect tab.is_focused(css("[role='tree']"))
+  }
 }
 
 test "the speaker is woken by the first click or key, as a browser demands" {
