@@ -203,6 +203,33 @@ test "M turns the sound off and on in the family tree, and moves nothing there" 
   }
 }
 
+// Tabs past every control on the screen. At each, M silences the page once in two presses.
+fn expect_mute_wherever_focused(tab: BrowserTab) {
+  for _ in 0..=tab.count(css("button, input, [tabindex]")) {
+    hushes = Speaker.hush.calls.size
+    for _ in 0..2 {
+      tab.press("m")
+      expect Speaker.hush.calls.size == hushes + 1
+    }
+
+    tab.press("tab")
+  }
+}
+
+test "M turns the sound off and on wherever the focus is, on any screen" {
+  set_time_limit(5m)
+  tab = board()
+  expect_mute_wherever_focused(tab)
+  take_short_ride(tab)
+  tab.click("Stay")
+  expect_mute_wherever_focused(tab)
+  for button in ["Roses", "Remove Rose 1", "Keep it", css("#rose-1")] {
+    tab.click(button)
+    wait(500ms)
+    expect_mute_wherever_focused(tab)
+  }
+}
+
 test "the speaker is woken by the first click or key, as a browser demands" {
   set_time_limit(2m)
   tab = board()
