@@ -40,6 +40,7 @@ view Page() {
     class="dark"
     class.arrived={journey.is_at_rose}
     class.in-nave={journey.is_in_nave}
+    on.mount={keys.listen_for_mute()}
     on.pointerdown={second_press.notice(event)}
     on.pointerup={sound.wake()}
     on.keyup={

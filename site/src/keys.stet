@@ -1,4 +1,5 @@
 // The keyboard's shortcuts.
+import browser
 import widgets/shortcuts { Command, Listener }
 import ./journey
 import ./rules/sun { arch_steps }
@@ -6,11 +7,7 @@ import ./sound
 
 const nudge = arch_steps / 100
 
-type Shortcut = ring_bell | sun_back | sun_forward | hold_sun | mute | go_back
-
-const always: List<Command<Shortcut>> = [
-  Command { id: :mute, label: "Turn the sound on or off", keys: "m" },
-]
+type Shortcut = ring_bell | sun_back | sun_forward | hold_sun | go_back
 
 const aboard: List<Command<Shortcut>> = [
   Command { id: :ring_bell, label: "Ring the bell", keys: "b" },
@@ -23,12 +20,12 @@ const away: List<Command<Shortcut>> = [Command { id: :go_back, label: "Go back",
 
 var listener = Listener()
 
-live commands = if journey.is_away {
-  away + always
+live commands: List<Command<Shortcut>> = if journey.is_away {
+  away
 } else if journey.is_at_terminus {
-  always
+  []
 } else {
-  aboard + always
+  aboard
 }
 
 pub fn press(event: KeyEvent) {
@@ -39,9 +36,27 @@ pub fn press(event: KeyEvent) {
     :sun_back => journey.aim_sun(max(journey.ride.sun.goal - nudge, 0))
     :sun_forward => journey.aim_sun(min(journey.ride.sun.goal + nudge, arch_steps))
     :hold_sun => journey.hold_sun(:key(event.code))
-    :mute => sound.toggle()
     :go_back => journey.go_back()
   }
 }
 
 pub fn release(event: KeyEvent) { journey.release_sun(:key(event.code)) }
+
+// M is taken before it reaches whatever has the focus, since the family tree would look for a name
+// that begins with it, and a dialog lets no key out.
+pub fn listen_for_mute() { window.on_keydown(event => mute_if_asked(event), capture: true) }
+
+fn mute_if_asked(event: KeyboardEvent) {
+  key = KeyEvent {
+    key: event.key,
+    code: event.code,
+    shift: event.shift_key,
+    ctrl: event.ctrl_key,
+    alt: event.alt_key,
+    meta: event.meta_key,
+  }
+  if shortcuts.keys_of(key) != "m" { return }
+  event.prevent_default()
+  event.stop_propagation()
+  sound.toggle()
+}
