@@ -1,4 +1,5 @@
 // The page's state: the ride that's under way, and what the visitor is doing with it.
+import browser
 import ./keeping
 import ./narration
 import ./rules/cabin { FrameMs }
@@ -87,8 +88,15 @@ task mind_hidden_tab {
   }
 }
 
-// The page is never told of a key or a button that's let go in another window.
+// The page is never told of a key or a button that's let go in another window, or over one of the
+// browser's menus.
 task loosen_grips {
+  window.on_pointermove(event => {
+    if event.buttons != 0 { return }
+    release_sun(:picture(event.pointer_id))
+    release_sun(:slider(event.pointer_id))
+  }, capture: true)
+
   loop {
     await Window.wait_for(["blur", "visibilitychange"])
     @grips.clear()

@@ -44,7 +44,9 @@ pub fn release(event: KeyEvent) { journey.release_sun(:key(event.code)) }
 
 // M is taken before it reaches whatever has the focus, since the family tree would look for a name
 // that begins with it, and a dialog lets no key out.
-pub fn listen_for_mute() { window.on_keydown(event => mute_if_asked(event), capture: true) }
+pub fn listen_for_mute() {
+  window.on_keydown(event => mute_if_asked(event), capture: true)
+}
 
 fn mute_if_asked(event: KeyboardEvent) {
   key = KeyEvent {
@@ -55,6 +57,7 @@ fn mute_if_asked(event: KeyboardEvent) {
     alt: event.alt_key,
     meta: event.meta_key,
   }
+
   if shortcuts.keys_of(key) != "m" { return }
   event.prevent_default()
   event.stop_propagation()
