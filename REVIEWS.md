@@ -8,7 +8,7 @@ A "short ride" sets the slider to 39, and skips at the first catch.
 
 ### Bugs
 
-**1. Holding the slider as the bus arrives freezes the sun for the rides that follow.**
+**1. Holding the slider as the bus arrives freezes the sun for the rides that follow.** *Fixed since.*
 
 - **Input:** Start a ride. On the last street, put a finger or the mouse button down on the sun's slider, and keep it there until the terminus appears. Let go, press Ride again and Start the ride, and touch nothing.
 - **Right answer:** The corners swing the sun, as SPEC.md says. README.md excepts only the time when "you're holding the picture, the slider or H". On the ride before, at 390 by 800, the slider went from 30 down to 11 and up to 44 in twelve seconds, and four passengers caught the tune.
@@ -29,12 +29,12 @@ A "short ride" sets the slider to 39, and skips at the first catch.
 
 ### For the owner to decide
 
-I saw each of these. README.md names the first four.
+I saw each of these. README.md named the first four.
 
-- **Only eleven roses can be pinned.** The twelfth Pin is disabled, and says why. Each new rose then replaces the one before it.
+- **Only eleven roses can be pinned.** The twelfth Pin is disabled, and says why. Each new rose then replaces the one before it. *The owner has since made that a rule.*
 - **A refused pin doesn't guard its rose from another tab.** That tab's next ride erases the rose. The first tab keeps it until a reload, and says so.
 - **A rose with a refused pin can outlast its removal** in another tab, if there's been a ride since the pin.
-- **A refused pin and eleven from another tab fill the nave.** The next ride's rose isn't kept. The nave warns of that, but the terminus doesn't.
+- **A refused pin and eleven from another tab fill the nave.** The next ride's rose isn't kept. The nave warns of that, but the terminus doesn't. *Fixed since: a pin gives way.*
 - **The warning of a refused pin can be out of sight.** At 320 by 568, with twelve roses, pinning Rose 1 lights its candle, while the warning is 745 pixels above the screen.
 - **An open question doesn't learn of a pin.** Press Remove Rose 2 in one tab, pin it in another, and confirm in the first. It's removed, and the question never said that it was pinned.
 
@@ -52,20 +52,20 @@ I didn't try another browser or a real phone.
 
 ### Bugs
 
-**1. After the browser restarts its graphics, the bus is gone, and the ride goes on unseen.**
+**1. After the browser restarts its graphics, the bus is gone, and the ride goes on unseen.** *Fixed since.*
 
 - **Input:** At 1280 by 800, with the canvas drawn by the GPU, visit the nave and go back to the depot. Restart the browser's GPU process, as a driver's reset would, and wait. Set the slider to 39. I used DevTools' `Browser.crashGpuProcess`, in a Chromium started with `--use-gl=angle --use-angle=swiftshader --enable-gpu-rasterization --ignore-gpu-blocklist --enable-unsafe-swiftshader`. The canvas got `contextlost` and then `contextrestored`.
 - **Right answer:** The picture comes back once the browser has restored the canvas. SPEC.md says that passengers catch the jingle "only when its light visibly lands on them".
 - **What it did:** The picture stayed black, with a white smear of light and twelve floating pairs of eyes. There was no bus, no figure and no patch, yet "Bridget caught it from Mateo". The next ride had passengers, but still no bus, sky or sun. Resizing the window brought those back. In the nave, the windows that had been shown before were blank.
 - **At the terminus,** the same restart wipes out the rose. Save the rose then downloads a white blot and one bare lead, with no warning. The stored roses are unharmed.
 
-**2. A double tap on Take this one on, or a double click on Ride again, can skip the depot.**
+**2. A double tap on Take this one on, or a double click on Ride again, can skip the depot.** *Fixed since.*
 
 - **Input:** At 390 by 800, by touch, take a short ride, and double tap the middle of Take this one on. Or, at 1280 by 800, double click near the right end of Ride again, at (1061, 718). Then touch nothing. I left 120 or 250 ms between the presses.
 - **Right answer:** The bus waits at the depot, with the sun at 30, so that the visitor can "set the opening panes". The project's own tests are titled "a double click takes a version on, and disturbs nothing at the depot" and "a double click doesn't skip the depot".
 - **What it did:** The sun jumped to 37 on the phone, and to 36 with the mouse. Within about three seconds somebody had caught the tune and the bus had left, so the panes could no longer be set. That happened in all six tries on the phone and both with the mouse. It also happens from an opened rose, at 390 by 800 and 360 by 740, where the sun jumps to 55. A double click on the middle of Ride again moves the sun to 5, where it lands on nobody.
 
-**3. M doesn't turn the sound off after a version is picked in the family tree.**
+**3. M doesn't turn the sound off after a version is picked in the family tree.** *Fixed since.*
 
 - **Input:** At the terminus or an opened rose, click a name in the family tree to hear it. Press M.
 - **Right answer:** Silence. README.md says "M turns the sound off", with no exception, and the Sound button's tooltip names that key.
