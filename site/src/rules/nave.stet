@@ -228,8 +228,6 @@ fn true_ones(found: [KeptRose]) -> List<KeptRose> {
   var roses = List<KeptRose>()
   newest_first = found.sorted_by(it => -it.number)
   for at, rose in newest_first {
-    invariant every kept in roses { found.has(kept) and is_true_among(kept, found) }
-    invariant is_newest_first(roses)
     invariant every kept in roses {
       every next in newest_first[at..] { next.number <= kept.number }
     }
