@@ -133,3 +133,16 @@ test "a double press on the nave's Back leaves the depot alone, and a press else
   press_at(tab, pointer, middle_of(tab, "Start the ride"))
   expect tab.is_visible("Ring the bell")
 }
+
+test "a second press on the slider doesn't hold the sun, even if it's let go somewhere else" {
+  set_time_limit(2m)
+  tab = board()
+  take_short_ride(tab)
+  press_at(tab, :mouse, Point(1067.0, 718.0))
+  tab.pointer_down()
+  tab.point_at(css("html"), 1067.0, 400.0)
+  tab.pointer_up()
+  tab.press_in("Start the ride", "enter")
+  wait(1s)
+  expect tab.value(slider) == "24"
+}

@@ -67,7 +67,11 @@ view SunSlider() {
       max="100"
       value={@notch}
       on.input={journey.aim_sun(value * steps_per_notch)}
-      on.pointerdown={if event.button == 0 { journey.hold_sun(:slider(event.id)) }}
+      on.pointerdown={
+        if event.button == 0 and not second_press.is_dropped(event) {
+          journey.hold_sun(:slider(event.id))
+        }
+      }
       on.pointerup={journey.release_sun(:slider(event.id))}
       on.pointercancel={journey.release_sun(:slider(event.id))}
     />
