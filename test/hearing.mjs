@@ -39,7 +39,7 @@ function eavesdrop() {
   window.heardUntil = () => peaks.at(-1)?.[0] ?? -1
   window.peaksBetween = (from, to) =>
     peaks.filter(([time]) => from <= time && time <= to).map(([, peak]) => peak)
-  addEventListener("keydown", () => (window.pressedAt = context.currentTime))
+  addEventListener("keydown", () => (window.pressedAt = context.currentTime), true)
 }
 
 const flags = ["--autoplay-policy=document-user-activation-required", "--window-size=800,600"]
