@@ -1,7 +1,6 @@
 import test_tabs { css, open_tab, wait }
-import ./visitor {
-  board, brightness, drag_sun_to, halo_of, is_glass, notes, on_bus, point_at_bus, story, words,
-}
+import ./painted { brightness, halo_of, is_glass, on_bus }
+import ./visitor { board, drag_sun_to, notes, point_at_bus, story, words }
 
 with test_tabs
 

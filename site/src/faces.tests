@@ -1,11 +1,11 @@
 // Compares each face in the rose with that passenger's face on the bus.
 import test_tabs { TestColor, wait }
+import ./painted { colors_on_bus, on_rose }
 import ./rules/passenger { Passenger }
 import ./rules/point { Point }
 import ./rules/ride { stop_ms }
 import ./rules/rose
 import ./twin { Twin }
-import ./visitor { colors_on_bus, on_rose }
 
 with test_tabs
 

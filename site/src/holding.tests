@@ -1,7 +1,8 @@
 // Holding the sun still against the corners.
 import test_tabs { BrowserTab, becomes_true, css, wait }
+import ./painted { on_bus }
 import ./rules/plan { Plan }
-import ./visitor { board, board_bus, on_bus }
+import ./visitor { board, board_bus }
 
 with test_tabs
 

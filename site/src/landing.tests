@@ -1,6 +1,7 @@
 // Ties the rules' landings to what's painted: the patch, and the passenger under it.
 import test_tabs { BrowserTab, TestColor, becomes_true, css, wait }
 import ./paint/figure { seams }
+import ./painted { colors_on_bus, glass_of, halo_at, on_bus, wheel }
 import ./rules/light { Light }
 import ./rules/plan { Plan, SeatNumber, seat_count }
 import ./rules/point { Point, polar }
@@ -8,7 +9,7 @@ import ./rules/ride { first_singer }
 import ./rules/sun { arch_steps }
 import ./rules/tune { Glass, Tune, advertisement }
 import ./twin { Twin }
-import ./visitor { board_bus, colors_on_bus, glass_of, on_bus, story, wheel }
+import ./visitor { board_bus, story }
 
 with test_tabs
 
@@ -88,11 +89,6 @@ test "no patch is found a little way from its place, or at a stop" {
 fn has_arc(tab: BrowserTab, face: Point) -> Bool {
   color = on_bus(tab, face.x, face.y - 70.0)
   min(color.r, color.g) > 190
-}
-
-fn halo_at(tab: BrowserTab, face: Point) -> List<Glass> {
-  spots = List.filled_by(8, at => face.plus(polar(60.0, 0.52 * (F64(at) - 3.5))))
-  colors_on_bus(tab, spots).map(glass_of)
 }
 
 test "a patch on a sleeve or on the knees passes the tune on" {

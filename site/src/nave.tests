@@ -1,10 +1,8 @@
 import test_tabs { BrowserTab, TestColor, becomes_true, css, role, wait }
+import ./painted { glass_of, halo_of, original_in_rose, wheel }
 import ./rules/point { Point, origin }
 import ./rules/tune { Glass, advertisement }
-import ./visitor {
-  board, glass_of, halo_of, on_rose, open_rose, pick, plaques, remove_rose, story, take_short_ride,
-  wheel,
-}
+import ./visitor { board, open_rose, pick, plaques, remove_rose, story, take_short_ride }
 
 with test_tabs
 
@@ -105,8 +103,10 @@ test "each small window shows its own rose, on the first visit and the next" {
   for _ in 0..2 {
     tab.click("Roses")
     wait(1s)
-    hearts = [1, 2].map(place => wheel(origin, 60.0).map(it => glass_of(on_window(tab, place, it))))
-    expect hearts == [shuffled, advertisement.map(pane => pane.glass)] and hearts[0] != hearts[1]
+    originals =
+      [1, 2].map(place => wheel(origin, 60.0).map(it => glass_of(on_window(tab, place, it))))
+    expect originals == [shuffled, advertisement.map(pane => pane.glass)]
+      and originals[0] != originals[1]
     tab.click("Back")
   }
 }
@@ -125,7 +125,7 @@ test "each rose opens as itself, and what's picked there isn't picked at the ter
   tab.click("Roses")
   open_rose(tab, 1)
   expect tab.texts(css("h2")) == ["Rose 1"] and story(tab) == first_story
-  expect heart(tab) == advertisement.map(pane => pane.glass)
+  expect original_in_rose(tab) == advertisement.map(pane => pane.glass)
   expect not tab.is_visible(css(".countdown")) and not tab.is_visible("Ride again")
   pick(tab, "Nadia")
   expect story(tab) == "Nadia of the Milk is humming a mattress ad."
@@ -133,11 +133,7 @@ test "each rose opens as itself, and what's picked there isn't picked at the ter
   expect tab.is_focused(css(".nave li:nth-child(2) .plain"))
   tab.press("escape")
   wait(250ms)
-  expect story(tab) == second_story and heart(tab) == shuffled
-}
-
-fn heart(tab: BrowserTab) -> List<Glass> {
-  wheel(origin, 60.0).map(spot => glass_of(on_rose(tab, spot)))
+  expect story(tab) == second_story and original_in_rose(tab) == shuffled
 }
 
 test "a rose that's opened from the depot can be saved, and leaves the waiting ride alone" {

@@ -1,6 +1,7 @@
 // What's painted on a listener, and when they catch the tune, if their light is interrupted.
-import test_tabs { BrowserTab, TestColor, css, wait }
-import ./visitor { board, notes, on_bus, point_at_bus, story }
+import test_tabs { BrowserTab, css, wait }
+import ./painted { on_bus }
+import ./visitor { board, notes, point_at_bus, story }
 
 with test_tabs
 

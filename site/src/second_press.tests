@@ -1,10 +1,11 @@
 // A double press on a button that leads to the depot, whose second half lands there.
 import test_tabs { BoundingBox, BrowserTab, css, open_blank_tab, wait }
 import ./paint/coachwork
+import ./painted { bus_pixel }
 import ./rules/plan { Plan }
 import ./rules/point { Point }
 import ./rules/ride { first_singer }
-import ./visitor { board, bus_pixel, notes, open_rose, story, take_short_ride }
+import ./visitor { board, notes, open_rose, story, take_short_ride }
 
 with test_tabs
 

@@ -1,11 +1,12 @@
 import json
 import test_tabs { BrowserTab, TestColor, becomes_true, css, wait }
+import ./painted { glass_of, halo_of }
 import ./rules/lineage { Lineage }
 import ./rules/nave { KeptRose }
 import ./rules/passenger { Passenger, with_ticket }
 import ./rules/tune { Glass, advertisement }
 import ./speaker { Speaker, Tone }
-import ./visitor { board, glass_of, halo_of, open_rose, pick, point_at_bus, story, take_short_ride }
+import ./visitor { board, open_rose, pick, point_at_bus, story, take_short_ride }
 
 with test_tabs
 with Speaker = SilentSpeaker {}

@@ -1,9 +1,9 @@
 // Taking a version on, from one rose to the next ride.
 import test_tabs { BrowserTab, TestColor, css, open_blank_tab, role, wait }
-import ./rules/point { origin }
+import ./painted { halo_of, on_bus, original_in_rose }
 import ./visitor {
-  board, board_bus, glass_of, halo_of, notes, on_bus, on_rose, open_rose, pick, plaques,
-  remove_rose, story, take_on, take_short_ride, wheel, words,
+  board, board_bus, notes, open_rose, pick, plaques, remove_rose, story, take_on, take_short_ride,
+  words,
 }
 
 with test_tabs
@@ -49,7 +49,7 @@ test "a version is taken from rose to rose, and its line is counted even once th
   take_short_ride(tab)
   expect tally(tab) == "{short_tally} That's 5 hops in all, over 2 rides."
   expect tab.count(css("[aria-level]")) == 2 and singer_at(tab, 0) == barry
-  expect wheel(origin, 60.0).map(spot => glass_of(on_rose(tab, spot))) == halo
+  expect original_in_rose(tab) == halo
   (heir, heirs) = (singer_at(tab, 1), panes(tab))
   expect heirs.count(pane => not barrys.has(pane)) == 1
   pick(tab, barry)

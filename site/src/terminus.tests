@@ -1,13 +1,12 @@
 import test_tabs { BrowserTab, TestColor, becomes_true, css, wait }
 import ./paint/tracery
+import ./painted {
+  brightness, glass_of, halo_of, on_rose, original_in_rose, rose_pixel, wheel, wheel_at,
+}
 import ./rules/point { Point, origin, polar }
 import ./rules/rose { Roundel }
-import ./rules/tune { Glass }
 import ./twin { Twin }
-import ./visitor {
-  board, brightness, glass_of, halo_of, is_warning_in_view, notes, on_rose, open_rose, plaques,
-  point_at_bus, rose_pixel, story, wheel,
-}
+import ./visitor { board, is_warning_in_view, notes, open_rose, plaques, point_at_bus, story }
 
 with test_tabs
 
@@ -36,10 +35,6 @@ fn skip_to_rose(tab: BrowserTab) {
   wait(7s)
 }
 
-fn wheel_at(tab: BrowserTab, center: Point, reach: F64) -> List<Glass> {
-  wheel(center, reach).map(spot => glass_of(on_rose(tab, spot)))
-}
-
 // Leads are pale, and the glass behind them is deeply colored.
 fn is_lead(tab: BrowserTab, reach: F64, degrees: F64) -> Bool {
   color = on_rose(tab, polar(reach, degrees.to_radians()))
@@ -60,7 +55,7 @@ test "the rose holds each halo of the ride, leaded to the one that it was caught
   expect tab.is_visible(
     "One jingle got on, and 4 got off. The furthest is 2 hops from the original."
   )
-  expect wheel_at(tab, origin, 60.0) == halos[1]
+  expect original_in_rose(tab) == halos[1]
   expect wheel_at(tab, pavel, 37.0) == halos[2]
   expect wheel_at(tab, omar, 37.0) == halos[3]
   expect wheel_at(tab, pearl, 37.0) == halos[0]
@@ -98,7 +93,7 @@ test "a ride in which nobody catches the tune still has a rose, and the next kee
   tab.click("Start the ride")
   skip_to_rose(tab)
   expect tab.is_visible("Nobody caught the jingle. Dave will be disappointed.")
-  expect wheel_at(tab, origin, 60.0)[0] == :ruby
+  expect original_in_rose(tab)[0] == :ruby
   tab.click("Ride again")
   wait(500ms)
   expect notes(tab) == "do sol la mi fa sol re do" and halo_of(tab, 1)[0] == :ruby
