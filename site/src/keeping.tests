@@ -1,40 +1,8 @@
-import test_tabs { BrowserTab, css, wait }
-import ./rules/passenger { with_ticket }
-import ./rules/tune { advertisement }
-import ./visitor { board, plaques, remove_rose, take_short_ride }
+import test_tabs { css, wait }
+import ./made_up { nave_of }
+import ./visitor { board, make_rose, numbers, numbers_after_reload, remove_rose, take_short_ride }
 
 with test_tabs
-
-pub fn numbers(tab: BrowserTab) -> List<Int> {
-  plaques(tab).filter_map(plaque => plaque.split(' ').list()[1].to_int())
-}
-
-pub fn numbers_after_reload(tab: BrowserTab) -> List<Int> {
-  tab.reload()
-  tab.click("Roses")
-  numbers(tab)
-}
-
-// Goes from the nave, by way of the depot, on a short ride and back to the nave.
-pub fn make_rose(tab: BrowserTab) {
-  tab.click("Back")
-  if tab.is_visible("Ride again") { tab.click("Ride again") }
-  take_short_ride(tab)
-  tab.click("Roses")
-}
-
-// Opens the nave, with this many roses already stored.
-pub fn nave_of(count: Int) -> BrowserTab {
-  tab = board()
-  for number in 1..=count {
-    var lineage = Lineage(with_ticket(number, 0), advertisement)
-    _ = lineage.pass_on(0, with_ticket(number, 1))
-    tab.store(:local, "rose/{number}", json.encode(KeptRose { number, lineage }), is_heard: false)
-  }
-
-  tab.click("Roses")
-  tab
-}
 
 test "a thirteenth rose pushes out the oldest, no number is reused, and two tabs share them" {
   set_time_limit(10m)

@@ -1,8 +1,10 @@
 // Pinning a rose, so that no new one pushes it out.
 import test_tabs { BrowserTab, css, wait }
-import ./keeping { make_rose, nave_of, numbers, numbers_after_reload }
-import ./taking { brought_hint, enter, new_tune_hint, panes, tally }
-import ./visitor { board, open_rose, remove_rose, story, take_on, take_short_ride }
+import ./made_up { nave_of, store_pins }
+import ./visitor {
+  board, brought_hint, enter, make_rose, new_tune_hint, numbers, numbers_after_reload, open_rose,
+  panes, remove_rose, story, take_on, take_short_ride, tally,
+}
 
 with test_tabs
 
@@ -181,10 +183,7 @@ test "two tabs can't pin twelve between them, even if one hasn't heard the other
 test "if twelve pins are found stored, the newest rose's gives way, and stays off" {
   set_time_limit(3m)
   tab = nave_of(12)
-  for number in 1..=12 {
-    tab.store(:local, "rose/pin/{number}", "pinned", is_heard: false)
-  }
-
+  store_pins(tab, 12)
   expect numbers_after_reload(tab) == down(12, 1) and pinned(tab) == down(11, 1)
   expect notice(tab) == lost_pin(12)
   tab.click("Unpin Rose 1")
@@ -220,10 +219,7 @@ test "a pin that isn't stored gives way to another tab's eleventh, and the next 
 test "pins that are first found at the terminus give way there, and the nave says so later" {
   set_time_limit(3m)
   tab = nave_of(13)
-  for number in 1..=13 {
-    tab.store(:local, "rose/pin/{number}", "pinned", is_heard: false)
-  }
-
+  store_pins(tab, 13)
   make_rose(tab)
   expect numbers(tab) == [14] + down(11, 1) and pinned(tab) == down(11, 1)
   expect notice(tab).starts_with("Roses 13, 12 lost their pins, because only eleven can be pinned")
@@ -233,7 +229,7 @@ test "pins that are first found at the terminus give way there, and the nave say
 test "the nave stops saying that a rose lost its pin once it's pinned again or removed" {
   set_time_limit(3m)
   tab = nave_of(12)
-  for number in 1..=12 { tab.store(:local, "rose/pin/{number}", "pinned") }
+  store_pins(tab, 12, is_heard: true)
   tab.click("Unpin Rose 1")
   expect notice(tab) == lost_pin(12)
   each(pin(tab, [12]), tab.store(:local, "rose/pin/12", "pinned"), remove_rose(tab, 12))

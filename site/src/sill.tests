@@ -1,7 +1,8 @@
 import test_tabs { BoundingBox, BrowserTab, css, role, wait }
+import ./made_up { wordiest_nave }
 import ./rules/point { Point }
 import ./viewport
-import ./visitor { board, is_warning_in_view, open_old_nave, open_rose, pick, take_on }
+import ./visitor { board, is_warning_in_view, open_rose, pick, take_on }
 
 with test_tabs
 
@@ -127,7 +128,7 @@ test "in every window, the bus and all its controls are in view together" {
 
 test "in every window, that holds with the words of a tune that was brought from a rose" {
   set_time_limit(5m)
-  tab = open_old_nave()
+  tab = wordiest_nave()
   open_rose(tab, 1000)
   take_on(tab)
   expect tab.has_text(css(".hint"), "Pressing a pane starts a new tune.")
@@ -207,7 +208,7 @@ fn are_in_view(boxes: [BoundingBox], width: F64, height: F64) -> Bool {
 
 test "with the longest tally, the warning is still in view, and on a phone so are the buttons" {
   set_time_limit(5m)
-  tab = open_old_nave()
+  tab = wordiest_nave()
   open_rose(tab, 1000)
   take_on(tab)
   tab.click("Start the ride")
@@ -230,7 +231,7 @@ test "with the longest tally, the warning is still in view, and on a phone so ar
 
 test "in every window, the nave and an opened rose fit across, and have Back in view" {
   set_time_limit(5m)
-  tab = open_old_nave()
+  tab = wordiest_nave()
   panel = each(css(".nave"), css(".terminus"))
   if panel == css(".terminus") {
     open_rose(tab, 1000)
@@ -247,7 +248,7 @@ test "in every window, the nave and an opened rose fit across, and have Back in 
 
 test "in every window, each rose's Pin is beside its Remove, and no button overlaps another" {
   set_time_limit(5m)
-  tab = open_old_nave()
+  tab = wordiest_nave()
   tab.set_storage_full(true)
   for number in 989..=999 { tab.click("Pin Rose {number}") }
   in_every_window(tab, (_, _) => {
@@ -266,7 +267,7 @@ test "in every window, each rose's Pin is beside its Remove, and no button overl
 test "an opened rose's tooltip covers no words or control" {
   set_time_limit(2m)
   (width, height) = each((1280, 800), (390, 800), (844, 390))
-  tab = open_old_nave()
+  tab = wordiest_nave()
   tab.resize(width, height)
   open_rose(tab, 1000)
   tab.hover("Sound")

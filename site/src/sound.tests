@@ -1,9 +1,6 @@
-import json
 import test_tabs { BrowserTab, TestColor, becomes_true, css, wait }
+import ./made_up { store_rose }
 import ./painted { glass_of, halo_of }
-import ./rules/lineage { Lineage }
-import ./rules/nave { KeptRose }
-import ./rules/passenger { Passenger, with_ticket }
 import ./rules/tune { Glass, advertisement }
 import ./speaker { Speaker, Tone }
 import ./visitor { board, open_rose, pick, point_at_bus, story, take_short_ride }
@@ -184,9 +181,7 @@ fn place_in_tree(tab: BrowserTab) -> List<Text> {
 
 // Opens a rose in which Nadia passed the tune to Mavis.
 fn open_rose_with_mavis(tab: BrowserTab) {
-  var lineage = Lineage(Passenger { ..with_ticket(1, 0), name: "Nadia" }, advertisement)
-  _ = lineage.pass_on(0, Passenger { ..with_ticket(1, 1), name: "Mavis" })
-  tab.store(:local, "rose/1", json.encode(KeptRose { number: 1, lineage }))
+  store_rose(tab, 1, names: ("Nadia", "Mavis"))
   tab.click("Roses")
   open_rose(tab, 1)
 }

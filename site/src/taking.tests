@@ -2,8 +2,8 @@
 import test_tabs { BrowserTab, TestColor, css, open_blank_tab, role, wait }
 import ./painted { halo_of, on_bus, original_in_rose }
 import ./visitor {
-  board, board_bus, notes, open_rose, pick, plaques, remove_rose, story, take_on, take_short_ride,
-  words,
+  board, board_bus, brought_hint, enter, new_tune_hint, notes, open_rose, panes, pick, plaques,
+  remove_rose, story, tab_to, take_on, take_short_ride, tally, words,
 }
 
 with test_tabs
@@ -11,19 +11,7 @@ with test_tabs
 const short_tally = "One jingle got on, and 2 got off. The furthest is 1 hop from the original."
 const ad_words = "Sleep like a saint at Mat tress Dave’s"
 
-pub const brought_hint =
-  "Drag the sun until the colors rest on somebody. Pressing a pane starts a new tune."
-
-pub const new_tune_hint =
-  "Press the panes to set the tune. Then drag the sun until the colors rest on somebody."
-
-pub fn tally(tab: BrowserTab) -> Text { tab.texts(css("header p")).join(" ") }
 fn hummers(tab: BrowserTab) -> Text { tab.name_of(css("canvas")).cut_text("Humming: ").1 else "" }
-
-// Each pane's color and word.
-pub fn panes(tab: BrowserTab) -> List<Text> {
-  List.filled_by(8, at => tab.name_of(css(".pane:nth-child({at + 1})")))
-}
 
 // The first singer in the family tree who is this many hops out.
 fn singer_at(tab: BrowserTab, hops: Int) -> Text {
@@ -233,20 +221,6 @@ test "on a phone, it's all done by touch" {
   }
 
   expect plaques(tab) == ["Rose 2 2 versions"]
-}
-
-// Tabs forward to a control, as somebody with no pointer has to.
-fn tab_to(tab: BrowserTab, target: Str) {
-  for _ in 0..16 {
-    if not tab.is_focused(target) { tab.press("tab") }
-  }
-
-  expect tab.is_focused(target)
-}
-
-pub fn enter(tab: BrowserTab, target: Str) {
-  tab_to(tab, target)
-  tab.press("enter")
 }
 
 test "it's all done by keyboard" {

@@ -1,13 +1,14 @@
 // What a visitor does and reads, for the page tests.
-import json
 import test_tabs { BrowserTab, becomes_true, css, open_tab, role, wait }
 import ./painted { bus_pixel }
-import ./rules/lineage { Lineage, Provenance }
-import ./rules/nave { KeptRose }
-import ./rules/passenger { Passenger, with_ticket }
 import ./rules/plan { Plan }
 import ./rules/point { Point }
-import ./rules/tune { advertisement }
+
+pub const brought_hint =
+  "Drag the sun until the colors rest on somebody. Pressing a pane starts a new tune."
+
+pub const new_tune_hint =
+  "Press the panes to set the tune. Then drag the sun until the colors rest on somebody."
 
 // Opens the page at four frames a second, the fewest at which the ride keeps its full speed.
 pub fn board() -> BrowserTab {
@@ -36,24 +37,27 @@ pub fn take_short_ride(tab: BrowserTab) {
   wait(7s)
 }
 
-// Opens a full nave, whose roses have had so many rides that their words are as long as they get.
-pub fn open_old_nave() -> BrowserTab {
-  tab = board()
-  for number in 989..=1000 {
-    provenance = Provenance { rose: 988, version: 0, hops: 10_000, rides: 988 }
-    singer = Passenger { ..with_ticket(number, 0), name: "Cuthbert" }
-    var lineage = Lineage(singer, advertisement, provenance: provenance)
-    _ = lineage.pass_on(0, Passenger { ..with_ticket(number, 1), name: "Dunstan" })
-    tab.store(:local, "rose/{number}", json.encode(KeptRose { number, lineage }))
-  }
-
+// Goes from the nave, by way of the depot, on a short ride and back to the nave.
+pub fn make_rose(tab: BrowserTab) {
+  tab.click("Back")
+  if tab.is_visible("Ride again") { tab.click("Ride again") }
+  take_short_ride(tab)
   tab.click("Roses")
-  tab
 }
 
 // What the nave's plaques say.
 pub fn plaques(tab: BrowserTab) -> List<Text> {
   if tab.count(css(".plaque")) == 0 { [] } else { tab.texts(css(".plaque")) }
+}
+
+pub fn numbers(tab: BrowserTab) -> List<Int> {
+  plaques(tab).filter_map(plaque => plaque.split(' ').list()[1].to_int())
+}
+
+pub fn numbers_after_reload(tab: BrowserTab) -> List<Int> {
+  tab.reload()
+  tab.click("Roses")
+  numbers(tab)
 }
 
 pub fn open_rose(tab: BrowserTab, number: Int) {
@@ -85,9 +89,30 @@ pub fn drag_sun_to(tab: BrowserTab, x: F64, y: F64) {
   tab.pointer_up()
 }
 
+// Tabs forward to a control, as somebody with no pointer has to.
+pub fn tab_to(tab: BrowserTab, target: Str) {
+  for _ in 0..16 {
+    if not tab.is_focused(target) { tab.press("tab") }
+  }
+
+  expect tab.is_focused(target)
+}
+
+pub fn enter(tab: BrowserTab, target: Str) {
+  tab_to(tab, target)
+  tab.press("enter")
+}
+
 pub fn notes(tab: BrowserTab) -> Text { tab.texts(css(".glass")).join(" ") }
 pub fn words(tab: BrowserTab) -> Text { tab.texts(css(".word")).join(" ") }
 pub fn story(tab: BrowserTab) -> Text { tab.texts(css(".story")).join(" ") }
+
+pub fn tally(tab: BrowserTab) -> Text { tab.texts(css("header p")).join(" ") }
+
+// Each pane's color and word.
+pub fn panes(tab: BrowserTab) -> List<Text> {
+  List.filled_by(8, at => tab.name_of(css(".pane:nth-child({at + 1})")))
+}
 
 // Whether the terminus's heading, tally, countdown and Stay are all wholly in a window of this
 // size.
