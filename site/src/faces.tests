@@ -5,7 +5,7 @@ import ./rules/passenger { Passenger }
 import ./rules/point { Point }
 import ./rules/ride { stop_ms }
 import ./rules/rose
-import ./twin { Twin }
+import ./twin { Twin, play_well }
 
 with test_tabs
 
@@ -60,16 +60,12 @@ fn look_at_newcomers(twin: Twin, edit faces: Map<(Passenger, Feature), List<Test
 
 test "each roundel has the skin, the hair or hat, and the beard that its singer had on the bus" {
   set_time_limit(10m)
-  var twin = Twin(:long), faces = Map<(Passenger, Feature), List<TestColor>>()
-  while not twin.ride.is_over() {
-    twin.ring_bell()
-    twin.advance(frames: if twin.ride.stage == :stopped { 1 } else { 4 })
-    if twin.ride.stage == :stopped and twin.ride.stage_ms + 250 >= stop_ms {
-      look_at_newcomers(twin, edit faces)
+  var faces = Map<(Passenger, Feature), List<TestColor>>()
+  twin = play_well(now => {
+    if now.ride.stage == :stopped and now.ride.stage_ms + 250 >= stop_ms {
+      look_at_newcomers(now, edit faces)
     }
-  }
-
-  wait(7s)
+  })
 
   // A descendant's face is only some 16 pixels across, so this takes a sharper screen.
   twin.tab.resize(1280, 800, pixel_ratio: 2.0)

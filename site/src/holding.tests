@@ -2,7 +2,7 @@
 import test_tabs { BrowserTab, becomes_true, css, wait }
 import ./painted { on_bus }
 import ./rules/plan { Plan }
-import ./visitor { board, board_bus }
+import ./visitor { board, board_bus, ride_again }
 
 with test_tabs
 
@@ -104,8 +104,7 @@ test "a slider that's let go at the terminus leaves the next ride's sun to the c
   expect becomes_true(5s, () => tab.is_visible("All change"))
   let_go(tab, hand)
   wait(5s)
-  tab.click("Ride again")
-  wait(500ms)
+  ride_again(tab)
   tab.click("Start the ride")
   expect becomes_true(5s, () => notch(tab) < 15)
   expect becomes_true(7s, () => notch(tab) > 40)

@@ -2,7 +2,9 @@ import test_tabs { BrowserTab, TestColor, becomes_true, css, role, wait }
 import ./painted { glass_of, halo_of, original_in_rose, wheel }
 import ./rules/point { Point, origin }
 import ./rules/tune { Glass, advertisement }
-import ./visitor { board, open_rose, pick, plaques, remove_rose, story, take_short_ride }
+import ./visitor {
+  board, open_rose, pick, plaques, remove_rose, ride_again, story, take_short_ride,
+}
 
 with test_tabs
 
@@ -95,8 +97,7 @@ test "each small window shows its own rose, on the first visit and the next" {
   set_time_limit(2m)
   tab = board()
   take_short_ride(tab)
-  tab.click("Ride again")
-  wait(500ms)
+  ride_again(tab)
   tab.click("Shuffle")
   shuffled = halo_of(tab, 1)
   take_short_ride(tab)
@@ -116,8 +117,7 @@ test "each rose opens as itself, and what's picked there isn't picked at the ter
   tab = board()
   take_short_ride(tab)
   first_story = story(tab)
-  tab.click("Ride again")
-  wait(500ms)
+  ride_again(tab)
   tab.click("Shuffle")
   shuffled = halo_of(tab, 1)
   take_short_ride(tab)
@@ -140,8 +140,7 @@ test "a rose that's opened from the depot can be saved, and leaves the waiting r
   set_time_limit(3m)
   tab = board()
   take_short_ride(tab)
-  tab.click("Ride again")
-  wait(500ms)
+  ride_again(tab)
   tab.type("Swing the sun", "39")
   tab.click("Roses")
   open_rose(tab, 1)

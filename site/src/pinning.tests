@@ -3,7 +3,7 @@ import test_tabs { BrowserTab, css, wait }
 import ./made_up { nave_of, store_pins }
 import ./visitor {
   board, brought_hint, enter, make_rose, new_tune_hint, numbers, numbers_after_reload, open_rose,
-  panes, remove_rose, story, take_on, take_short_ride, tally,
+  panes, pause_between_presses, remove_rose, skip_to_rose, story, take_on, take_short_ride, tally,
 }
 
 with test_tabs
@@ -75,8 +75,7 @@ test "a pin that's set in another tab during a ride is heeded at its terminus" {
   other = board()
   other.click("Roses")
   pin(other, [1])
-  tab.click("Skip to the terminus")
-  wait(7s)
+  skip_to_rose(tab)
   tab.click("Roses")
   for either in [tab, other] {
     expect numbers(either) == down(13, 3) + [1] and pinned(either) == [1]
@@ -102,7 +101,7 @@ test "a pinned rose can be removed, by a question that says it's pinned, and its
   tab.click("Remove Rose 1")
   expect tab.is_visible("Its 2 versions will be gone for good.")
   tab.click("Keep it")
-  wait(500ms)
+  pause_between_presses()
   pin(tab, [1])
   tab.click("Remove Rose 1")
   expect tab.is_visible("Remove Rose 1?")

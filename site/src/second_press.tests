@@ -5,7 +5,7 @@ import ./painted { bus_pixel }
 import ./rules/plan { Plan }
 import ./rules/point { Point }
 import ./rules/ride { first_singer }
-import ./visitor { board, notes, open_rose, story, take_short_ride }
+import ./visitor { board, notes, open_rose, pause_between_presses, story, take_short_ride }
 
 with test_tabs
 
@@ -58,7 +58,7 @@ test "a double tap on Take this one on leaves the bus waiting at the depot" {
   if each(false, true) {
     tab.click("Roses")
     open_rose(tab, 1)
-    wait(500ms)
+    pause_between_presses()
   }
 
   press_twice(tab, :finger, middle_of(tab, "Take this one on"), each(120ms, 250ms))
@@ -128,7 +128,7 @@ test "a double press on the nave's Back leaves the depot alone, and a press else
   pointer = each(Pointer.mouse, Pointer.finger)
   tab = board_with(pointer)
   tab.click("Roses")
-  wait(500ms)
+  pause_between_presses()
   press_twice(tab, pointer, middle_of(tab, "Back"), 120ms)
   expect is_waiting_at_depot(tab)
   press_at(tab, pointer, middle_of(tab, "Start the ride"))

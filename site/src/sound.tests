@@ -3,7 +3,9 @@ import ./made_up { store_rose }
 import ./painted { glass_of, halo_of }
 import ./rules/tune { Glass, advertisement }
 import ./speaker { Speaker, Tone }
-import ./visitor { board, open_rose, pick, point_at_bus, story, take_short_ride }
+import ./visitor {
+  board, open_rose, pause_between_presses, pick, point_at_bus, story, take_short_ride,
+}
 
 with test_tabs
 with Speaker = SilentSpeaker {}
@@ -221,7 +223,7 @@ test "M turns the sound off and on wherever the focus is, on any screen" {
   expect_mute_wherever_focused(tab)
   for button in ["Roses", "Remove Rose 1", "Keep it", css("#rose-1")] {
     tab.click(button)
-    wait(500ms)
+    pause_between_presses()
     expect_mute_wherever_focused(tab)
   }
 }

@@ -2,8 +2,9 @@
 import test_tabs { BrowserTab, TestColor, css, open_blank_tab, role, wait }
 import ./painted { halo_of, on_bus, original_in_rose }
 import ./visitor {
-  board, board_bus, brought_hint, enter, new_tune_hint, notes, open_rose, panes, pick, plaques,
-  remove_rose, story, tab_to, take_on, take_short_ride, tally, words,
+  board, board_bus, brought_hint, enter, new_tune_hint, notes, open_rose, panes,
+  pause_between_presses, pick, plaques, remove_rose, ride_again, skip_to_rose, story, tab_to,
+  take_on, take_short_ride, tally, words,
 }
 
 with test_tabs
@@ -89,7 +90,7 @@ test "a pane that's changed and set back makes a new tune, whose singer stays fo
   expect tally(tab) == short_tally and singer_at(tab, 0) == "Derek"
   tab.click("Ride again")
   expect notes(tab) == dereks_notes and hummers(tab) != "Derek."
-  wait(500ms)
+  pause_between_presses()
   tab.click("Roses")
   open_rose(tab, 1)
   expect panes(tab) == dereks and tally(tab) == short_tally
@@ -113,11 +114,10 @@ test "the depot's hint warns that a pane starts a new tune, while the opening co
   expect story(tab) == "Derek brought it from Rose 1." and tab.texts(css(".hint")) == [brought_hint]
   tab.click("Start the ride")
   expect not tab.is_visible(brought_hint)
-  tab.click("Skip to the terminus")
-  wait(7s)
+  skip_to_rose(tab)
   tab.click("Ride again")
   expect tab.texts(css(".hint")) == [brought_hint]
-  wait(500ms)
+  pause_between_presses()
   tab.click(each(css(".pane:first-child"), "Shuffle"))
   expect tab.texts(css(".hint")) == [new_tune_hint]
 }
@@ -150,8 +150,7 @@ test "the original can be taken on at the depot, and its singer is painted just 
   tab = board()
   nadias = first_singers_colors(tab)
   take_short_ride(tab)
-  tab.click("Ride again")
-  wait(500ms)
+  ride_again(tab)
   expect first_singers_colors(tab) != nadias
   tab.click("Roses")
   open_rose(tab, 1)
@@ -207,17 +206,17 @@ test "on a phone, it's all done by touch" {
   tab = board_bus(:tall)
   take_short_ride(tab)
   tab.tap("Take this one on")
-  wait(500ms)
+  pause_between_presses()
   take_short_ride(tab)
   for target in ["Roses", css("#rose-2"), css("#picture"), "Aidan brought it from Rose 1."] {
     tab.tap(target)
-    wait(500ms)
+    pause_between_presses()
   }
 
   expect tab.texts(css("h2")) == ["Rose 1"] and story(tab).starts_with("Aidan caught it")
   for target in ["Back", "Back", "Remove Rose 1", "Remove it"] {
     tab.tap(target)
-    wait(500ms)
+    pause_between_presses()
   }
 
   expect plaques(tab) == ["Rose 2 2 versions"]

@@ -5,12 +5,15 @@ import ./painted {
 }
 import ./rules/point { Point, origin, polar }
 import ./rules/rose { Roundel }
-import ./twin { Twin }
-import ./visitor { board, is_warning_in_view, notes, open_rose, plaques, point_at_bus, story }
+import ./twin { play_well }
+import ./visitor {
+  board, is_warning_in_view, notes, open_rose, plaques, point_at_bus, ride_again, skip_to_rose,
+  story,
+}
 
 with test_tabs
 
-// Where the rose of `short_ride` should put each descendant.
+// Where the rose of `pass_to_three` should put each descendant.
 const pavel = Point(0.0, -216.0)
 const omar = Point(374.1, 216.0)
 const pearl = Point(-374.1, 216.0)
@@ -19,7 +22,7 @@ const pearl = Point(-374.1, 216.0)
 const petal_reaches = [130.0, 172.0, 216.0, 262.0, 310.0, 360.0, 410.0, 462.0]
 
 // Passes the tune from Nadia to Pavel to Omar, and then from Nadia to Pearl.
-fn short_ride() -> BrowserTab {
+fn pass_to_three() -> BrowserTab {
   tab = board()
   point_at_bus(tab, 58.0, 268.0)
   tab.pointer_down()
@@ -28,11 +31,6 @@ fn short_ride() -> BrowserTab {
   wait(4s)
   tab.pointer_up()
   tab
-}
-
-fn skip_to_rose(tab: BrowserTab) {
-  tab.click("Skip to the terminus")
-  wait(7s)
 }
 
 // Leads are pale, and the glass behind them is deeply colored.
@@ -48,7 +46,7 @@ fn is_gilded(tab: BrowserTab, reach: F64, degrees: F64) -> Bool {
 
 test "the rose holds each halo of the ride, leaded to the one that it was caught from" {
   set_time_limit(2m)
-  tab = short_ride()
+  tab = pass_to_three()
   halos = List.filled_by(4, seat => halo_of(tab, seat))
   expect Set.of(halos).size == 4
   skip_to_rose(tab)
@@ -72,7 +70,7 @@ test "the rose holds each halo of the ride, leaded to the one that it was caught
 
 test "no version is lost by hiding the tab, turning the screen, muting, or skipping at a stop" {
   set_time_limit(2m)
-  tab = short_ride()
+  tab = pass_to_three()
   tab.hide()
   wait(1m)
   tab.show()
@@ -94,8 +92,7 @@ test "a ride in which nobody catches the tune still has a rose, and the next kee
   skip_to_rose(tab)
   expect tab.is_visible("Nobody caught the jingle. Dave will be disappointed.")
   expect original_in_rose(tab)[0] == :ruby
-  tab.click("Ride again")
-  wait(500ms)
+  ride_again(tab)
   expect notes(tab) == "do sol la mi fa sol re do" and halo_of(tab, 1)[0] == :ruby
   expect story(tab).ends_with("is humming a mattress ad.") and not story(tab).starts_with("Nadia")
   expect tab.is_enabled("Pane 1, Sleep: ruby")
@@ -130,7 +127,7 @@ test "on a phone on its side, a ride left to itself ends with the heading and ta
 test "the panel opens at its top in any small window, and then stays where it's scrolled to" {
   set_time_limit(2m)
   (width, height) = each((844, 390), (660, 300), (390, 640), (320, 568))
-  tab = short_ride()
+  tab = pass_to_three()
   tab.click("Skip to the terminus")
   tab.resize(width, height)
   while not tab.is_visible(css(".terminus")) { wait(250ms) }
@@ -235,14 +232,8 @@ fn faces_on(tab: BrowserTab, roundels: [Roundel]) -> List<TestColor> {
 
 test "a well played ride's rose shows every version's panes, pearl, petals and lead" {
   set_time_limit(10m)
-  var twin = Twin(:long)
-  while not twin.ride.is_over() {
-    twin.ring_bell()
-    twin.advance(frames: if twin.ride.stage == :stopped { 1 } else { 4 })
-  }
-
+  twin = play_well(_ => {})
   tab = twin.tab
-  wait(7s)
 
   // There are only twelve seats, so most of these singers have got off.
   expect tab.name_of(css("canvas")) == "A rose window of 29 versions of the jingle."
@@ -267,15 +258,9 @@ test "a well played ride's rose shows every version's panes, pearl, petals and l
 
 test "after a reload, a well played ride's rose is as it was at its terminus" {
   set_time_limit(10m)
-  var twin = Twin(:long)
-  while not twin.ride.is_over() {
-    twin.ring_bell()
-    twin.advance(frames: if twin.ride.stage == :stopped { 1 } else { 4 })
-  }
-
+  twin = play_well(_ => {})
   tab = twin.tab
   roundels = rose.assemble(twin.ride.cabin.lineage)
-  wait(7s)
 
   // The family tree draws only the rows that are near the screen.
   tab.resize(1280, 1800)
@@ -309,7 +294,7 @@ test "after a reload, a well played ride's rose is as it was at its terminus" {
 
 test "a version can be picked from the rose or from the family tree" {
   set_time_limit(2m)
-  tab = short_ride()
+  tab = pass_to_three()
   skip_to_rose(tab)
   expect tab.texts(css("[aria-level='1']")) == ["Nadia the original"]
   expect tab.texts(css("[aria-level='2']")) == ["Pavel a → cheese", "Pearl at → duck"]
@@ -345,8 +330,7 @@ test "another ride begins after half a minute, unless the visitor stays" {
   skip_to_rose(tab)
   tab.click("Stay")
   wait(26s)
-  tab.click("Ride again")
-  wait(500ms)
+  ride_again(tab)
   tab.click("Start the ride")
   skip_to_rose(tab)
   expect tab.is_visible("Next ride in 25 s.")
@@ -384,7 +368,7 @@ test "leaving in a hurry loses no save, and a double click doesn't skip the depo
 
 test "somebody who's still pressing the bell as the bus arrives keeps their rose" {
   set_time_limit(2m)
-  tab = short_ride()
+  tab = pass_to_three()
   bell = tab.bounding_box("Ring the bell")
   tab.click("Skip to the terminus")
   for _ in 0..6 {

@@ -40,3 +40,17 @@ pub fn Twin.ring_bell(edit self) {
   @ride.ring_bell()
   @settle()
 }
+
+// A well played ride, which rings the bell at every chance, as far as its assembled rose. `watch`
+// is called once a second on the road, and in every frame at a stop.
+pub fn play_well(watch: fn(Twin)) -> Twin {
+  var twin = Twin(:long)
+  while not twin.ride.is_over() {
+    twin.ring_bell()
+    twin.advance(frames: if twin.ride.stage == :stopped { 1 } else { 4 })
+    watch(twin)
+  }
+
+  wait(7s)
+  twin
+}

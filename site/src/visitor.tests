@@ -29,12 +29,31 @@ pub fn board_bus(plan: Plan) -> BrowserTab {
   tab
 }
 
-// Skips to the terminus as soon as one passenger has caught the tune, and lets the rose assemble.
+// Skips to the terminus, and lets the rose assemble.
+pub fn skip_to_rose(tab: BrowserTab) {
+  tab.click("Skip to the terminus")
+  wait(7s)
+}
+
+// Skips to the rose as soon as one passenger has caught the tune.
 pub fn take_short_ride(tab: BrowserTab) {
   tab.type("Swing the sun", if tab.bounding_box(css("main")).width < 500.0 { "46" } else { "39" })
   expect becomes_true(3s, () => tab.is_visible("Skip to the terminus"))
-  tab.click("Skip to the terminus")
-  wait(7s)
+  skip_to_rose(tab)
+}
+
+// A press that comes sooner after a change of screen is dropped, as the second half of a double
+// press. second_press.tests is about that.
+pub fn pause_between_presses() { wait(500ms) }
+
+pub fn ride_again(tab: BrowserTab) {
+  tab.click("Ride again")
+  pause_between_presses()
+}
+
+pub fn take_on(tab: BrowserTab) {
+  tab.click("Take this one on")
+  pause_between_presses()
 }
 
 // Goes from the nave, by way of the depot, on a short ride and back to the nave.
@@ -66,11 +85,6 @@ pub fn open_rose(tab: BrowserTab, number: Int) {
 }
 
 pub fn pick(tab: BrowserTab, name: Str) { tab.click(css("[aria-level]", showing: name)) }
-
-pub fn take_on(tab: BrowserTab) {
-  tab.click("Take this one on")
-  wait(500ms)
-}
 
 pub fn remove_rose(tab: BrowserTab, number: Int) {
   tab.click("Remove Rose {number}")
