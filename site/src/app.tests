@@ -1,3 +1,4 @@
+// The bus and its controls, from the depot to the end of the road.
 import test_tabs { css, open_tab, wait }
 import ./painted { brightness, halo_of, is_glass, on_bus }
 import ./visitor { board, drag_sun_to, notes, point_at_bus, story, words }
@@ -62,32 +63,6 @@ test "the first catch is told, stains one pane the color of the coat, and fixes 
   wait(5s)
   expect halo_of(tab, 2)
     == [:pink, :turquoise, :turquoise, :gold, :emerald, :turquoise, :amber, :ruby]
-}
-
-test "a held sun ignores the corner, and an interrupted touch lets it go" {
-  set_time_limit(2m)
-  tab = board()
-  tab.click("Start the ride")
-  tab.finger_down(css("canvas"), 640.0, 40.0)
-  wait(1s)
-  expect tab.value("Swing the sun") == "50"
-  tab.cancel_touch()
-  wait(1s)
-  expect tab.value("Swing the sun") == "44"
-}
-
-test "nobody catches the tune while the tab is hidden" {
-  set_time_limit(2m)
-  tab = board()
-  tab.type("Swing the sun", "22")
-  wait(250ms)
-  tab.hide()
-  wait(1m)
-  tab.show()
-  wait(999ms)
-  expect story(tab) == "Nadia of the Milk is humming a mattress ad."
-  wait(250ms)
-  expect story(tab).starts_with("Pavel caught it")
 }
 
 test "the bell takes off those who have hummed the longest, and their halos with them" {

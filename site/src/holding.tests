@@ -25,6 +25,18 @@ test "the sun doesn't drift away from a slider that's held still" {
   expect is_sun_overhead(tab)
 }
 
+test "a held sun ignores the corner, and an interrupted touch lets it go" {
+  set_time_limit(2m)
+  tab = board()
+  tab.click("Start the ride")
+  tab.finger_down(css("canvas"), 640.0, 40.0)
+  wait(1s)
+  expect tab.value("Swing the sun") == "50"
+  tab.cancel_touch()
+  wait(1s)
+  expect tab.value("Swing the sun") == "44"
+}
+
 type Hand = finger(Int) | finger_on_slider | mouse_on_slider | key
 
 fn grab(tab: BrowserTab, hand: Hand) {

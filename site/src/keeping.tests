@@ -1,3 +1,4 @@
+// The roses in the storage: reloads, other tabs, damage and refusals.
 import test_tabs { css, wait }
 import ./made_up { nave_of }
 import ./visitor { board, make_rose, numbers, numbers_after_reload, remove_rose, take_short_ride }

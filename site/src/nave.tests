@@ -1,3 +1,4 @@
+// Visiting the nave, and opening and removing its roses.
 import test_tabs { BrowserTab, TestColor, becomes_true, css, role, wait }
 import ./painted { glass_of, halo_of, original_in_rose, wheel }
 import ./rules/point { Point, origin }

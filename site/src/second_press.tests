@@ -1,11 +1,13 @@
-// A double press on a button that leads to the depot, whose second half lands there.
-import test_tabs { BoundingBox, BrowserTab, css, open_blank_tab, wait }
+// Double presses, whose second half lands on the screen that the first has brought up.
+import test_tabs { BoundingBox, BrowserTab, becomes_true, css, open_blank_tab, wait }
 import ./paint/coachwork
 import ./painted { bus_pixel }
 import ./rules/plan { Plan }
 import ./rules/point { Point }
 import ./rules/ride { first_singer }
-import ./visitor { board, notes, open_rose, pause_between_presses, story, take_short_ride }
+import ./visitor {
+  board, board_bus, notes, open_rose, panes, pause_between_presses, story, take_short_ride,
+}
 
 with test_tabs
 
@@ -49,6 +51,36 @@ fn press_twice(tab: BrowserTab, pointer: Pointer, spot: Point, gap: Duration) {
 
 fn is_waiting_at_depot(tab: BrowserTab) -> Bool {
   tab.is_visible("Start the ride") and tab.value(slider) == "30"
+}
+
+test "a double click takes a version on, and disturbs nothing at the depot" {
+  set_time_limit(3m)
+  tab = board_bus(each(:long, :tall))
+  take_short_ride(tab)
+  if each(false, true) {
+    tab.click("Roses")
+    open_rose(tab, 1)
+  }
+
+  heirs = panes(tab)
+  tab.double_click("Take this one on")
+  wait(2s)
+  expect story(tab).ends_with(" brought it from Rose 1.") and panes(tab) == heirs
+  expect tab.is_visible("Start the ride") and tab.value("Swing the sun") == "30"
+}
+
+test "leaving in a hurry loses no save, and a double click doesn't skip the depot" {
+  set_time_limit(2m)
+  tab = board()
+  tab.click("Start the ride")
+  tab.click("Skip to the terminus")
+  wait(2500ms)
+  tab.click("Save the rose")
+  expect tab.is_disabled("Ride again")
+  expect becomes_true(5s, () => tab.is_enabled("Ride again"))
+  tab.double_click("Ride again")
+  expect becomes_true(10s, () => tab.downloads().size == 1)
+  expect tab.is_visible("Start the ride")
 }
 
 test "a double tap on Take this one on leaves the bus waiting at the depot" {

@@ -1,3 +1,4 @@
+// What the page sends to the speaker, and turning that off.
 import test_tabs { BrowserTab, TestColor, becomes_true, css, wait }
 import ./made_up { store_rose }
 import ./painted { glass_of, halo_of }

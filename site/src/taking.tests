@@ -122,22 +122,6 @@ test "the depot's hint warns that a pane starts a new tune, while the opening co
   expect tab.texts(css(".hint")) == [new_tune_hint]
 }
 
-test "a double click takes a version on, and disturbs nothing at the depot" {
-  set_time_limit(3m)
-  tab = board_bus(each(:long, :tall))
-  take_short_ride(tab)
-  if each(false, true) {
-    tab.click("Roses")
-    open_rose(tab, 1)
-  }
-
-  heirs = panes(tab)
-  tab.double_click("Take this one on")
-  wait(2s)
-  expect story(tab).ends_with(" brought it from Rose 1.") and panes(tab) == heirs
-  expect tab.is_visible("Start the ride") and tab.value("Swing the sun") == "30"
-}
-
 // The first singer's hat, brow, beard, shopping and coat.
 fn first_singers_colors(tab: BrowserTab) -> List<TestColor> {
   [(0.0, -33.0), (0.0, -11.0), (14.0, 24.0), (0.0, 90.0), (-40.0, 80.0)].map(

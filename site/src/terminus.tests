@@ -1,3 +1,4 @@
+// The rose at the terminus, and what the visitor can do there.
 import test_tabs { BrowserTab, TestColor, becomes_true, css, wait }
 import ./paint/tracery
 import ./painted {
@@ -7,8 +8,7 @@ import ./rules/point { Point, origin, polar }
 import ./rules/rose { Roundel }
 import ./twin { play_well }
 import ./visitor {
-  board, is_warning_in_view, notes, open_rose, plaques, point_at_bus, ride_again, skip_to_rose,
-  story,
+  board, notes, open_rose, pass_to_three, plaques, ride_again, skip_to_rose, story,
 }
 
 with test_tabs
@@ -20,18 +20,6 @@ const pearl = Point(-374.1, 216.0)
 
 // How far out each pane of a petal shows.
 const petal_reaches = [130.0, 172.0, 216.0, 262.0, 310.0, 360.0, 410.0, 462.0]
-
-// Passes the tune from Nadia to Pavel to Omar, and then from Nadia to Pearl.
-fn pass_to_three() -> BrowserTab {
-  tab = board()
-  point_at_bus(tab, 58.0, 268.0)
-  tab.pointer_down()
-  wait(2750ms)
-  point_at_bus(tab, 1546.0, 268.0)
-  wait(4s)
-  tab.pointer_up()
-  tab
-}
 
 // Leads are pale, and the glass behind them is deeply colored.
 fn is_lead(tab: BrowserTab, reach: F64, degrees: F64) -> Bool {
@@ -106,54 +94,6 @@ test "left to itself, the bus reaches the terminus with everybody's version" {
   expect tab.name_of(css("canvas")).starts_with("A stained glass bus at The Terminus.")
   wait(1500ms)
   expect tab.name_of(css("canvas")) == "A rose window of 12 versions of the jingle."
-}
-
-fn expect_heading_in_view(tab: BrowserTab) {
-  (panel, heading) = (tab.bounding_box(css(".terminus")), tab.bounding_box(css("header")))
-  expect heading.y >= panel.y and heading.y + heading.height <= panel.y + panel.height
-}
-
-test "on a phone on its side, a ride left to itself ends with the heading and tally in view" {
-  set_time_limit(3m)
-  tab = board()
-  tab.resize(844, 390)
-  tab.click("Start the ride")
-  wait(80s)
-  expect tab.texts(css("header"))
-    == ["All change One jingle got on, and 12 got off. The furthest is 4 hops from the original."]
-  expect_heading_in_view(tab)
-}
-
-test "the panel opens at its top in any small window, and then stays where it's scrolled to" {
-  set_time_limit(2m)
-  (width, height) = each((844, 390), (660, 300), (390, 640), (320, 568))
-  tab = pass_to_three()
-  tab.click("Skip to the terminus")
-  tab.resize(width, height)
-  while not tab.is_visible(css(".terminus")) { wait(250ms) }
-  for _ in 0..4 {
-    expect_heading_in_view(tab)
-    wait(250ms)
-  }
-
-  expect tab.texts(css("[aria-selected='true']")) == ["Pearl at → duck"]
-  tab.scroll_by(css("header"), 0.0, 60.0)
-  wait(2s)
-  expect tab.bounding_box(css("header")).y < tab.bounding_box(css(".terminus")).y
-}
-
-test "in a short window, the countdown and Stay are in view, and Stay keeps the rose" {
-  set_time_limit(3m)
-  (width, height) = each((320, 480), (320, 320), (560, 240))
-  tab = board()
-  tab.resize(width, height)
-  tab.click("Start the ride")
-  wait(20s)
-  skip_to_rose(tab)
-  expect is_warning_in_view(tab, F64(width), F64(height))
-  tab.click("Stay")
-  wait(40s)
-  expect tab.name_of(css("canvas")).starts_with("A rose window")
 }
 
 // The panes of a roundel that have a pearl on them. No glass is so nearly white.
@@ -350,20 +290,6 @@ test "the rose can be saved as a picture, once it has finished assembling" {
   expect becomes_true(10s, () => tab.downloads().size == 1)
   expect tab.downloads()[0].name == "jingle-rose.png"
     and tab.downloads()[0].body[1..].starts_with("PNG")
-}
-
-test "leaving in a hurry loses no save, and a double click doesn't skip the depot" {
-  set_time_limit(2m)
-  tab = board()
-  tab.click("Start the ride")
-  tab.click("Skip to the terminus")
-  wait(2500ms)
-  tab.click("Save the rose")
-  expect tab.is_disabled("Ride again")
-  expect becomes_true(5s, () => tab.is_enabled("Ride again"))
-  tab.double_click("Ride again")
-  expect becomes_true(10s, () => tab.downloads().size == 1)
-  expect tab.is_visible("Start the ride")
 }
 
 test "somebody who's still pressing the bell as the bus arrives keeps their rose" {

@@ -1,5 +1,5 @@
 // What a visitor does and reads, for the page tests.
-import test_tabs { BrowserTab, becomes_true, css, open_tab, role, wait }
+import test_tabs { BrowserTab, becomes_true, css, open_tab, wait }
 import ./painted { bus_pixel }
 import ./rules/plan { Plan }
 import ./rules/point { Point }
@@ -40,6 +40,18 @@ pub fn take_short_ride(tab: BrowserTab) {
   tab.type("Swing the sun", if tab.bounding_box(css("main")).width < 500.0 { "46" } else { "39" })
   expect becomes_true(3s, () => tab.is_visible("Skip to the terminus"))
   skip_to_rose(tab)
+}
+
+// Passes the tune from Nadia to Pavel to Omar, and then from Nadia to Pearl.
+pub fn pass_to_three() -> BrowserTab {
+  tab = board()
+  point_at_bus(tab, 58.0, 268.0)
+  tab.pointer_down()
+  wait(2750ms)
+  point_at_bus(tab, 1546.0, 268.0)
+  wait(4s)
+  tab.pointer_up()
+  tab
 }
 
 // A press that comes sooner after a change of screen is dropped, as the second half of a double
@@ -128,16 +140,16 @@ pub fn panes(tab: BrowserTab) -> List<Text> {
   List.filled_by(8, at => tab.name_of(css(".pane:nth-child({at + 1})")))
 }
 
-// Whether the terminus's heading, tally, countdown and Stay are all wholly in a window of this
-// size.
-pub fn is_warning_in_view(tab: BrowserTab, width: F64, height: F64) -> Bool {
-  if not tab.is_visible("Stay") { return false }
-  panel = tab.bounding_box(css(".terminus"))
-  [css("h2"), css("header p"), role(:timer), "Stay"].all(target => {
-    box = tab.bounding_box(target)
-    box.x >= panel.x
-      and box.y >= panel.y
-      and box.x + box.width <= min(width, panel.x + panel.width)
-      and box.y + box.height <= min(height, panel.y + panel.height)
-  })
+// These are on both sides of each size at which the sill is rearranged.
+const widths = [320, 412, 559, 560, 640, 641, 759, 760, 950, 951, 1101]
+const heights = [240, 320, 400, 480, 481, 800]
+
+pub fn in_every_window(tab: BrowserTab, check: fn(F64, F64)) {
+  for width in widths {
+    for height in heights {
+      if width < 560 and height < 320 { continue }
+      tab.resize(width, height)
+      check(F64(width), F64(height))
+    }
+  }
 }

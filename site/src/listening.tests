@@ -122,3 +122,17 @@ test "a listener takes a fresh second when a hidden tab is shown again" {
   wait(400ms)
   expect has_caught(tab, :below)
 }
+
+test "nobody catches the tune while the tab is hidden" {
+  set_time_limit(2m)
+  tab = board()
+  tab.type("Swing the sun", "22")
+  wait(250ms)
+  tab.hide()
+  wait(1m)
+  tab.show()
+  wait(999ms)
+  expect story(tab) == "Nadia of the Milk is humming a mattress ad."
+  wait(250ms)
+  expect story(tab).starts_with("Pavel caught it")
+}

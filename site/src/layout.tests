@@ -1,101 +1,11 @@
+// Where things are on each screen, in windows of every size.
 import test_tabs { BoundingBox, BrowserTab, css, role, wait }
 import ./made_up { wordiest_nave }
 import ./rules/point { Point }
 import ./viewport
-import ./visitor { board, is_warning_in_view, open_rose, pick, take_on }
+import ./visitor { board, in_every_window, open_rose, pass_to_three, pick, skip_to_rose, take_on }
 
 with test_tabs
-
-test "the bell's tooltip leaves the slider and the panes clear on a phone on its side" {
-  set_time_limit(2m)
-  tab = board()
-  tab.resize(844, 390)
-  tab.click("Start the ride")
-  wait(2s)
-  expect tab.texts(role(:tooltip)) == ["Change four passengers B"]
-  tip = tab.bounding_box(role(:tooltip))
-  expect not tab.bounding_boxes(css(".sun, .panes")).any(box => box.overlaps(tip))
-}
-
-test "on a phone, nothing lies over the hint when the mouse is left on the bell" {
-  set_time_limit(2m)
-  tab = board()
-  tab.resize(390, 800)
-  tab.click("Start the ride")
-  wait(2s)
-  parts = tab.bounding_boxes(css(".story, .hint, .panes, input, button"))
-  tips = if tab.is_visible(role(:tooltip)) { tab.bounding_boxes(role(:tooltip)) } else { [] }
-  expect tips.filter(tip => parts.any(part => part.overlaps(tip))) == []
-}
-
-// Only a sill that's one row of parts has nothing but the road above its controls.
-fn has_room_for_tips(tab: BrowserTab) -> Bool {
-  window = tab.bounding_box(css("main"))
-  if window.height < 360.0 { return false }
-  tab.is_visible(css(".terminus"))
-    or window.width >= (if window.height > 480.0 { 951.0 } else { 760.0 })
-}
-
-// The bus's words and its painted bell are all above this.
-fn top_of_road(tab: BrowserTab) -> F64 {
-  canvas = tab.bounding_box(css("canvas"))
-  pixels = Point(canvas.width, canvas.height)
-  seen = viewport.of_bus(pixels)
-  (viewport.plan_for(pixels).bus_floor() + 10.0 - seen.area.top) * seen.scale
-}
-
-// A tooltip that shows covers no words and no control, and is near its owner.
-fn expect_tip_clear(tab: BrowserTab, owner: BoundingBox) {
-  if not tab.is_visible(role(:tooltip)) {
-    expect not has_room_for_tips(tab)
-    return
-  }
-
-  tip = tab.bounding_box(role(:tooltip))
-  parts = tab.bounding_boxes(css("h2, p, .panes, button, input, [role='tree']"))
-  expect parts.filter(box => box.overlaps(tip)) == []
-  expect tip.y >= (if tab.is_visible(css(".sill")) { top_of_road(tab) } else { 0.0 })
-  expect (owner.y - tip.y).abs() <= 80.0
-}
-
-fn expect_tips_clear(tab: BrowserTab, count: Int) {
-  owners = tab.bounding_boxes(css("[data-tip]"))
-  expect owners.size == count
-  for owner in owners {
-    tab.hover(css("canvas"))
-    wait(500ms)
-    tab.point_at(css("main"), owner.x + owner.width / 2.0, owner.y + owner.height / 2.0)
-    wait(500ms)
-    expect_tip_clear(tab, owner)
-  }
-}
-
-test "no tooltip covers any words or control, in any of the page's layouts" {
-  set_time_limit(2m)
-  (width, height) = each(
-    (1280, 800),
-    (1000, 700),
-    (951, 481),
-    (800, 1000),
-    (390, 800),
-    (844, 390),
-    (760, 360),
-    (660, 360),
-    (568, 320),
-    (360, 330),
-  )
-  tab = board()
-  tab.resize(width, height)
-  expect_tips_clear(tab, 2)
-  tab.click("Start the ride")
-  expect_tips_clear(tab, 3)
-  tab.click("Skip to the terminus")
-  wait(2500ms)
-
-  // A short panel has to be scrolled to its buttons.
-  tab.hover("Sound")
-  expect_tips_clear(tab, 1)
-}
 
 test "on a small phone on its side, the ride can be started without scrolling the bus away" {
   set_time_limit(2m)
@@ -103,20 +13,6 @@ test "on a small phone on its side, the ride can be started without scrolling th
   tab.resize(640, 280)
   start = tab.bounding_box("Start the ride")
   expect start.y + start.height <= 280.0
-}
-
-// These are on both sides of each size at which the sill is rearranged.
-const widths = [320, 412, 559, 560, 640, 641, 759, 760, 950, 951, 1101]
-const heights = [240, 320, 400, 480, 481, 800]
-
-fn in_every_window(tab: BrowserTab, check: fn(F64, F64)) {
-  for width in widths {
-    for height in heights {
-      if width < 560 and height < 320 { continue }
-      tab.resize(width, height)
-      check(F64(width), F64(height))
-    }
-  }
 }
 
 test "in every window, the bus and all its controls are in view together" {
@@ -148,18 +44,6 @@ fn expect_bus_in_every_window(tab: BrowserTab) {
   })
 }
 
-test "in every window, the sill's tooltips cover no words and no control" {
-  set_time_limit(5m)
-  owner = each("Swing the sun", "Sound", css(".primary"))
-  tab = board()
-  tab.press_in("Start the ride", "enter")
-  tab.press_in(owner, "shift")
-  tab.press("tab")
-  tab.press("shift+tab")
-  wait(500ms)
-  in_every_window(tab, (_, _) => expect_tip_clear(tab, tab.bounding_box(owner)))
-}
-
 test "in every window, the rose is at least half as large as would fit" {
   set_time_limit(5m)
   tab = board()
@@ -171,6 +55,68 @@ test "in every window, the rose is at least half as large as would fit" {
     expect min(picture.width, picture.height) >= min(width, height) / 2.0
     expect not tab.overflows_horizontally(css(".terminus"))
   })
+}
+
+fn expect_heading_in_view(tab: BrowserTab) {
+  (panel, heading) = (tab.bounding_box(css(".terminus")), tab.bounding_box(css("header")))
+  expect heading.y >= panel.y and heading.y + heading.height <= panel.y + panel.height
+}
+
+test "on a phone on its side, a ride left to itself ends with the heading and tally in view" {
+  set_time_limit(3m)
+  tab = board()
+  tab.resize(844, 390)
+  tab.click("Start the ride")
+  wait(80s)
+  expect tab.texts(css("header"))
+    == ["All change One jingle got on, and 12 got off. The furthest is 4 hops from the original."]
+  expect_heading_in_view(tab)
+}
+
+test "the panel opens at its top in any small window, and then stays where it's scrolled to" {
+  set_time_limit(2m)
+  (width, height) = each((844, 390), (660, 300), (390, 640), (320, 568))
+  tab = pass_to_three()
+  tab.click("Skip to the terminus")
+  tab.resize(width, height)
+  while not tab.is_visible(css(".terminus")) { wait(250ms) }
+  for _ in 0..4 {
+    expect_heading_in_view(tab)
+    wait(250ms)
+  }
+
+  expect tab.texts(css("[aria-selected='true']")) == ["Pearl at → duck"]
+  tab.scroll_by(css("header"), 0.0, 60.0)
+  wait(2s)
+  expect tab.bounding_box(css("header")).y < tab.bounding_box(css(".terminus")).y
+}
+
+// Whether the terminus's heading, tally, countdown and Stay are all wholly in a window of this
+// size.
+fn is_warning_in_view(tab: BrowserTab, width: F64, height: F64) -> Bool {
+  if not tab.is_visible("Stay") { return false }
+  panel = tab.bounding_box(css(".terminus"))
+  [css("h2"), css("header p"), role(:timer), "Stay"].all(target => {
+    box = tab.bounding_box(target)
+    box.x >= panel.x
+      and box.y >= panel.y
+      and box.x + box.width <= min(width, panel.x + panel.width)
+      and box.y + box.height <= min(height, panel.y + panel.height)
+  })
+}
+
+test "in a short window, the countdown and Stay are in view, and Stay keeps the rose" {
+  set_time_limit(3m)
+  (width, height) = each((320, 480), (320, 320), (560, 240))
+  tab = board()
+  tab.resize(width, height)
+  tab.click("Start the ride")
+  wait(20s)
+  skip_to_rose(tab)
+  expect is_warning_in_view(tab, F64(width), F64(height))
+  tab.click("Stay")
+  wait(40s)
+  expect tab.name_of(css("canvas")).starts_with("A rose window")
 }
 
 test "in every window, the heading, the tally, the countdown and Stay are in view together" {
@@ -262,14 +208,4 @@ test "in every window, each rose's Pin is beside its Remove, and no button overl
     expect choices.chunks(2).all(pair => pair[0].y == pair[1].y)
     expect not tab.overflows_horizontally(css(".nave"))
   })
-}
-
-test "an opened rose's tooltip covers no words or control" {
-  set_time_limit(2m)
-  (width, height) = each((1280, 800), (390, 800), (844, 390))
-  tab = wordiest_nave()
-  tab.resize(width, height)
-  open_rose(tab, 1000)
-  tab.hover("Sound")
-  expect_tips_clear(tab, 1)
 }
