@@ -1,30 +1,17 @@
 // Pinning a rose, so that no new one pushes it out.
 import test_tabs { BrowserTab, css, wait }
-import ./made_up { nave_of, store_pins }
+import ./made_up { nave_of, store_pins, store_rose }
 import ./visitor {
-  board, brought_hint, enter, make_rose, new_tune_hint, numbers, numbers_after_reload, open_rose,
-  panes, pause_between_presses, remove_rose, skip_to_rose, story, take_on, take_short_ride, tally,
+  board, brought_hint, down, enter, make_rose, nave_hint, new_tune_hint, notice, numbers,
+  numbers_after_reload, open_rose, panes, pause_between_presses, pinned, remove_rose, skip_to_rose,
+  story, take_on, take_short_ride, tally,
 }
 
 with test_tabs
 
-const help = "Press a rose to open it. The nave holds twelve, and a thirteenth pushes out the oldest that isn’t pinned."
-
-// The roses that have a candle. Just those offer Unpin, and the rest offer Pin.
-fn pinned(tab: BrowserTab) -> List<Int> {
-  lit = numbers(tab).filter(number => tab.is_visible(css("#rose-{number} .candle")))
-  verbs = numbers(tab).map(number => Text(if lit.has(number) { "Unpin" } else { "Pin" }))
-  expect tab.texts(css(".pin")) == verbs
-  lit
-}
-
 fn pin(tab: BrowserTab, roses: [Int]) {
   for number in roses { tab.click("Pin Rose {number}") }
 }
-
-fn down(from: Int, to: Int) -> List<Int> { List.filled_by(from - to + 1, at => from - at) }
-
-fn notice(tab: BrowserTab) -> Text { tab.texts(css(".nave > .hint")).join(" ") }
 
 fn lost_pin(number: Int) -> Text {
   "Rose {number} lost its pin, because only eleven can be pinned: the next rose needs a place."
@@ -42,9 +29,9 @@ test "a pin marks its rose alone, outlasts a reload, and alters no rose" {
   tab.click("Roses")
   for _ in 0..2 { make_rose(tab) }
   stored = [1, 2, 3].map(number => tab.stored(:local, "rose/{number}"))
-  expect pinned(tab) == [] and notice(tab) == help
+  expect pinned(tab) == [] and notice(tab) == nave_hint
   pin(tab, [1])
-  expect pinned(tab) == [1] and numbers(tab) == [3, 2, 1] and notice(tab) == help
+  expect pinned(tab) == [1] and numbers(tab) == [3, 2, 1] and notice(tab) == nave_hint
   expect numbers_after_reload(tab) == [3, 2, 1] and pinned(tab) == [1]
   open_rose(tab, 1)
   expect rose_on_show(tab) == noted
@@ -193,6 +180,21 @@ test "if twelve pins are found stored, the newest rose's gives way, and stays of
   expect numbers(tab) == [13] + down(11, 1) and pinned(tab) == down(11, 1)
 }
 
+test "the nave warns of a lost pin and of an unstored rose together, until a reload" {
+  set_time_limit(3m)
+  tab = board()
+  for number in 1..=12 { store_rose(tab, number) }
+  store_pins(tab, 12)
+  expect numbers_after_reload(tab) == down(12, 1)
+  tab.set_storage_full(true)
+  make_rose(tab)
+  expect numbers(tab) == [13] + down(11, 1)
+  expect notice(tab)
+    == "{lost_pin(12)} This browser won’t store Rose 13, so it will last only until a reload."
+  expect numbers_after_reload(tab) == down(12, 1) and pinned(tab) == down(11, 1)
+  expect notice(tab) == nave_hint
+}
+
 test "a pin that isn't stored gives way to another tab's eleventh, and the next rose is kept" {
   set_time_limit(3m)
   tab = nave_of(12)
@@ -204,7 +206,7 @@ test "a pin that isn't stored gives way to another tab's eleventh, and the next 
   other.click("Roses")
   pin(other, [12])
   for either in [tab, other] { expect pinned(either) == [12] + down(10, 1) }
-  expect notice(tab) == lost_pin(11) and notice(other) == help
+  expect notice(tab) == lost_pin(11) and notice(other) == nave_hint
   tab.click("Back")
   take_short_ride(tab)
   expect tab.is_enabled("Take this one on")
@@ -222,7 +224,7 @@ test "pins that are first found at the terminus give way there, and the nave say
   make_rose(tab)
   expect numbers(tab) == [14] + down(11, 1) and pinned(tab) == down(11, 1)
   expect notice(tab).starts_with("Roses 13, 12 lost their pins, because only eleven can be pinned")
-  expect numbers_after_reload(tab) == [14] + down(11, 1) and notice(tab) == help
+  expect numbers_after_reload(tab) == [14] + down(11, 1) and notice(tab) == nave_hint
 }
 
 test "the nave stops saying that a rose lost its pin once it's pinned again or removed" {
@@ -232,7 +234,7 @@ test "the nave stops saying that a rose lost its pin once it's pinned again or r
   tab.click("Unpin Rose 1")
   expect notice(tab) == lost_pin(12)
   each(pin(tab, [12]), tab.store(:local, "rose/pin/12", "pinned"), remove_rose(tab, 12))
-  expect notice(tab) == help
+  expect notice(tab) == nave_hint
 }
 
 test "a pin that the browser won't store lasts until a reload, and the nave says so" {
@@ -248,7 +250,7 @@ test "a pin that the browser won't store lasts until a reload, and the nave says
     for target in ["Back", "Roses"] { tab.click(target) }
   }
 
-  expect numbers_after_reload(tab) == [1] and pinned(tab) == [] and notice(tab) == help
+  expect numbers_after_reload(tab) == [1] and pinned(tab) == [] and notice(tab) == nave_hint
 }
 
 test "with full storage, pins still guard their roses, and can be taken off" {
@@ -265,7 +267,7 @@ test "with full storage, pins still guard their roses, and can be taken off" {
   for number in [1, 2] { tab.click("Unpin Rose {number}") }
   expect numbers(tab) == down(13, 4) + [2, 1] and pinned(tab) == [13]
   remove_rose(tab, 13)
-  expect notice(tab) == help
+  expect notice(tab) == nave_hint
   expect numbers_after_reload(tab) == down(12, 1) and pinned(tab) == []
 }
 
@@ -314,14 +316,14 @@ test "a rose whose pin isn't stored can be removed in another tab" {
   set_time_limit(3m)
   (tab, other) = tabs_with_unstored_pin()
   remove_rose(other, 1)
-  expect numbers(tab) == down(12, 2) and notice(tab) == help
+  expect numbers(tab) == down(12, 2) and notice(tab) == nave_hint
 }
 
 test "a pin that isn't stored is shared once another tab stores it" {
   set_time_limit(3m)
   (tab, other) = tabs_with_unstored_pin()
   pin(other, [1])
-  expect pinned(tab) == [1] and notice(tab) == help
+  expect pinned(tab) == [1] and notice(tab) == nave_hint
   other.click("Unpin Rose 1")
   expect pinned(tab) == []
 }

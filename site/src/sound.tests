@@ -5,7 +5,7 @@ import ./painted { glass_of, halo_of }
 import ./rules/tune { Glass, advertisement }
 import ./speaker { Speaker, Tone }
 import ./visitor {
-  board, open_rose, pause_between_presses, pick, point_at_bus, story, take_short_ride,
+  board, open_rose, pause_between_presses, pick, point_at_bus, story, take_on, take_short_ride,
 }
 
 with test_tabs
@@ -175,6 +175,23 @@ test "turning the sound off cuts short what's sounding, on the bus and at the te
 }
 
 fn is_sound_on(tab: BrowserTab) -> Bool { tab.attribute("Sound", "aria-pressed") == "true" }
+
+test "only M alone turns the sound off, and it stays off until a reload" {
+  set_time_limit(3m)
+  tab = board()
+  for key in ["shift+m", "ctrl+m", "alt+m"] {
+    tab.press(key)
+    expect is_sound_on(tab)
+  }
+
+  tab.press("m")
+  expect not is_sound_on(tab)
+  take_short_ride(tab)
+  take_on(tab)
+  expect not is_sound_on(tab)
+  tab.reload()
+  expect is_sound_on(tab)
+}
 
 // The row that's picked, and the one that the keys are on.
 fn place_in_tree(tab: BrowserTab) -> List<Text> {

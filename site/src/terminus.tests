@@ -8,7 +8,7 @@ import ./rules/point { Point, origin, polar }
 import ./rules/rose { Roundel }
 import ./twin { play_well }
 import ./visitor {
-  board, notes, open_rose, pass_to_three, plaques, ride_again, skip_to_rose, story,
+  board, notes, open_rose, pass_to_three, plaques, ride_again, skip_to_rose, story, take_short_ride,
 }
 
 with test_tabs
@@ -276,6 +276,18 @@ test "another ride begins after half a minute, unless the visitor stays" {
   expect tab.is_visible("Next ride in 25 s.")
   wait(25s)
   expect tab.is_visible("Start the ride")
+}
+
+test "saving the rose, or the wheel or a key in the family tree, makes the bus wait" {
+  set_time_limit(5m)
+  tab = board()
+  take_short_ride(tab)
+  tree = css("[role='tree']")
+  expect tab.is_visible("Next ride in 25 s.")
+  each(tab.click("Save the rose"), tab.scroll_by(tree, 0.0, 20.0), tab.press_in(tree, "shift"))
+  expect tab.is_visible("The bus will wait.")
+  wait(35s)
+  expect tab.name_of(css("canvas")) == "A rose window of 2 versions of the jingle."
 }
 
 test "the rose can be saved as a picture, once it has finished assembling" {

@@ -4,6 +4,8 @@ import ./painted { bus_pixel }
 import ./rules/plan { Plan }
 import ./rules/point { Point }
 
+pub const nave_hint = "Press a rose to open it. The nave holds twelve, and a thirteenth pushes out the oldest that isn’t pinned."
+
 pub const brought_hint =
   "Drag the sun until the colors rest on somebody. Pressing a pane starts a new tune."
 
@@ -91,12 +93,27 @@ pub fn numbers_after_reload(tab: BrowserTab) -> List<Int> {
   numbers(tab)
 }
 
+// The roses that have a candle. Just those offer Unpin, and the rest offer Pin.
+pub fn pinned(tab: BrowserTab) -> List<Int> {
+  lit = numbers(tab).filter(number => tab.is_visible(css("#rose-{number} .candle")))
+  verbs = numbers(tab).map(number => Text(if lit.has(number) { "Unpin" } else { "Pin" }))
+  expect tab.texts(css(".pin")) == verbs
+  lit
+}
+
+pub fn notice(tab: BrowserTab) -> Text { tab.texts(css(".nave > .hint")).join(" ") }
+
+// The roses' numbers from one down to another, as the nave shows them.
+pub fn down(from: Int, to: Int) -> List<Int> { List.filled_by(from - to + 1, at => from - at) }
+
 pub fn open_rose(tab: BrowserTab, number: Int) {
   tab.click(css(".plaque b", text: "Rose {number}"))
   wait(250ms)
 }
 
 pub fn pick(tab: BrowserTab, name: Str) { tab.click(css("[aria-level]", showing: name)) }
+
+pub fn pick_original(tab: BrowserTab) { tab.click(css("[aria-level='1']")) }
 
 pub fn remove_rose(tab: BrowserTab, number: Int) {
   tab.click("Remove Rose {number}")
