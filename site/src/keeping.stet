@@ -49,7 +49,7 @@ pub fn read_again() -> ignorable List<KeptRose> {
   pins.extend(@unstored_pins.keys())
   @unerased.retain(rose => stored.has(rose) and not pins.has(rose.number))
   found = @unstored + stored.filter(rose => not @unerased.has(rose))
-  fresh = Nave(found, last_number, pins: pins, unstored: Set.of(@unstored_pins.keys()))
+  fresh = Nave(found, last_number, pins: pins, unstored_pins: Set.of(@unstored_pins.keys()))
   erase_lost_pins(fresh)
   @kept = fresh
   found
@@ -57,16 +57,16 @@ pub fn read_again() -> ignorable List<KeptRose> {
 
 // A pin that has given way stays off, even once there's room for it again.
 fn erase_lost_pins(fresh: Nave) {
-  for number in fresh.lost_pins { _ = erase_pin(number) }
-  @lost_pins.extend(fresh.lost_pins)
+  for number in fresh.gave_way { _ = erase_pin(number) }
+  @lost_pins.extend(fresh.gave_way)
   @lost_pins.retain(number => not fresh.pins.has(number))
 
   // A rose that this tab held on to for its pin's sake may now be too old for a place.
-  @unstored.retain(rose => fresh.roses.has(rose) or not fresh.lost_pins.has(rose.number))
+  @unstored.retain(rose => fresh.roses.has(rose) or not fresh.gave_way.has(rose.number))
 }
 
 spec fn is_lost_pin(key: Str, fresh: Nave) -> Bool {
-  any number in fresh.lost_pins { key == pin_key_of(number) }
+  any number in fresh.gave_way { key == pin_key_of(number) }
 }
 
 fn is_pin_stored(number: Int) -> Bool { Storage.get(:local, pin_key_of(number)) is not none }

@@ -4,6 +4,8 @@ import ./lineage { Lineage, Provenance }
 import ./passenger { Passenger, is_same_person }
 
 pub const most_roses = 12
+
+// The next ride's rose needs a place.
 const most_pins = most_roses - 1
 
 // A stored rose can't be read unless it meets this condition, and its family tree's claims.
@@ -44,11 +46,11 @@ pub spec fn was_taken_from(lineage: Lineage, rose: KeptRose) -> Bool {
 
 // `last_number` is the highest that has been given out, whether or not its rose is still here.
 // `pins` has the numbers of the pinned roses. A pin is no part of its rose, which never changes.
-// `lost_pins` are those that gave way as this list was made.
+// `gave_way` has the numbers of those whose pins gave way as this list was made.
 pub type Nave {
   pub readonly roses: List<KeptRose>,
   pub readonly pins: Set<Int>,
-  pub readonly lost_pins: List<Int>,
+  pub readonly gave_way: List<Int>,
   pub readonly last_number: Int,
 }
   claim @roses.size <= 12 and @last_number >= 0
@@ -74,13 +76,13 @@ pub type Nave {
 
 // The nave that has the pinned ones of these roses, which may be in any order, and the newest of
 // the rest. One that contradicts the rose that it's said to come from is left out. Tabs can set
-// more than eleven pins unknown to each other, and then some give way. `unstored` says which of
-// the pins the browser has refused.
+// more than eleven pins unknown to each other, and then some give way. `unstored_pins` are those of
+// the pins that the browser has refused.
 pub fn Nave.new(
   found: [KeptRose],
   last_number: Int,
   pins: Set<Int> = Set(),
-  unstored: Set<Int> = Set(),
+  unstored_pins: Set<Int> = Set(),
 ) -> Nave {
   require last_number >= 0
   claim result.last_number >= last_number
@@ -92,25 +94,27 @@ pub fn Nave.new(
   }
 
   claim every rose in result.roses {
-    result.pins.has(rose.number)
-      == (pins.has(rose.number) and not result.lost_pins.has(rose.number))
+    result.pins.has(rose.number) == (pins.has(rose.number) and not result.gave_way.has(rose.number))
   }
 
   // A pinned rose that's true to its source is kept, unless its pin has given way.
   claim every rose in found {
     if pins.has(rose.number) and is_true_among(rose, found) {
-      (any kept in result.roses { kept.number == rose.number }) or result.lost_pins.has(rose.number)
+      (any kept in result.roses { kept.number == rose.number }) or result.gave_way.has(rose.number)
     }
   }
 
   // Pins give way only until eleven are left.
-  claim result.lost_pins.is_empty()
-    or result.roses.count(rose => result.pins.has(rose.number)) == 11
+  claim result.gave_way.is_empty() or result.roses.count(rose => result.pins.has(rose.number)) == 11
 
   // Those that aren't stored give way first, and among equals, the newest rose's does.
-  claim every lost in result.lost_pins {
+  claim every lost in result.gave_way {
     pins.has(lost) and every held in result.pins {
-      if unstored.has(lost) == unstored.has(held) { lost > held } else { unstored.has(lost) }
+      if unstored_pins.has(lost) == unstored_pins.has(held) {
+        lost > held
+      } else {
+        unstored_pins.has(lost)
+      }
     }
   }
 
@@ -122,24 +126,24 @@ pub fn Nave.new(
   }
 
   all = true_ones(found)
-  (held, lost_pins) = give_way(all, pins, unstored)
+  (held, gave_way) = give_way(all, pins, unstored_pins)
   roses = newest_and_pinned(all, held)
-  Nave { last_number: max(last_number, roses.first()?.number else 0), pins: held, lost_pins, roses }
+  Nave { last_number: max(last_number, roses.first()?.number else 0), pins: held, gave_way, roses }
 }
 
 // The pins on these roses that hold, and those that give way.
-fn give_way(roses: [KeptRose], pins: Set<Int>, unstored: Set<Int>) -> (Set<Int>, List<Int>) {
+fn give_way(roses: [KeptRose], pins: Set<Int>, unstored_pins: Set<Int>) -> (Set<Int>, List<Int>) {
   proved require is_newest_first(roses)
-  claim is_shared_out(roses, pins, unstored, result.0, result.1)
+  claim is_shared_out(roses, pins, unstored_pins, result.0, result.1)
   claim pinned_count(roses, result.0) <= 11
   claim result.1.is_empty() or pinned_count(roses, result.0) == 11
 
   var held = pins.filter(number => roses.any(rose => rose.number == number)), lost = List<Int>()
   while pinned_count(roses, held) > most_pins {
-    invariant is_shared_out(roses, pins, unstored, held, lost)
+    invariant is_shared_out(roses, pins, unstored_pins, held, lost)
     invariant lost.is_empty() or pinned_count(roses, held) >= 11
 
-    at = roses.find_where(rose => held.has(rose.number) and unstored.has(rose.number))
+    at = roses.find_where(rose => held.has(rose.number) and unstored_pins.has(rose.number))
       else roses.find_where(rose => held.has(rose.number))
       else break
     spec before = held
@@ -159,7 +163,7 @@ fn give_way(roses: [KeptRose], pins: Set<Int>, unstored: Set<Int>) -> (Set<Int>,
 spec fn is_shared_out(
   roses: [KeptRose],
   pins: Set<Int>,
-  unstored: Set<Int>,
+  unstored_pins: Set<Int>,
   held: Set<Int>,
   lost: [Int],
 ) -> Bool {
@@ -171,10 +175,10 @@ spec fn is_shared_out(
     })
     and every loser in lost {
       pins.has(loser) and every holder in held {
-        if unstored.has(loser) == unstored.has(holder) {
+        if unstored_pins.has(loser) == unstored_pins.has(holder) {
           loser > holder
         } else {
-          unstored.has(loser)
+          unstored_pins.has(loser)
         }
       }
     }
@@ -304,11 +308,9 @@ pub fn Nave.remove(edit self, number: Int) {
   @pins.swap_remove(number)
 }
 
-// The last unpinned rose of a full nave can't be pinned, since the next ride's needs its place.
 pub fn Nave.can_pin(self, number: Int) -> Bool {
   @roses.any(rose => rose.number == number)
-    and (@roses.size < most_roses
-      or @roses.any(other => other.number != number and not @is_pinned(other)))
+    and (@pins.has(number) or pinned_count(@roses, @pins) < most_pins)
 }
 
 pub fn Nave.pin(edit self, number: Int) {
@@ -323,7 +325,12 @@ pub fn Nave.pin(edit self, number: Int) {
     }
   }
 
-  if @can_pin(number) { @pins.add(number) }
+  if @pins.has(number) or not @can_pin(number) { return }
+
+  // Fewer than eleven are pinned, so a full nave has another that isn't.
+  prove @roses.size < 12
+    or any other in @roses { other.number != number and not @pins.has(other.number) }
+  @pins.add(number)
 }
 
 pub fn Nave.unpin(edit self, number: Int) {

@@ -91,11 +91,11 @@ test "eleven pins at most hold their roses, however old, beside the newest of th
     found,
     0,
     pins: Set.of(pinned + [0, 31]),
-    unstored: Set.of(numbers_with(pins, pin => pin == :unstored)),
+    unstored_pins: Set.of(numbers_with(pins, pin => pin == :unstored)),
   )
   var expected = numbers_with(after_giving_way(pins), pin => pin != :off)
   expect nave.pins.keys().sorted() == expected
-  expect nave.lost_pins.sorted() == pinned.filter(number => not expected.has(number))
+  expect nave.gave_way.sorted() == pinned.filter(number => not expected.has(number))
   for number in reverse 1..=30 {
     if expected.size < 12 and not expected.has(number) { expected.push(number) }
   }
