@@ -30,8 +30,7 @@ claim before keeping.remove(_) { dialog.confirm returned true }
 claim never uses Storage.set except [
   keeping.keep,
   keeping.remove,
-  keeping.pin,
-  keeping.unpin,
+  keeping.set_pinned,
   keeping.erase_lost_pins,
 ]
 

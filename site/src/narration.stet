@@ -1,6 +1,6 @@
 // The words that say what's happening, and what to do next.
 import ./rules/lineage { Lineage }
-import ./rules/nave { KeptRose, Nave }
+import ./rules/nave { Nave, Warnings }
 import ./rules/plan { seat_count }
 import ./rules/ride { Ride }
 import ./rules/route
@@ -67,24 +67,17 @@ pub fn tally(lineage: Lineage) -> Text {
   "{this_ride} That's {in_all.with_noun("hop", "hops")} in all, over {lineage.rides()} rides."
 }
 
-// `unstored` are the roses that the browser has refused, and `unstored_pins` the numbers of those
-// whose pins it has. `lost_pins` are the numbers of those whose pins have given way.
-pub fn nave(kept: Nave, unstored: [KeptRose], unstored_pins: [Int], lost_pins: [Int]) -> Text {
+pub fn nave(kept: Nave, warnings: Warnings) -> Text {
   if kept.roses.is_empty() {
     return "No roses yet. To make one, rest the sun’s colors on a passenger until they catch the tune, and ride on to the terminus."
   }
 
-  numbers = kept.roses.map(rose => rose.number)
-  warnings = [
-    giving_way(lost_pins.sorted().reversed()),
-    refusal(
-      kept.roses.filter(rose => unstored.has(rose)).map(rose => rose.number),
-      "Rose",
-      "Roses",
-    ),
-    refusal(numbers.filter(it => unstored_pins.has(it)), "the pin on Rose", "the pins on Roses"),
-  ].filter_map(warning => warning)
-  if not warnings.is_empty() { return warnings.join(" ") }
+  sentences = [
+    giving_way(warnings.lost_pins),
+    refusal(warnings.unstored_roses, "Rose", "Roses"),
+    refusal(warnings.unstored_pins, "the pin on Rose", "the pins on Roses"),
+  ].filter_map(sentence => sentence)
+  if not sentences.is_empty() { return sentences.join(" ") }
   "Press a rose to open it. The nave holds twelve, and a thirteenth pushes out the oldest that isn’t pinned."
 }
 

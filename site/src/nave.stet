@@ -56,14 +56,7 @@ pub view Nave() {
 
   <section class="nave" aria-label="The nave" tabindex="-1" autofocus>
     <header class="buttons"><h2>"The nave"</h2><BackButton/></header>
-    <p class="hint" role="status">
-      {narration.nave(
-        keeping.kept,
-        keeping.unstored,
-        keeping.unstored_pins.keys(),
-        keeping.lost_pins.keys(),
-      )}
-    </p>
+    <p class="hint" role="status">{narration.nave(keeping.kept, keeping.warnings)}</p>
     if keeping.kept.roses.is_empty() { <Glass rose={none}/> }
     <ul>
       for rose in keeping.kept.roses { <Bay rose={rose}/> }
@@ -95,7 +88,7 @@ view Bay(rose: KeptRose) {
         aria-label="{@verb} Rose {rose.number}"
         aria-disabled={@is_last_place}
         aria-describedby={if @is_last_place { "last-place" } else { none }}
-        on.click={if @is_pinned { keeping.unpin(rose) } else { keeping.pin(rose) }}
+        on.click={keeping.set_pinned(rose, not @is_pinned)}
       >
         {@verb}
       </button>

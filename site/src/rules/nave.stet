@@ -44,6 +44,13 @@ pub spec fn was_taken_from(lineage: Lineage, rose: KeptRose) -> Bool {
   here.tune == there.tune and is_same_person(here.singer, there.singer)
 }
 
+// What a Nave is made from. There may be more roses than it has places, and more pins than hold.
+pub data Stock { roses: List<KeptRose> = [], pins: Set<Int> = Set(), last_number: Int }
+  where last_number >= 0
+
+// The numbers of the roses that the nave has to warn of, newest first.
+pub data Warnings { lost_pins: List<Int>, unstored_roses: List<Int>, unstored_pins: List<Int> }
+
 // `last_number` is the highest that has been given out, whether or not its rose is still here.
 // `pins` has the numbers of the pinned roses. A pin is no part of its rose, which never changes.
 // `gave_way` has the numbers of those whose pins gave way as this list was made.
