@@ -1,40 +1,30 @@
 // The page's state: the ride that's under way, and what the visitor is doing with it.
-import browser
+import ./countdown
+import ./grips
 import ./keeping
 import ./narration
 import ./rules/cabin { FrameMs }
 import ./rules/nave { KeptRose }
 import ./rules/plan { Plan }
-import ./rules/rhythm
 import ./rules/ride { Ride }
 import ./rules/sun { Bearing }
 import ./rules/tune { Glass, PaneNumber, advertisement }
+import ./song
 
 const seed_count = 1_000_000
-const layover_ms = 30_000
 
 pub var ride = first_ride()
 
 // How long the page has been showing, which sets the pace of whatever moves by itself.
 pub var now_ms = 0
 
-var song_start_ms = 0
 pub var bell_rung_ms: Int? = none
-
-// Whatever is holding the sun still.
-pub type Grip = picture(pointer: Int) | slider(pointer: Int) | key(code: Text)
-
-pub var grips = Set<Grip>()
-
-// Nobody can be holding a slider that isn't on the screen.
-tested claim if @is_away or @is_at_terminus { not @grips.any(grip => grip is :slider(_)) }
 
 // This ride's rose, once it has been kept.
 var own_rose: KeptRose? = none
 
 // The version that the visitor has picked from the rose.
 var chosen: Size? = none
-var is_lingering = false
 
 // Where the visitor has gone since they left the bus. Back returns to the place before.
 type Place = nave | rose(KeptRose, picked: Size)
@@ -72,34 +62,11 @@ pub live featured = if @trail.last() is some(:rose(_, picked)) {
 
 pub live featured_tune = @lineage.versions[@featured].tune
 pub live story = narration.story(@lineage, @featured, @source is not none)
-pub live note = if @is_in_nave { none } else { rhythm.note_at(@now_ms - @song_start_ms) }
-pub live sung_pane = @note?.0
-
-pub live seconds_to_next_ride: Int? = if not @is_at_terminus or @is_lingering {
-  none
-} else {
-  (layover_ms - @ride.stage_ms).ceil_div(1000)
-}
 
 task mind_hidden_tab {
   loop {
     await Window.wait_for(["visibilitychange"])
     look_away()
-  }
-}
-
-// The page is never told of a key or a button that's let go in another window, or over one of the
-// browser's menus.
-task loosen_grips {
-  window.on_pointermove(event => {
-    if event.buttons != 0 { return }
-    release_sun(:picture(event.pointer_id))
-    release_sun(:slider(event.pointer_id))
-  }, capture: true)
-
-  loop {
-    await Window.wait_for(["blur", "visibilitychange"])
-    @grips.clear()
   }
 }
 
@@ -110,24 +77,22 @@ pub fn advance(plan: Plan, ms: FrameMs) {
   @now_ms += ms
   if @is_away { return }
   was_at_terminus = @is_at_terminus
-  @ride.advance(plan, ms, is_sun_held: not @grips.is_empty())
+  @ride.advance(plan, ms, is_sun_held: grips.is_sun_held)
   if @is_at_terminus and not was_at_terminus { arrive() }
-  if @seconds_to_next_ride is some(seconds) and seconds <= 0 { ride_again() }
+  if countdown.is_up { ride_again() }
 }
 
 fn arrive() {
   @own_rose = keeping.keep(@ride.cabin.lineage)
 
   // The slider leaves the screen now, so it will never hear that it's been let go.
-  @grips.retain(grip => grip is not :slider(_))
+  grips.release_slider()
 }
 
 pub fn look_away() { @ride.look_away() }
 pub fn depart() { @ride.depart() }
 pub fn finish() { @ride.finish() }
 pub fn aim_sun(goal: Bearing) { @ride.aim_sun(goal) }
-pub fn hold_sun(grip: Grip) { @grips.add(grip) }
-pub fn release_sun(grip: Grip) { _ = @grips.swap_remove(grip) }
 
 pub fn ring_bell() {
   if not @can_ring { return }
@@ -140,19 +105,14 @@ pub fn raise_pane(at: PaneNumber, notes: Int) {
   var opening = @ride.opening()
   opening[at].glass = opening[at].glass.raised(notes)
   @ride.set_opening(opening)
-  @song_start_ms = @now_ms - rhythm.note_ms[..at].sum()
+  song.skip_to(at)
 }
 
 pub fn shuffle_panes() {
   var opening = @ride.opening()
   for edit pane in opening { pane.glass = Glass.all[Random.below(Glass.all.size)] }
   @ride.set_opening(opening)
-  @song_start_ms = @now_ms
-}
-
-// Keeps the next ride from beginning by itself.
-pub fn linger() {
-  if @is_at_terminus { @is_lingering = true }
+  song.start_over()
 }
 
 pub fn choose(number: Size) {
@@ -162,8 +122,8 @@ pub fn choose(number: Size) {
     @chosen = number
   }
 
-  @song_start_ms = @now_ms
-  linger()
+  song.start_over()
+  countdown.stay()
 }
 
 pub fn open_nave() {
@@ -184,15 +144,15 @@ fn go_to(place: Place) {
 
   if not @can_leave { return }
   @ride.look_away()
-  @grips.clear()
-  linger()
+  grips.release_all()
+  countdown.stay()
   @trail.push(place)
-  @song_start_ms = @now_ms
+  song.start_over()
 }
 
 pub fn go_back() {
   left = @trail.pop() else return
-  @song_start_ms = @now_ms
+  song.start_over()
 
   // The focus returns to the button that led there.
   match left {
@@ -215,6 +175,6 @@ fn board(take next: Ride) {
   @own_rose = none
   @trail.clear()
   @chosen = none
-  @is_lingering = false
-  @song_start_ms = @now_ms
+  countdown.reset()
+  song.start_over()
 }

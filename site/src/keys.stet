@@ -1,6 +1,7 @@
 // The keyboard's shortcuts.
 import browser
 import widgets/shortcuts { Command, Listener }
+import ./grips
 import ./journey
 import ./rules/sun { arch_steps }
 import ./sound
@@ -35,12 +36,12 @@ pub fn press(event: KeyEvent) {
     :ring_bell => journey.ring_bell()
     :sun_back => journey.aim_sun(max(journey.ride.sun.goal - nudge, 0))
     :sun_forward => journey.aim_sun(min(journey.ride.sun.goal + nudge, arch_steps))
-    :hold_sun => journey.hold_sun(:key(event.code))
+    :hold_sun => grips.hold(:key(event.code))
     :go_back => journey.go_back()
   }
 }
 
-pub fn release(event: KeyEvent) { journey.release_sun(:key(event.code)) }
+pub fn release(event: KeyEvent) { grips.release(:key(event.code)) }
 
 // M is taken before it reaches whatever has the focus, since the family tree would look for a name
 // that begins with it, and a dialog lets no key out.

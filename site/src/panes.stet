@@ -2,6 +2,7 @@
 import ./journey
 import ./paint/tint
 import ./rules/tune { PaneNumber, lyric, pane_count, syllable }
+import ./song
 
 pub view Panes() {
   <div class="panes" role="group" aria-label="The tune: {lyric(journey.featured_tune)}">
@@ -16,7 +17,7 @@ view PaneButton(at: PaneNumber) {
 
   <button
     class="plain pane"
-    class.sung={journey.sung_pane == at}
+    class.sung={song.sung_pane == at}
     class.misheard={@pane.misheard is not none}
     aria-label="Pane {at + 1}, {@word}: {@pane.glass.name}"
     disabled={journey.stage != :depot or journey.is_away}

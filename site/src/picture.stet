@@ -1,5 +1,6 @@
 // The canvas, and the loop that moves the ride on and paints it.
 import browser
+import ./grips
 import ./journey
 import ./narration
 import ./paint/bus_scene { BusScene }
@@ -15,6 +16,7 @@ import ./rules/ride { first_singer, rose_ms }
 import ./rules/rose
 import ./rules/sun
 import ./second_press
+import ./song
 import ./viewport { Viewport }
 
 // A sliver of a canvas would show an endless sky, which would take as long to glaze.
@@ -44,7 +46,7 @@ pub view Picture() {
     role="img"
     aria-label={@description}
     aria-hidden={journey.is_in_nave}
-    class.holding={not journey.grips.is_empty()}
+    class.holding={grips.is_sun_held}
     on.mount={await animate(element)}
     on.pointerdown={press(event)}
     on.pointermove={move(event)}
@@ -70,18 +72,18 @@ fn press_bus(event: PointerEvent) {
   } else if fittings.is_on_bell(@plan, spot) {
     journey.ring_bell()
   } else {
-    journey.hold_sun(:picture(event.id))
+    grips.hold(:picture(event.id))
     move(event)
   }
 }
 
 fn move(event: PointerEvent) {
-  if journey.grips.has(:picture(event.id)) {
+  if grips.has(:picture(event.id)) {
     journey.aim_sun(sun.bearing_nearest(@plan, @bus_view.spot(event)))
   }
 }
 
-fn release(event: PointerEvent) { journey.release_sun(:picture(event.id)) }
+fn release(event: PointerEvent) { grips.release(:picture(event.id)) }
 
 // What has been glazed for each screen.
 data Glasswork { bus: BusScene? = none, flower: RoseScene? = none, wall: (Viewport, Layer)? = none }
@@ -159,8 +161,8 @@ fn paint_nave(pen: Pen, edit glazed: (Viewport, Layer)?) {
 fn pulse() -> Pulse {
   Pulse {
     now_ms: journey.now_ms,
-    pane: journey.note?.0,
-    loudness: journey.note?.1 else 0.0,
+    pane: song.note?.0,
+    loudness: song.note?.1 else 0.0,
     bell_rung_ms: journey.bell_rung_ms,
   }
 }

@@ -1,5 +1,6 @@
 // The controls under the bus.
 import icons { Icon }
+import ./grips
 import ./journey
 import ./narration
 import ./nave { RosesButton }
@@ -69,11 +70,11 @@ view SunSlider() {
       on.input={journey.aim_sun(value * steps_per_notch)}
       on.pointerdown={
         if event.button == 0 and not second_press.is_dropped(event) {
-          journey.hold_sun(:slider(event.id))
+          grips.hold(:slider(event.id))
         }
       }
-      on.pointerup={journey.release_sun(:slider(event.id))}
-      on.pointercancel={journey.release_sun(:slider(event.id))}
+      on.pointerup={grips.release(:slider(event.id))}
+      on.pointercancel={grips.release(:slider(event.id))}
     />
   </label>
 }

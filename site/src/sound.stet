@@ -1,13 +1,14 @@
 // The humming, the chime of a catch, the bell, and the organ at the terminus.
 import icons { Icon }
 import ./journey
+import ./song
 import ./speaker { Speaker, Tone, Wave }
 
 const middle_c = 261.63
 
 pub var is_on = true
 
-live sung_glass = journey.sung_pane.map(at => journey.featured_tune[at].glass)
+live sung_glass = song.sung_pane.map(at => journey.featured_tune[at].glass)
 live newest = journey.ride.cabin.lineage.newest()
 
 // A browser allows sound only after a click or a key press, so each of those calls this.
@@ -32,7 +33,7 @@ pub view SoundButton() {
 }
 
 task hum {
-  restart on journey.sung_pane, @sung_glass
+  restart on song.sung_pane, @sung_glass
 
   glass = @sung_glass else return
   play(glass.semitones, :triangle, 0.11, swell: 0.03, seconds: 0.9)

@@ -2,6 +2,7 @@
 import browser
 import icons { Icon }
 import extra/tree_view
+import ./countdown { Countdown }
 import ./journey
 import ./narration
 import ./nave { BackButton, RosesButton }
@@ -72,19 +73,7 @@ pub view Terminus() {
 fn open_at_top(panel: HTMLElement) {
   await next_draw()
   panel.scroll_top = 0
-
-  // A window can be too small for any layout, and a rose is never thrown away without warning.
-  if not journey.is_away and not is_in_view(document.element("p.countdown")) { journey.linger() }
-}
-
-// The visual viewport is the part of the window that's left after a pinch.
-fn is_in_view(part: Element) -> Bool {
-  seen = window.visual_viewport else return false
-  box = part.get_bounding_client_rect()
-  seen.offset_left <= box.left
-    and box.right <= seen.offset_left + seen.width
-    and seen.offset_top <= box.top
-    and box.bottom <= seen.offset_top + seen.height
+  if not journey.is_away { countdown.stay_unless_in_view() }
 }
 
 view Caption() {
@@ -110,9 +99,9 @@ view FamilyTree() {
   <div
     class="family"
     style.--generations="{journey.lineage.most_hops() + 1}"
-    on.pointerdown={journey.linger()}
-    on.wheel={journey.linger()}
-    on.keydown={journey.linger()}
+    on.pointerdown={countdown.stay()}
+    on.wheel={countdown.stay()}
+    on.keydown={countdown.stay()}
   >
     <tree_view.Tree
       items={@items}
@@ -134,20 +123,8 @@ fn branch(lineage: Lineage, number: Size) -> tree_view.Item {
   }
 }
 
-view Countdown() {
-  <p class="hint countdown">
-    if journey.seconds_to_next_ride is some(seconds) {
-      <span role="timer">"Next ride in {seconds} s."</span>
-      " "
-      <button class="link" on.click={journey.linger()}>"Stay"</button>
-    } else {
-      "The bus will wait."
-    }
-  </p>
-}
-
 fn save_picture() {
-  journey.linger()
+  countdown.stay()
   await until journey.is_away or journey.has_shown_rose
   canvas = document.element("canvas#picture")
   pen = canvas.get_context("2d") else return
