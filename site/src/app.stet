@@ -5,6 +5,7 @@ import ./journey
 import ./keeping
 import ./keys
 import ./nave { Nave }
+import ./opened_rose { OpenedRose }
 import ./picture { Picture }
 import ./rules/ride { Ride }
 import ./second_press
@@ -12,6 +13,7 @@ import ./sill { Sill }
 import ./sound
 import ./speaker { Speaker, WebAudio }
 import ./terminus { Terminus }
+import ./trail
 
 with Speaker = WebAudio {}
 
@@ -37,8 +39,8 @@ claim never uses Storage.set except [
 view Page() {
   <main
     class="dark"
-    class.arrived={journey.is_at_rose}
-    class.in-nave={journey.is_in_nave}
+    class.arrived={trail.screen.has_rose()}
+    class.in-nave={trail.screen == :nave}
     on.mount={keys.listen_for_mute()}
     on.pointerdown={second_press.notice(event)}
     on.pointerup={sound.wake()}
@@ -50,12 +52,13 @@ view Page() {
   >
     <h1 class="sr-only">"The Jingle Takes the Bus"</h1>
     <Picture/>
-    if journey.is_in_nave {
-      <Nave/>
-    } else if journey.is_at_rose {
-      <Terminus key={journey.steps_away}/>
-    } else {
-      <Sill/>
+    match trail.screen {
+      :bus => <Sill/>
+      :terminus => <Terminus/>
+      :nave => <Nave/>
+      // A caption leads straight from one rose to another. The key gives that one a panel of its
+      // own, which opens at its top and takes the focus.
+      :opened(rose) => <OpenedRose number={rose.number} key={trail.depth}/>
     }
     <Tooltips placement={Placement { side: :top, align: :center }} popup_class="tip"/>
   </main>

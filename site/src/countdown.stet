@@ -6,7 +6,7 @@ const layover_ms = 30_000
 
 var is_staying = false
 
-live seconds_left: Int? = if not journey.is_at_terminus or @is_staying {
+live seconds_left: Int? = if not journey.has_arrived or @is_staying {
   none
 } else {
   (layover_ms - journey.ride.stage_ms).ceil_div(1000)
@@ -16,7 +16,7 @@ pub live is_up = @seconds_left is some(seconds) and seconds <= 0
 
 // Keeps the next ride from beginning by itself. Before the terminus, it does nothing.
 pub fn stay() {
-  if journey.is_at_terminus { @is_staying = true }
+  if journey.has_arrived { @is_staying = true }
 }
 
 pub fn reset() { @is_staying = false }

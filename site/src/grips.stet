@@ -1,6 +1,6 @@
 // Whatever is holding the sun still against the corners.
 import browser
-import ./journey
+import ./trail
 
 pub type Grip = picture(pointer: Int) | slider(pointer: Int) | key(code: Text)
 
@@ -9,9 +9,7 @@ var held = Set<Grip>()
 pub live is_sun_held = not @held.is_empty()
 
 // Nobody can be holding a slider that isn't on the screen.
-tested claim if journey.is_away or journey.is_at_terminus {
-  not @held.any(grip => grip is :slider(_))
-}
+tested claim if trail.screen != :bus { not @held.any(grip => grip is :slider(_)) }
 
 pub fn has(grip: Grip) -> Bool { @held.has(grip) }
 pub fn hold(grip: Grip) { @held.add(grip) }

@@ -5,6 +5,7 @@ import ./grips
 import ./journey
 import ./rules/sun { arch_steps }
 import ./sound
+import ./trail
 
 const nudge = arch_steps / 100
 
@@ -21,12 +22,10 @@ const away: List<Command<Shortcut>> = [Command { id: :go_back, label: "Go back",
 
 var listener = Listener()
 
-live commands: List<Command<Shortcut>> = if journey.is_away {
-  away
-} else if journey.is_at_terminus {
-  []
-} else {
-  aboard
+live commands: List<Command<Shortcut>> = match trail.screen {
+  :bus => aboard
+  :terminus => []
+  :nave | :opened(_) => away
 }
 
 pub fn press(event: KeyEvent) {
@@ -37,7 +36,7 @@ pub fn press(event: KeyEvent) {
     :sun_back => journey.aim_sun(max(journey.ride.sun.goal - nudge, 0))
     :sun_forward => journey.aim_sun(min(journey.ride.sun.goal + nudge, arch_steps))
     :hold_sun => grips.hold(:key(event.code))
-    :go_back => journey.go_back()
+    :go_back => trail.go_back()
   }
 }
 

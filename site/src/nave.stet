@@ -10,6 +10,7 @@ import ./paint/layer { Layer }
 import ./rules/nave { KeptRose }
 import ./rules/rose { assemble }
 import ./second_press
+import ./trail
 import ./viewport { Viewport }
 
 // How many of its canvas's pixels there are to one unit of a window.
@@ -22,7 +23,7 @@ const double_tap_pixels = 40.0
 var windows = Map<KeptRose, Layer>()
 
 pub view RosesButton() {
-  <button id="roses" aria-disabled={not journey.can_leave} on.click={journey.open_nave()}>
+  <button id="roses" aria-disabled={not journey.can_leave} on.click={trail.go_to_nave("roses")}>
     <Icon name={icons.church}/>"Roses"
   </button>
 }
@@ -33,7 +34,7 @@ pub view BackButton() {
     data-allow-double-press=""
     on.click={
       second_press.drop_after(event, reach: double_tap_pixels)
-      journey.go_back()
+      trail.go_back()
     }
   >
     <Icon name={icons.arrow_left}/>"Back"
@@ -74,7 +75,7 @@ view Bay(rose: KeptRose) {
     <button
       id="rose-{rose.number}"
       class="plain"
-      on.click={journey.open_rose(rose, rose.lineage.newest())}
+      on.click={trail.go_to_rose(rose, rose.lineage.newest(), "rose-{rose.number}")}
     >
       <Glass rose={copy rose}/>
       if @is_pinned { <Candle/> }

@@ -3,6 +3,7 @@ import browser
 import ./grips
 import ./journey
 import ./narration
+import ./on_show
 import ./paint/bus_scene { BusScene }
 import ./paint/fittings
 import ./paint/halo
@@ -17,6 +18,7 @@ import ./rules/rose
 import ./rules/sun
 import ./second_press
 import ./song
+import ./trail
 import ./viewport { Viewport }
 
 // A sliver of a canvas would show an endless sky, which would take as long to glaze.
@@ -32,10 +34,10 @@ live has_settled = journey.now_ms - @resized_ms > 200
 live plan = viewport.plan_for(@pixels)
 live bus_view = viewport.of_bus(@pixels)
 live rose_view = viewport.of_rose(@pixels)
-live roundels = rose.assemble(journey.lineage)
+live roundels = rose.assemble(on_show.lineage)
 
-live description = if journey.is_at_rose {
-  narration.rose_picture(journey.lineage)
+live description = if trail.screen.has_rose() {
+  narration.rose_picture(on_show.lineage)
 } else {
   narration.bus_picture(journey.ride)
 }
@@ -45,7 +47,7 @@ pub view Picture() {
     id="picture"
     role="img"
     aria-label={@description}
-    aria-hidden={journey.is_in_nave}
+    aria-hidden={trail.screen == :nave}
     class.holding={grips.is_sun_held}
     on.mount={await animate(element)}
     on.pointerdown={press(event)}
@@ -56,12 +58,16 @@ pub view Picture() {
 }
 
 fn press(event: PointerEvent) {
-  if event.button != 0 or journey.is_in_nave { return }
-  if not journey.is_at_rose {
-    press_bus(event)
-  } else if rose.version_at(@roundels, @rose_view.spot(event)) is some(number) {
-    journey.choose(number)
+  if event.button != 0 { return }
+  match trail.screen {
+    :bus => press_bus(event)
+    :terminus | :opened(_) => press_rose(event)
+    :nave => {}
   }
+}
+
+fn press_rose(event: PointerEvent) {
+  trail.pick(rose.version_at(@roundels, @rose_view.spot(event)) else return)
 }
 
 fn press_bus(event: PointerEvent) {
@@ -103,11 +109,11 @@ fn animate(canvas: HTMLCanvasElement) {
     if layer.is_wiped(pen) { journey.look_away() }
     if not layer.can_draw(pen) { continue }
     resize(canvas)
-    was_at_terminus = journey.is_at_terminus
+    had_arrived = journey.has_arrived
     journey.advance(@plan, frame_ms)
 
     // The page is about to change its layout, and the canvas its size.
-    if journey.is_at_terminus != was_at_terminus { continue }
+    if journey.has_arrived != had_arrived { continue }
     if not layer.paints_whole(() => paint(pen, edit glasswork)) {
       journey.look_away()
       glasswork = Glasswork {}
@@ -117,13 +123,15 @@ fn animate(canvas: HTMLCanvasElement) {
 }
 
 fn paint(pen: Pen, edit glasswork: Glasswork) {
-  if journey.is_in_nave {
-    paint_nave(pen, edit glasswork.wall)
-  } else if journey.is_at_rose {
-    paint_rose(pen, edit glasswork.flower)
-  } else {
-    glasswork.flower = none
-    paint_bus(pen, edit glasswork.bus)
+  match trail.screen {
+    :bus => {
+      glasswork.flower = none
+      paint_bus(pen, edit glasswork.bus)
+    }
+    :terminus => paint_rose(pen, edit glasswork.flower, journey.ride.stage_ms)
+    // An opened rose has assembled already.
+    :opened(_) => paint_rose(pen, edit glasswork.flower, rose_ms + journey.now_ms)
+    :nave => paint_nave(pen, edit glasswork.wall)
   }
 }
 
@@ -136,16 +144,13 @@ fn paint_bus(pen: Pen, edit glazed: BusScene?) {
   if edit glazed is some(scene) { scene.paint(pen, journey.ride, pulse()) }
 }
 
-fn paint_rose(pen: Pen, edit glazed: RoseScene?) {
-  if glazed?.lineage != journey.lineage or (glazed?.viewport != @rose_view and @has_settled) {
-    glazed = RoseScene(journey.lineage, @roundels, @rose_view)
+fn paint_rose(pen: Pen, edit glazed: RoseScene?, age_ms: Int) {
+  if glazed?.lineage != on_show.lineage or (glazed?.viewport != @rose_view and @has_settled) {
+    glazed = RoseScene(on_show.lineage, @roundels, @rose_view)
   }
 
   look_through(pen, @rose_view)
-  ancestry = journey.lineage.ancestry(journey.featured)
-
-  // An opened rose has assembled already.
-  age_ms = if journey.is_away { rose_ms + journey.now_ms } else { journey.ride.stage_ms }
+  ancestry = on_show.lineage.ancestry(on_show.featured)
   if glazed is some(scene) { scene.paint(pen, age_ms, ancestry, pulse()) }
 }
 

@@ -4,6 +4,7 @@ import ./grips
 import ./journey
 import ./narration
 import ./nave { RosesButton }
+import ./on_show
 import ./panes { Panes }
 import ./rules/sun { arch_steps }
 import ./second_press
@@ -21,7 +22,7 @@ pub view Sill() {
     on.mount={second_press.guard_controls()}
   >
     <div class="narration">
-      <p class="story" role="status">{journey.story}</p>
+      <p class="story" role="status">{on_show.story}</p>
       <p class="hint">{@hint}</p>
     </div>
     <Panes/>

@@ -1,6 +1,7 @@
 // The humming, the chime of a catch, the bell, and the organ at the terminus.
 import icons { Icon }
 import ./journey
+import ./on_show
 import ./song
 import ./speaker { Speaker, Tone, Wave }
 
@@ -8,7 +9,7 @@ const middle_c = 261.63
 
 pub var is_on = true
 
-live sung_glass = song.sung_pane.map(at => journey.featured_tune[at].glass)
+live sung_glass = song.sung_pane.map(at => on_show.tune[at].glass)
 live newest = journey.ride.cabin.lineage.newest()
 
 // A browser allows sound only after a click or a key press, so each of those calls this.
