@@ -3,11 +3,13 @@ import ./journey
 import ./keeping
 import ./narration
 import ./rules/nave { KeptRose }
+import ./rules/rose { assemble }
 import ./trail
 
 live opened: KeptRose? = if trail.screen is :opened(rose) { rose } else { none }
 
 pub live lineage = @opened?.lineage else journey.ride.cabin.lineage
+pub live roundels = assemble(@lineage)
 pub live has_assembled = @opened is not none or journey.has_shown_rose
 
 // Its rose, for as long as that's kept.
