@@ -7,6 +7,7 @@ import ./keeping
 import ./narration
 import ./paint/lancet
 import ./paint/layer { Layer }
+import ./paint/recovery
 import ./rules/nave { KeptRose }
 import ./rules/rose { assemble }
 import ./second_press
@@ -124,19 +125,13 @@ view Glass(rose: KeptRose?) {
   ></canvas>
 }
 
-// A restart of the browser's graphics wipes both this canvas and the window that's drawn on it.
 fn hang(canvas: HTMLCanvasElement, rose: KeptRose?) {
-  pen = canvas.get_context("2d") else return
-  loop {
-    glass = await window_for(rose)
-    layer.look_through(pen, Viewport { area: lancet.area, scale })
-    if layer.paints_whole(() => glass.draw(pen)) {
-      _ = await canvas.next_contextrestored()
-    } else {
-      if rose is some(kept) { _ = @windows.swap_remove(kept) }
-      _ = await Window.next_frame()
-    }
-  }
+  await recovery.keep_showing(
+    canvas,
+    Viewport { area: lancet.area, scale },
+    () => await window_for(rose),
+    () => if rose is some(kept) { _ = @windows.swap_remove(kept) },
+  )
 }
 
 fn window_for(rose: KeptRose?) -> Layer {

@@ -6,7 +6,8 @@ import ./grips
 import ./journey
 import ./narration
 import ./on_show
-import ./paint/layer
+import ./paint/layer { Pen }
+import ./paint/recovery
 import ./pointing
 import ./rules/cabin { longest_frame_ms }
 import ./trail
@@ -35,7 +36,7 @@ pub view Picture() {
 // The ride only moves on when a frame is painted, so nothing is caught while the tab is hidden or
 // the browser can't draw.
 fn animate(canvas: HTMLCanvasElement) {
-  claim before journey.advance(_, _) { last layer.can_draw(_) returned true }
+  claim before journey.advance(_, _) { last recovery.can_draw(_) returned true }
 
   pen = canvas.get_context("2d", alpha: false) else return
   var glass = Glasswork()
@@ -44,18 +45,23 @@ fn animate(canvas: HTMLCanvasElement) {
     now = (await Window.next_frame()).round()
     frame_ms = (now - last_frame).to_int_clamped(low: 0, high: longest_frame_ms)
     last_frame = now
-    if layer.is_wiped(pen) { journey.look_away() }
-    if not layer.can_draw(pen) { continue }
+    if recovery.is_wiped(pen) { journey.look_away() }
+    if not recovery.can_draw(pen) { continue }
     framing.resize(canvas)
     had_arrived = journey.has_arrived
     journey.advance(framing.plan, frame_ms)
 
     // The page is about to change its layout, and the canvas its size.
     if journey.has_arrived != had_arrived { continue }
-    if not layer.paints_whole(() => glass.paint(pen)) {
-      journey.look_away()
-      glass = Glasswork()
-      glass.paint(pen)
-    }
+    paint(pen, edit glass)
   }
+}
+
+// A frame that has to be glazed again wasn't all there to be seen, which breaks a listener's
+// second.
+fn paint(pen: Pen, edit glass: Glasswork) {
+  if recovery.paints_whole(() => glass.paint(pen)) { return }
+  journey.look_away()
+  glass = Glasswork()
+  glass.paint(pen)
 }

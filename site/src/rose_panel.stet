@@ -6,7 +6,7 @@ import ./countdown
 import ./journey
 import ./narration
 import ./on_show
-import ./paint/layer
+import ./paint/recovery
 import ./panes { Panes }
 import ./rules/lineage { Lineage }
 import ./second_press
@@ -109,14 +109,12 @@ fn save_picture() {
   await until on_show.has_assembled
   canvas = document.element("canvas#picture")
   pen = canvas.get_context("2d") else return
-
-  // After the browser has restarted its graphics, the rose has to be painted again first.
   wanted = copy on_show.lineage
-  while layer.is_wiped(pen) {
-    _ = await Window.next_frame()
-    if not trail.screen.has_rose() or on_show.lineage != wanted { return }
-  }
+  is_painted = await recovery.until_repainted(pen, () => {
+    trail.screen.has_rose() and on_show.lineage == wanted
+  })
 
+  if not is_painted { return }
   picture = await canvas.blob("image/png") else return
   Files.download(File([picture], "jingle-rose.png"))
 }

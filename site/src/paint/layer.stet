@@ -2,13 +2,11 @@
 import browser
 import ../rules/point { Point }
 import ../viewport { Area, Viewport }
+import ./recovery
 
 pub type Pen = CanvasRenderingContext2D
 
 pub type Layer { canvas: HTMLCanvasElement, own_pen: Pen?, pub readonly area: Area }
-
-// How often a layer has been drawn after the browser wiped it.
-var blanks_drawn = 0
 
 // `scale` is how many pixels there are to one unit of the picture.
 pub fn Layer.new(area: Area, scale: F64, paint: fn(Pen)) -> Layer {
@@ -28,24 +26,8 @@ pub fn Layer.new(area: Area, scale: F64, paint: fn(Pen)) -> Layer {
 }
 
 pub fn Layer.draw(self, pen: Pen) {
-  if @own_pen is some(own) and is_wiped(own) { layer.blanks_drawn += 1 }
+  if @own_pen is some(own) { recovery.count_if_blank(own) }
   pen.draw_image(@canvas, @area.left, @area.top, @area.width, @area.height)
-}
-
-// It's false while the browser restarts its graphics. Some browsers can't be asked.
-pub fn can_draw(pen: Pen) -> Bool {
-  is_lost = pen.is_context_lost() catch _ { false }
-  not is_lost
-}
-
-// A restart wipes every canvas, and resets its pen. Any pen that has painted here has round joins.
-pub fn is_wiped(pen: Pen) -> Bool { not can_draw(pen) or pen.line_join != :round }
-
-// Paints, and returns false if that drew a layer which has been wiped, and has to be made again.
-pub fn paints_whole(paint: fn()) -> Bool {
-  before = @blanks_drawn
-  paint()
-  @blanks_drawn == before
 }
 
 // Paints with the origin moved to `spot`, and then puts the pen back as it was.
