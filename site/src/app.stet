@@ -26,9 +26,10 @@ claim never uses journey.advance except [picture.animate]
 
 claim never uses Speaker.play except [sound.play]
 
-// A rose is removed only once the visitor has confirmed it, and nothing else writes to storage.
+// A rose is removed by hand only once the visitor has confirmed it.
 claim before keeping.remove(_) { dialog.confirm returned true }
 
+// Nothing else writes to storage. Merely reading the nave can only erase a pin that has given way.
 claim never uses Storage.set except [
   keeping.keep,
   keeping.remove,

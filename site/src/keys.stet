@@ -3,11 +3,9 @@ import browser
 import widgets/shortcuts { Command, Listener }
 import ./grips
 import ./journey
-import ./rules/sun { arch_steps }
+import ./rules/sun { arch_steps, steps_per_notch }
 import ./sound
 import ./trail
-
-const nudge = arch_steps / 100
 
 type Shortcut = ring_bell | sun_back | sun_forward | hold_sun | go_back
 
@@ -33,8 +31,8 @@ pub fn press(event: KeyEvent) {
   event.prevent_default()
   match shortcut {
     :ring_bell => journey.ring_bell()
-    :sun_back => journey.aim_sun(max(journey.ride.sun.goal - nudge, 0))
-    :sun_forward => journey.aim_sun(min(journey.ride.sun.goal + nudge, arch_steps))
+    :sun_back => journey.aim_sun(max(journey.ride.sun.goal - steps_per_notch, 0))
+    :sun_forward => journey.aim_sun(min(journey.ride.sun.goal + steps_per_notch, arch_steps))
     :hold_sun => grips.hold(:key(event.code))
     :go_back => trail.go_back()
   }

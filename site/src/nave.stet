@@ -29,6 +29,8 @@ pub view RosesButton() {
   </button>
 }
 
+// The screen before can have its own Back in the same place, where Stet would drop a quick second
+// press. `data-allow-double-press` lets each one go back a step. The depot is guarded from it.
 pub view BackButton() {
   <button
     class="back"

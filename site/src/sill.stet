@@ -6,11 +6,9 @@ import ./narration
 import ./nave { RosesButton }
 import ./on_show
 import ./panes { Panes }
-import ./rules/sun { arch_steps }
+import ./rules/sun { notch_count, steps_per_notch }
 import ./second_press
 import ./sound { SoundButton }
-
-const steps_per_notch = arch_steps / 100
 
 pub view Sill() {
   live hint = narration.hint(journey.ride)
@@ -66,7 +64,7 @@ view SunSlider() {
       data-tip="Hold the sun still"
       data-tip-keys="H"
       min="0"
-      max="100"
+      max={notch_count}
       value={@notch}
       on.input={journey.aim_sun(value * steps_per_notch)}
       on.pointerdown={

@@ -20,7 +20,8 @@ const fewest_petals = 20
 // Where each pane of a petal begins, and the last one ends.
 const pane_edges = [80.0, 130.0, 172.0, 216.0, 262.0, 310.0, 360.0, 410.0, 462.0]
 
-// A version's slice of the rose is filled with petals, which spell its tune from the heart outward.
+// A version's slice of the rose is filled with petals, which spell its tune from the middle
+// outward.
 pub data Petal { number: Size, from: F64, to: F64 }
 
 // A slice reaches halfway to the next version on each side. A wide one has more petals, so that

@@ -204,7 +204,6 @@ pub fn Ride.finish(edit self) {
 
 // Moves on by one frame. The light shines last, so it's the same light that's then painted.
 pub fn Ride.advance(edit self, plan: Plan, ms: FrameMs, is_sun_held: Bool = false) {
-  claim @cabin.lineage.extends(old @cabin.lineage)
   claim @cabin.hums_all_from(old @cabin.lineage.versions.size)
   claim match @light(plan) {
     some(light) => every at in 0..seat_count {

@@ -8,7 +8,7 @@ import ./jostle { Squeeze }
 import ./lineage { Lineage, Version }
 import ./point { Point, origin, polar }
 
-pub const heart_radius = 84.0
+const original_radius = 84.0
 pub const innermost = 176.0
 const outermost = 432.0
 
@@ -151,7 +151,7 @@ pub fn radius_share(are_joined: Bool) -> F64 {
 // The largest roundel that leaves a gap to every other, and touches no lead but its own and its
 // children's.
 fn room_for(number: Size, lineage: Lineage, settings: [Setting], leads: [List<Point>]) -> F64 {
-  if number == 0 { return heart_radius }
+  if number == 0 { return original_radius }
   center = settings[number].point()
   var room = widest_roundel - max(settings[number].reach - outermost, 0.0)
   for other in 1..settings.size {

@@ -5,6 +5,10 @@ import ./point { Point, polar }
 
 pub const arch_steps = 10_000
 
+// The slider and the arrow keys move the sun a notch at a time.
+pub const notch_count = 100
+pub const steps_per_notch = arch_steps / notch_count
+
 const inset = 58.0
 const corner_radius = 176.0
 const glide_ms = 220
