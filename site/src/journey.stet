@@ -39,7 +39,7 @@ task mind_hidden_tab {
 
 pub fn advance(plan: Plan, ms: FrameMs) {
   // Only Ride.advance can pass the tune on, so nobody catches it while the bus is out of sight.
-  claim if old trail.screen is :nave | :opened(_) {
+  claim if old trail.here.place is not :ride {
     Ride.advance never called and keeping.keep never called
   }
 

@@ -11,15 +11,15 @@ pub type Screen = bus | terminus | nave | opened(KeptRose)
 pub fn Screen.has_rose(self) -> Bool { self is :terminus | :opened(_) }
 
 // The ride is one place, whose screen changes as it arrives.
-type Place = ride | nave | rose(KeptRose)
+pub type Place = ride | nave | rose(KeptRose)
 
 // `picked` is the version that the visitor has picked there.
-data Visit { place: Place, picked: Size? = none }
+pub data Visit { place: Place, picked: Size? = none }
 
 // A visit that Back returns to, and the id of the button by which it was left.
 data Step { visit: Visit, button: Text }
 
-var here = Visit { place: :ride }
+pub var here = Visit { place: :ride }
 var steps = List<Step>()
 
 pub live screen: Screen = match @here.place {
