@@ -4,7 +4,8 @@ import ./painted { glass_of, halo_of, original_in_rose, wheel }
 import ./rules/point { Point, origin }
 import ./rules/tune { Glass, advertisement }
 import ./visitor {
-  board, open_rose, pick, plaques, remove_rose, ride_again, story, take_short_ride,
+  board, board_bus, numbers, open_rose, pick, plaques, remove_rose, ride_again, story,
+  take_short_ride,
 }
 
 with test_tabs
@@ -34,6 +35,17 @@ test "the nave says how to make a rose, and keeps one only if somebody caught th
   tab.reload()
   tab.click("Roses")
   expect plaques(tab) == ["Rose 1 2 versions"]
+}
+
+test "README.md's example leads to a first rose, on either bus" {
+  set_time_limit(3m)
+  tab = board_bus(each(:long, :tall))
+  tab.click("Start the ride")
+  expect becomes_true(10s, () => story(tab).contains(" caught it from "))
+  tab.click("Skip to the terminus")
+  expect becomes_true(7s, () => tab.is_visible("Roses") and tab.is_enabled("Roses"))
+  tab.click("Roses")
+  expect numbers(tab) == [1]
 }
 
 test "at the depot, the bus waits for a visitor who's in the nave, and the second starts afresh" {
