@@ -29,7 +29,7 @@ claim never uses Speaker.play except [sound.play]
 // A rose is removed by hand only once the visitor has confirmed it.
 claim before keeping.remove(_) { dialog.confirm returned true }
 
-// Nothing else writes to storage. Merely reading the nave can only erase a pin that has given way.
+// Only these write to storage. The last is reached by merely reading the nave, as pins give way.
 claim never uses Storage.set except [
   keeping.keep,
   keeping.remove,

@@ -1,8 +1,6 @@
 // Where things are on each screen, in windows of every size.
 import test_tabs { BoundingBox, BrowserTab, css, role, wait }
 import ./made_up { wordiest_nave }
-import ./rules/point { Point }
-import ./viewport
 import ./visitor { board, in_every_window, open_rose, pass_to_three, pick, skip_to_rose, take_on }
 
 with test_tabs

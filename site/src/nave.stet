@@ -30,7 +30,8 @@ pub view RosesButton() {
 }
 
 // The screen before can have its own Back in the same place, where Stet would drop a quick second
-// press. `data-allow-double-press` lets each one go back a step. The depot is guarded from it.
+// press. `data-allow-double-press` lets each press go back a step, and `drop_after` keeps one that
+// lands on the depot from doing anything there.
 pub view BackButton() {
   <button
     class="back"

@@ -2,7 +2,7 @@
 import test_tabs { BrowserTab, TestColor, becomes_true, css, role, wait }
 import ./painted { glass_of, halo_of, original_in_rose, wheel }
 import ./rules/point { Point, origin }
-import ./rules/tune { Glass, advertisement }
+import ./rules/tune { advertisement }
 import ./visitor {
   board, board_bus, numbers, open_rose, pick, plaques, remove_rose, ride_again, story,
   take_short_ride,

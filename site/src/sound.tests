@@ -2,7 +2,7 @@
 import test_tabs { BrowserTab, TestColor, becomes_true, css, wait }
 import ./made_up { store_rose }
 import ./painted { glass_of, halo_of }
-import ./rules/tune { Glass, advertisement }
+import ./rules/tune { Glass }
 import ./speaker { Speaker, Tone }
 import ./visitor {
   board, open_rose, pause_between_presses, pick, point_at_bus, story, take_on, take_short_ride,

@@ -4,7 +4,7 @@ import ./paint/tracery
 import ./painted {
   brightness, glass_of, halo_of, on_rose, original_in_rose, rose_pixel, wheel, wheel_at,
 }
-import ./rules/point { Point, origin, polar }
+import ./rules/point { Point, polar }
 import ./rules/rose { Roundel }
 import ./twin { play_well }
 import ./visitor {
